@@ -1,0 +1,84 @@
+// The paver, which tows the plate from one station to the next.
+import ./plate { Plate, Tilt }
+import ./road { Road }
+
+// What the player asks of the paver for one station.
+pub data Move { tilt: Tilt = 0, is_hurrying: Bool = false }
+
+// The mat starts about four inches deep.
+const first_depth = 110
+
+// No station gets more than one part in this many of what's in the hopper. So when the asphalt runs
+// out, the mat tapers away, and doesn't end in a wall.
+const taper = 6
+
+pub type Paver {
+  pub readonly road: Road,
+  pub readonly plate: Plate,
+
+  // When the plate reaches the last station that was laid.
+  pub readonly clock: Int,
+
+  // Every move so far. These are enough to lay the same road again.
+  pub readonly moves: List<Move>,
+}
+
+pub fn Paver.new(take road: Road) -> Paver {
+  claim identical(result.road, road)
+
+  Paver {
+    plate: Plate { height: road.ground_at(0).height + first_depth },
+    road,
+    clock: 0,
+    moves: [],
+  }
+}
+
+// How long the paver takes over one station. It's slower round a gap, since that's further.
+table station_time(is_gap: Bool, is_hurrying: Bool) -> Int {
+  false | false => 110
+  false | true  => 45
+  true  | false => 200
+  true  | true  => 90
+}
+
+// Lays the next station.
+pub fn Paver.advance(edit self, move: Move) {
+  require not @road.is_complete()
+  spec station = old @road.patches.size
+
+  // The top of the new asphalt is where the plate passed, and it cools from when it passed.
+  claim @road.patches.size == station + 1
+  claim @road.ground[station].is_gap or @road.surface_at(station) == @plate.height
+  claim @road.patches[station].laid_at == @clock and @clock > old @clock
+
+  // What's been laid is never touched again.
+  claim every i, patch in old @road.patches { @road.patches[i] == patch }
+  claim @road.ground == old @road.ground and @road.load == old @road.load
+
+  ground = @road.ground[@road.patches.size]
+  glided = @plate.glide(move.tilt, ground.height)
+  depth = min(glided.height - ground.height, @road.hopper.ceil_div(taper))
+  @clock += station_time(ground.is_gap, move.is_hurrying)
+  @road.lay(depth, @clock)
+  @plate = Plate { ..glided, height: ground.height + depth }
+  @moves.push(move)
+}
+
+// Makes the moves in order, for as long as there is road left to lay.
+pub fn Paver.follow(edit self, moves: [Move]) {
+  for move in moves {
+    if not @road.is_complete() { @advance(move) }
+  }
+}
+
+// The heights that the plate would pass through next, if the lever were left at `tilt`.
+pub fn Paver.forecast(self, tilt: Tilt, stations: Size) -> List<Int> {
+  var trial = copy self, heights = List<Int>()
+  while heights.size < stations and not trial.road.is_complete() {
+    trial.advance(Move { tilt })
+    heights.push(trial.plate.height)
+  }
+
+  heights
+}
