@@ -1,0 +1,133 @@
+// The motorcycle: one rigid body on two sprung wheels. It faces home, which is toward lower x.
+// Lengths are in yards and times in seconds, and the bike has a mass of 1.
+import ./cooling
+import ./road { Road }
+import ./units { station_before, yards }
+import ./vector { Vector }
+import ./wheel { Contact }
+
+pub const gravity = 13.0
+const inertia = 0.62
+
+// Where the parts are from the bike's center, with the springs at full stretch.
+pub const front_mount = Vector { x: -0.85, y: -0.5 }
+pub const rear_mount = Vector { x: 0.85, y: -0.5 }
+const helmet = Vector { x: -0.1, y: 0.95 }
+
+// The springs stiffen as they close, and a wheel that's driven up past `travel` is wrecked.
+const spring = 80.0
+const bump_stop = 2600.0
+const damper = 7.0
+const travel = 0.7
+
+const engine_pull = 11.0
+const top_speed = 25.0
+const brake_pull = 8.0
+const grip = 1.5
+const lean_torque = 5.6
+const spin_damping = 3.0
+
+// Each of these is the drag on a wheel for each unit of its load and its speed.
+const asphalt_drag = 0.002
+const dirt_drag = 0.026
+const drag_per_yard_sunk = 0.16
+
+// A mat that's thinner than this many mils, or about two inches, is partly dirt to a tire.
+pub const full_cover = 60
+
+// A bike that has dropped this far into a gap is lost.
+const fatal_drop = 3.0
+
+pub table Lean | turn: F64 {
+  forward      | 1.0
+  upright      | 0.0
+  back         | -1.0
+}
+
+pub data Controls { throttle: Bool = false, brake: Bool = false, lean: Lean = :upright }
+
+pub type Crash = fell | slammed | flipped
+
+// `angle` and `spin` are counterclockwise, so the nose is down when `angle` is positive.
+pub data Bike { position: Vector, velocity: Vector = Vector {}, angle: F64 = 0.0, spin: F64 = 0.0 }
+
+// A bike that stands on the road at x.
+pub fn Bike.parked(road: Road, x: F64, now: Int) -> Bike {
+  front = wheel.contact(road, x + front_mount.x, now) else panic("parked over a gap")
+  rear = wheel.contact(road, x + rear_mount.x, now) else panic("parked over a gap")
+  angle = (rear.hub.y - front.hub.y).atan2(rear.hub.x - front.hub.x)
+  sag = gravity / (2.0 * spring)
+  lift = Vector { y: -front_mount.y - sag }.rotated(angle)
+  Bike { position: (front.hub + rear.hub) / 2.0 + lift, angle }
+}
+
+// Where a part of the bike is in the world.
+pub fn Bike.place(self, part: Vector) -> Vector { @position + part.rotated(@angle) }
+
+// How the wheel on `mount` touches the road. It's none while that wheel is in the air.
+pub fn Bike.footing(self, mount: Vector, road: Road, now: Int) -> Contact? {
+  stretched = @place(mount)
+  touch = try wheel.contact(road, stretched.x, now)
+  if touch.hub.y >= stretched.y { touch } else { none }
+}
+
+// Where the middle of a wheel is. On the ground, that's exactly where the road puts it.
+pub fn Bike.hub(self, mount: Vector, road: Road, now: Int) -> Vector {
+  @footing(mount, road, now)?.hub else @place(mount)
+}
+
+// Moves the bike on by a short time, unless it has crashed.
+pub fn Bike.advance(edit self, controls: Controls, road: Road, now: Int, seconds: F64) -> Crash? {
+  if @body_crash(road) is some(crash) { return crash }
+  var force = Vector { y: -gravity }
+  var torque = controls.lean.turn * lean_torque - @spin * spin_damping * inertia
+  for mount in [front_mount, rear_mount] {
+    touch = @footing(mount, road, now) else continue
+    squeeze = touch.hub.y - @place(mount).y
+    if squeeze > travel { return :slammed }
+    arm = touch.hub - @position
+    velocity = @velocity + arm.perpendicular() * @spin
+    load = spring_load(squeeze * touch.normal.y, -velocity.dot(touch.normal))
+    forward = touch.normal.perpendicular()
+    speed = velocity.dot(forward)
+    pull = tire_pull(controls, mount == rear_mount, speed).clamp(-grip * load, grip * load)
+    push = touch.normal * load + forward * (pull - drag(road, touch.station, now) * load * speed)
+    force += push
+    torque += arm.cross(push)
+  }
+
+  @velocity += force * seconds
+  @spin += torque / inertia * seconds
+  @position += @velocity * seconds
+  @angle += @spin * seconds
+  none
+}
+
+fn Bike.body_crash(self, road: Road) -> Crash? {
+  head = @place(helmet)
+  station = station_before(head.x)
+  above = head.y - yards(road.surface_at(station))
+  if road.ground_at(station).is_gap {
+    if above < -fatal_drop { :fell } else { none }
+  } else {
+    if above < 0.15 { :flipped } else { none }
+  }
+}
+
+// A wheel can push on the road, but can't pull on it.
+fn spring_load(squeeze: F64, closing_speed: F64) -> F64 {
+  max(spring * squeeze + bump_stop * squeeze.powi(3) + damper * closing_speed, 0.0)
+}
+
+// What the engine or the brake asks of a tire. The brake wins if both are on.
+fn tire_pull(controls: Controls, is_driven: Bool, speed: F64) -> F64 {
+  // Easing off near a standstill stops the brake from shaking the bike to and fro.
+  if controls.brake { return -brake_pull * (speed * 4.0).clamp(-1.0, 1.0) }
+  if controls.throttle and is_driven { engine_pull * (1.0 - speed / top_speed) } else { 0.0 }
+}
+
+fn drag(road: Road, station: Int, now: Int) -> F64 {
+  cover = F64(min(road.depth_at(station), full_cover)) / F64(full_cover)
+  sunk = yards(cooling.sink_at(road, station, now))
+  dirt_drag + (asphalt_drag - dirt_drag) * cover + drag_per_yard_sunk * sunk
+}
