@@ -24,7 +24,7 @@ pub data Gap { near: Int, far: Int }
 
 pub fn Course.gaps(self) -> List<Gap> {
   match self {
-    :creek => [Gap { near: 62, far: 70 }]
+    :creek => [Gap { near: 64, far: 70 }]
     :potholes => [Gap { near: 48, far: 57 }, Gap { near: 108, far: 117 }]
     :mesa => [Gap { near: 50, far: 63 }, Gap { near: 116, far: 128 }]
     :badlands => [

@@ -1,0 +1,104 @@
+// One trip out and back, from the paver setting off to the bike getting home or crashing.
+import ./bike { Bike, Controls, Crash }
+import ./course { Course }
+import ./paver { Move, Paver }
+import ./score { Score }
+
+// A run moves on by this many milliseconds at a time, whatever the screen's frame rate is.
+pub const tick_time = 5
+
+// The time from the paver finishing to the ride's clock starting.
+pub const turnaround = 2400
+
+// The bike starts this many yards from the far end.
+const start_margin = 2.0
+
+pub type Outcome = home(Score) | crashed(Crash)
+
+// The rider holds the bike on the start line until the throttle is first opened.
+pub data Ride { bike: Bike, has_set_off: Bool = false, outcome: Outcome? = none }
+
+pub type Run {
+  pub readonly course: Course,
+  pub readonly paver: Paver,
+  pub readonly now: Int,
+
+  // This is none while the paver is still at work.
+  pub readonly ride: Ride?,
+}
+  // Nobody rides until the whole road is laid.
+  claim @ride is none or @paver.road.is_complete()
+
+// A run in which the paver has already made `moves`.
+pub fn Run.new(course: Course, moves: [Move] = []) -> Run {
+  var paver = Paver(course.bare_road())
+  paver.follow(moves)
+  Run { course, now: paver.clock, paver, ride: none }
+}
+
+// The time on the ride's clock. It's negative during the countdown.
+pub fn Run.ride_time(self) -> Int { @now - @paver.clock - turnaround }
+
+pub fn Run.outcome(self) -> Outcome? { (try @ride).outcome }
+
+// `move` is for the paver and `controls` is for the bike, and only one of them is heeded.
+pub fn Run.tick(edit self, move: Move, controls: Controls) {
+  // Once the road is laid, nothing changes it.
+  claim if old @paver.road.is_complete() { identical(@paver, old @paver) }
+
+  // The clock, and so the cooling, stops only when the run is over.
+  claim if old @outcome() is none {
+    @now == old @now + tick_time
+  } else {
+    identical(self, old self)
+  }
+
+  // A score is made from this ride's clock and this road's hopper.
+  claim if old @outcome() is none and @outcome() is some(:home(score)) {
+    score.time == @ride_time() and score.leftover == @paver.road.hopper
+  }
+
+  if @outcome() is not none { return }
+  @now += tick_time
+  ride = @ride else {
+    @pave(move)
+    return
+  }
+
+  if @ride_time() > 0 and (ride.has_set_off or controls.throttle) {
+    @steer(controls)
+  } else {
+    @ride = @start_line()
+  }
+}
+
+fn Run.pave(edit self, move: Move) {
+  if @now < @paver.clock { return }
+  if @paver.road.is_complete() { @ride = @start_line() } else { @paver.advance(move) }
+}
+
+fn Run.steer(edit self, controls: Controls) {
+  time = @ride_time()
+  edit ride = @ride else return
+  ride.has_set_off = true
+  if ride.bike.advance(controls, @paver.road, @now, F64(tick_time) / 1000.0) is some(crash) {
+    ride.outcome = :crashed(crash)
+  } else if ride.bike.position.x <= 0.0 {
+    ride.outcome = :home(Score { time, leftover: @paver.road.hopper })
+  }
+}
+
+// Puts the bike on the start line. The clock goes back to when the paver finished, so that a second
+// try finds the road just as hot as the first did.
+pub fn Run.start_ride(edit self) {
+  require @paver.road.is_complete()
+  claim identical(@paver, old @paver) and @now == @paver.clock
+
+  @now = @paver.clock
+  @ride = @start_line()
+}
+
+fn Run.start_line(self) -> Ride {
+  x = F64(@course.yards) - start_margin
+  Ride { bike: Bike.parked(@paver.road, x, @now) }
+}

@@ -1,0 +1,77 @@
+import ./plate { Tilt }
+
+const throttle = Controls { throttle: true }
+
+fn play(edit run: Run, ms: Int, move: Move = Move {}, controls: Controls = Controls {}) {
+  for _ in 0..ms / tick_time { run.tick(move, controls) }
+}
+
+// Dry Creek, paved level but for a hump that has the gap at its top.
+fn humped_creek() -> Run {
+  tilts = List.filled_by(241, i => if 122 <= i < 133 { 8 } else if 133 <= i < 149 { -5 } else { 0 })
+  var run = Run(:creek, tilts.map(tilt => Move { tilt: Tilt.of(tilt) else panic("too steep") }))
+  run.start_ride()
+  run
+}
+
+test "the paver lays a station every 110 ms, and the ride begins when it has laid the last" {
+  var run = Run(:creek)
+  play(edit run, 1090)
+  expect run.paver.road.patches.size == 10 and run.ride is none
+
+  // There are 230 solid stations, and 11 in the gap.
+  play(edit run, 230 * 110 + 11 * 200 - 1095)
+  expect run.paver.road.is_complete() and run.ride is none
+  play(edit run, 5)
+  expect run.ride is not none and run.ride_time() == -2400
+}
+
+test "the throttle does nothing during the countdown" {
+  var run = humped_creek()
+  play(edit run, 2400, controls: throttle)
+  expect run.ride?.bike.velocity.x == 0.0
+  play(edit run, 100, controls: throttle)
+  expect (run.ride?.bike.velocity.x else 0.0) < -0.3
+}
+
+test "a level road ends in the gap" {
+  var run = Run(:creek, List.filled(241, Move {}))
+  play(edit run, 20_000, controls: throttle)
+  expect run.outcome() is some(:crashed(_))
+}
+
+test "a hump at the gap gets the bike home, and a second try goes just as the first did" {
+  var run = humped_creek()
+  play(edit run, 20_000, controls: throttle)
+  some(:home(score)) = run.outcome() else panic("the bike didn't get home")
+  expect 6000 < score.time < 10_000 and score.leftover == 90_000 - run.paver.road.laid()
+
+  run.start_ride()
+  expect run.outcome() is none
+  play(edit run, 20_000, controls: throttle)
+  expect run.outcome() == :home(score)
+}
+
+test "a bike that waits stays on the line, and then finds the road cooler and faster" {
+  var hasty = humped_creek(), patient = humped_creek()
+  play(edit hasty, 2400 + 2000, controls: throttle)
+  play(edit patient, 2400 + 24_000)
+  expect (patient.ride?.bike.position.x else 0.0).is_near(118.0, 0.01)
+  play(edit patient, 2000, controls: throttle)
+  expect (patient.ride?.bike.velocity.x else 0.0) < (hasty.ride?.bike.velocity.x else 0.0) - 1.0
+}
+
+test "any road can be ridden any way, and the bike stays in the world" (
+  course: Course,
+  moves: List<Move>,
+  steps: List<Controls>,
+) {
+  var run = Run(course, moves.flat_map(move => List.filled(12, move)) + List.filled(441, Move {}))
+  run.start_ride()
+  play(edit run, turnaround)
+  for controls in steps[..min(steps.size, 12)] {
+    play(edit run, 600, controls: controls)
+    ride = run.ride else panic("the ride has gone")
+    expect ride.bike.velocity.length() < 40.0 and -7.0 < ride.bike.position.y < 30.0
+  }
+}
