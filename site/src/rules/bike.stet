@@ -6,7 +6,7 @@ import ./units { station_before, yards }
 import ./vector { Vector }
 import ./wheel { Contact }
 
-pub const gravity = 13.0
+pub const gravity = 12.0
 const inertia = 0.62
 
 // Where the parts are from the bike's center, with the springs at full stretch.
@@ -29,8 +29,8 @@ const spin_damping = 3.0
 
 // Each of these is the drag on a wheel for each unit of its load and its speed.
 const asphalt_drag = 0.002
-const dirt_drag = 0.026
-const drag_per_yard_sunk = 0.16
+const dirt_drag = 0.028
+const drag_per_yard_sunk = 0.14
 
 // A mat that's thinner than this many mils, or about two inches, is partly dirt to a tire.
 pub const full_cover = 60

@@ -5,10 +5,10 @@ import ./units { mils_per_yard, pounds_per_ton, station_x, stations_per_yard }
 
 pub table Course | title: Str      | yards: Size | tons: Size | roughness: F64 {
   creek          | "Dry Creek"     | 120         | 45         | 0.035
-  potholes       | "Pothole Flats" | 160         | 55         | 0.07
-  mesa           | "Mesa Steps"    | 180         | 55         | 0.05
-  badlands       | "The Badlands"  | 200         | 60         | 0.09
-  leap           | "Midnight Leap" | 220         | 60         | 0.06
+  potholes       | "Pothole Flats" | 160         | 60         | 0.07
+  mesa           | "Mesa Steps"    | 180         | 65         | 0.05
+  badlands       | "The Badlands"  | 200         | 70         | 0.075
+  leap           | "Midnight Leap" | 220         | 70         | 0.06
 }
 
 pub table pitch(course: Course) -> Str {
@@ -24,15 +24,15 @@ pub data Gap { near: Int, far: Int }
 
 pub fn Course.gaps(self) -> List<Gap> {
   match self {
-    :creek => [Gap { near: 64, far: 70 }]
+    :creek => [Gap { near: 63, far: 70 }]
     :potholes => [Gap { near: 48, far: 57 }, Gap { near: 108, far: 117 }]
     :mesa => [Gap { near: 50, far: 63 }, Gap { near: 116, far: 128 }]
     :badlands => [
       Gap { near: 40, far: 51 },
       Gap { near: 98, far: 110 },
-      Gap { near: 156, far: 165 },
+      Gap { near: 154, far: 162 },
     ]
-    :leap => [Gap { near: 46, far: 64 }, Gap { near: 116, far: 127 }, Gap { near: 170, far: 181 }]
+    :leap => [Gap { near: 47, far: 64 }, Gap { near: 116, far: 127 }, Gap { near: 166, far: 175 }]
   }
 }
 
@@ -54,11 +54,11 @@ fn Course.contour(self) -> List<(Int, F64)> {
     :badlands => [
       (0, 0.0), (10, 0.0), (20, -0.8), (32, 0.2), (40, 0.2), (51, 0.2), (62, 0.0), (67, -0.7),
       (82, 0.8), (98, 0.4), (110, 0.5), (122, 0.1), (127, -0.7), (132, -0.1), (137, -0.7),
-      (148, 0.2), (165, 0.2), (177, 0.0), (181, -0.5), (192, 0.5), (200, 0.5),
+      (148, 0.2), (162, 0.2), (177, 0.0), (181, -0.5), (192, 0.5), (200, 0.5),
     ]
     :leap => [
       (0, 0.0), (14, 0.0), (18, -0.6), (22, 0.0), (46, 0.0), (64, 0.5), (80, -0.3), (108, 1.2),
-      (116, 1.2), (127, 1.2), (140, 0.9), (144, 0.3), (148, 0.9), (170, 1.4), (181, 1.4),
+      (116, 1.2), (127, 1.2), (140, 0.9), (144, 0.3), (148, 0.9), (166, 1.4), (181, 1.4),
       (194, 1.2), (212, 2.4), (220, 2.4),
     ]
   }

@@ -2,7 +2,7 @@ test "Dry Creek has its hollow, its gap and its load" {
   road = Course.creek.bare_road()
   expect road.ground.size == 241 and road.hopper == 90_000
   expect -735 <= road.ground[56].height <= -665
-  expect [128, 129, 139, 140].map(station => road.ground[station].is_gap)
+  expect [126, 127, 139, 140].map(station => road.ground[station].is_gap)
     == [false, true, true, false]
 }
 

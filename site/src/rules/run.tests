@@ -19,8 +19,8 @@ test "the paver lays a station every 110 ms, and the ride begins when it has lai
   play(edit run, 1090)
   expect run.paver.road.patches.size == 10 and run.ride is none
 
-  // There are 230 solid stations, and 11 in the gap.
-  play(edit run, 230 * 110 + 11 * 200 - 1095)
+  // There are 228 solid stations, and 13 in the gap.
+  play(edit run, 228 * 110 + 13 * 200 - 1095)
   expect run.paver.road.is_complete() and run.ride is none
   play(edit run, 5)
   expect run.ride is not none and run.ride_time() == -2400

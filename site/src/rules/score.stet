@@ -3,8 +3,8 @@
 // A ride earns a point for each hundredth of a second that it has in hand on this many ms.
 pub const time_allowed = 30_000
 
-// That makes a ton worth 20 points, or a fifth of a second.
-const pounds_per_point = 100
+// That makes a ton worth 10 points, or a tenth of a second.
+const pounds_per_point = 200
 
 pub data Score { time: Size, leftover: Size }
 
@@ -13,7 +13,7 @@ pub fn Score.time_points(self) -> Int { max(time_allowed - @time, 0).ceil_div(10
 pub fn Score.asphalt_points(self) -> Int { @leftover / pounds_per_point }
 
 pub fn Score.total(self) -> Int {
-  claim result == max(3000 - @time / 10, 0) + @leftover / 100
+  claim result == max(3000 - @time / 10, 0) + @leftover / 200
 
   @time_points() + @asphalt_points()
 }
@@ -25,5 +25,5 @@ pub proof fn better_never_scores_less(better: Score, worse: Score) {
 }
 
 expect Score { time: 9_875, leftover: 21_099 }.time_points() == 2013
-expect Score { time: 9_875, leftover: 21_099 }.total() == 2223
-expect Score { time: 45_000, leftover: 2000 }.total() == 20
+expect Score { time: 9_875, leftover: 21_099 }.total() == 2118
+expect Score { time: 45_000, leftover: 2000 }.total() == 10
