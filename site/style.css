@@ -3,6 +3,8 @@
 @palette { color: #ffc531; gray: warm }
 
 main {
+  --hot-asphalt: #b32c0a;
+  --cold-asphalt: #1f1d26;
   position: fixed;
   inset: 0;
   overflow: hidden;

@@ -1,10 +1,21 @@
-import ./rules/run { Run }
-import ./rules/vector { Vector }
-import ./scene/camera { Camera }
+// Pave Out, Ride Back. The rules are in rules/, the picture is in scene/, and game.stet joins them.
+import ./game
+import ./input
 import ./scene/scene { Scene }
 
+fn key_down(event: KeyEvent) {
+  if event.ctrl or event.meta or event.alt { return }
+  direction = input.direction_of(event.code) else return
+  event.prevent_default()
+  if not event.repeat { game.press(:key(event.code), direction) }
+}
+
 view Page() {
-  <main class="dark course-creek">
-    <Scene run={Run(:creek)} camera={Camera { subject: Vector {}, across: 0.3, zoom: 1.0 }}/>
+  <main
+    class="dark course-{game.run.course.name}"
+    on.keydown={key_down(event)}
+    on.keyup={input.release(:key(event.code))}
+  >
+    <Scene run={game.run} camera={game.camera} tilt={game.tilt}/>
   </main>
 }

@@ -1,5 +1,6 @@
 // The floating plate. The player sets its tilt, and its path bends toward that slope over the next
 // several yards.
+import ./units { yards }
 
 pub const max_tilt = 8
 pub const percent_per_notch = 4
@@ -37,6 +38,9 @@ pub fn Plate.glide(self, tilt: Tilt, ground: Int) -> Plate {
   slope = if shortfall > 0 { @slope + turn } else { @slope - turn }
   Plate { height: (@height + slope / slope_per_mil).clamp(ground, ground + max_depth), slope }
 }
+
+// How many yards the plate's slope climbs in one station.
+pub fn Plate.rise(self) -> F64 { yards(@slope / slope_per_mil) }
 
 // The slope that the plate has reached, in notches, so that it can be shown beside the lever.
 pub fn Plate.notches(self) -> F64 { F64(@slope) / F64(slope_per_notch) }

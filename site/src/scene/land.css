@@ -7,3 +7,6 @@
 .ravine { fill: url(#ravine) }
 .ravine-top { stop-color: color-mix(in oklab, var(--mesa) 55%, #1c0f1c) }
 .ravine-bottom { stop-color: #120912 }
+.rail, .rail-posts { fill: none; stroke: color-mix(in oklab, var(--mesa) 55%, #1c0f1c) }
+.rail { stroke-width: 6 }
+.rail-posts { stroke-width: 40; stroke-dasharray: 6 43.5 }

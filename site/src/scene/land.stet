@@ -40,6 +40,9 @@ pub view Ravines(road: Road) {
   </linearGradient>
   for i in 1..@spans.size {
     <polygon class="ravine" points={back_wall(road, @spans[i - 1].1, @spans[i].0)}/>
+    rail = points(top_line(road, @spans[i - 1].1, @spans[i].0))
+    <polyline class="rail-posts" points={rail} transform="translate(0,-20)"/>
+    <polyline class="rail" points={rail} transform="translate(0,-40)"/>
   }
 }
 

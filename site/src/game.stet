@@ -1,0 +1,74 @@
+// The game in progress, and the loop that moves it on.
+import ./input { Direction, Holder, is_held }
+import ./rules/bike { Controls }
+import ./rules/paver { Move }
+import ./rules/plate { Tilt, max_tilt }
+import ./rules/run { Run, tick_time }
+import ./scene/camera { Camera }
+
+// In the phase `ready`, the paver waits for the player to set off.
+pub type Phase = ready | playing
+
+// A frame that takes longer than this many ms slows the game down, and doesn't skip any of it.
+const longest_frame = 100.0
+
+pub var phase = Phase.ready
+pub var run = Run(:creek)
+pub var tilt: Tilt = 0
+pub var camera = Camera.on(@run)
+
+pub live is_paving = @run.ride is none
+
+pub fn set_off() { @phase = :playing }
+
+pub fn set_tilt(notch: Int) { @tilt = notch.clamp(-max_tilt, max_tilt) }
+
+// A key or a pad has gone down.
+pub fn press(holder: Holder, direction: Direction) {
+  input.hold(holder, direction)
+  if not @is_paving { return }
+  match direction {
+    :up => move_lever(direction, 1)
+    :down => move_lever(direction, -1)
+    :left => @tilt = 0
+    :right => set_off()
+  }
+}
+
+// A tap moves the lever by one notch, and a longer press keeps it moving.
+action move_lever(direction: Direction, notches: Int) {
+  restart if running
+
+  set_tilt(@tilt + notches)
+  await sleep(200ms)
+  while is_held(direction) and @is_paving {
+    set_tilt(@tilt + notches)
+    await sleep(50ms)
+  }
+}
+
+task play {
+  run while @phase == :playing
+
+  var last_frame = await Window.next_frame(), spare = 0.0
+  loop {
+    now = await Window.next_frame()
+    elapsed = min(now - last_frame, longest_frame)
+    last_frame = now
+    spare += elapsed
+    while spare >= F64(tick_time) {
+      spare -= F64(tick_time)
+      @run.tick(Move { tilt: @tilt, is_hurrying: is_held(:right) }, Controls {})
+    }
+
+    @camera = @camera.toward(Camera.on(@run), elapsed / 1000.0)
+  }
+}
+
+// A key that's let go while another window has the focus is never reported.
+task notice_leaving {
+  loop {
+    await Window.wait_for(["blur"])
+    input.release_all()
+  }
+}

@@ -1,0 +1,49 @@
+// What the page's tests share: ways to play, and ways to read the picture back.
+import test_tabs { BrowserTab, css, open_tab, wait }
+
+// Dry Creek, with the paver waiting at home.
+pub fn open_creek() -> BrowserTab { open_tab("/") }
+
+pub fn hold(tab: BrowserTab, key: Str, time: Duration) {
+  tab.key_down(key)
+  wait(time)
+  tab.key_up(key)
+}
+
+pub fn number(text: Str) -> F64 { text.to_float() else panic("{text} isn't a number") }
+
+// A point of the picture, in mils, with y pointing up.
+pub data Spot { x: Int, y: Int }
+
+pub fn spot(text: Str) -> Spot {
+  (x, y) = text.cut(',')
+  Spot { x: mils(x), y: -mils(y else "") }
+}
+
+fn mils(text: Str) -> Int { (number(text) * 10.0).round().to_int_clamped() }
+
+pub fn attribute(tab: BrowserTab, selector: Str, name: Str) -> Text {
+  tab.attribute(css(selector), name) else panic("{selector} has no {name}")
+}
+
+// Where the element's transform puts it.
+pub fn position(tab: BrowserTab, selector: Str) -> Spot {
+  transform = attribute(tab, selector, "transform")
+  spot(transform.cut(')').0.strip_prefix("translate(") else "")
+}
+
+pub data Column { x: Int, top: Int, depth: Int }
+
+// The asphalt that's drawn, station by station.
+pub fn drawn_asphalt(tab: BrowserTab) -> List<Column> {
+  var columns = List<Column>()
+  for piece in 1..=tab.count(css(".world .asphalt")) {
+    outline = attribute(tab, ".world .mat > :nth-child({piece})", "points")
+    corners = outline.split(' ').list().map(text => spot(text))
+    for i, top in corners[..corners.size / 2] {
+      columns.push(Column { x: top.x, top: top.y, depth: top.y - corners[corners.size - 1 - i].y })
+    }
+  }
+
+  columns
+}

@@ -1,0 +1,25 @@
+// Which of the four directions the player is holding, by key or by the pads on the screen.
+
+pub type Direction = up | down | left | right
+
+// Keys go by where they are on the keyboard, so WASD works in any layout.
+pub table direction_of(code: Str) -> Direction? {
+  "ArrowUp" or "KeyW"    => :up
+  "ArrowDown" or "KeyS"  => :down
+  "ArrowLeft" or "KeyA"  => :left
+  "ArrowRight" or "KeyD" => :right
+  else                   => none
+}
+
+// Each key or finger is kept apart, so that lifting one doesn't let go of what another still holds.
+pub type Holder = key(code: Text) | pointer(id: Int)
+
+var held = Map<Holder, Direction>()
+
+pub fn is_held(direction: Direction) -> Bool { @held.any((_, other) => other == direction) }
+
+pub fn hold(holder: Holder, direction: Direction) { @held[holder] = direction }
+
+pub fn release(holder: Holder) { _ = @held.swap_remove(holder) }
+
+pub fn release_all() { @held = Map() }
