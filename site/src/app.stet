@@ -16,6 +16,6 @@ view Page() {
     on.keydown={key_down(event)}
     on.keyup={input.release(:key(event.code))}
   >
-    <Scene run={game.run} camera={game.camera} tilt={game.tilt}/>
+    <Scene run={game.run} staging={game.staging} tilt={game.tilt}/>
   </main>
 }

@@ -1,10 +1,10 @@
 // The game in progress, and the loop that moves it on.
 import ./input { Direction, Holder, is_held }
-import ./rules/bike { Controls }
+import ./rules/bike { Controls, Lean }
 import ./rules/paver { Move }
 import ./rules/plate { Tilt, max_tilt }
 import ./rules/run { Run, tick_time }
-import ./scene/camera { Camera }
+import ./scene/staging { Staging }
 
 // In the phase `ready`, the paver waits for the player to set off.
 pub type Phase = ready | playing
@@ -15,9 +15,22 @@ const longest_frame = 100.0
 pub var phase = Phase.ready
 pub var run = Run(:creek)
 pub var tilt: Tilt = 0
-pub var camera = Camera.on(@run)
+pub var staging = Staging.of(@run)
 
 pub live is_paving = @run.ride is none
+
+live controls = Controls {
+  throttle: is_held(:up),
+  brake: is_held(:down),
+  lean: lean_for(is_held(:left), is_held(:right)),
+}
+
+// The bike faces left, so that's the way to lean forward.
+table lean_for(left: Bool, right: Bool) -> Lean {
+  true  | false => :forward
+  false | true  => :back
+  _     | _     => :upright
+}
 
 pub fn set_off() { @phase = :playing }
 
@@ -58,10 +71,10 @@ task play {
     spare += elapsed
     while spare >= F64(tick_time) {
       spare -= F64(tick_time)
-      @run.tick(Move { tilt: @tilt, is_hurrying: is_held(:right) }, Controls {})
+      @run.tick(Move { tilt: @tilt, is_hurrying: is_held(:right) }, @controls)
     }
 
-    @camera = @camera.toward(Camera.on(@run), elapsed / 1000.0)
+    @staging.follow(@run, @controls, elapsed / 1000.0, spare / 1000.0)
   }
 }
 

@@ -1,5 +1,5 @@
 // What the page's tests share: ways to play, and ways to read the picture back.
-import test_tabs { BrowserTab, css, open_tab, wait }
+import test_tabs { BrowserTab, becomes_true, css, open_tab, wait }
 
 // Dry Creek, with the paver waiting at home.
 pub fn open_creek() -> BrowserTab { open_tab("/") }
@@ -46,4 +46,12 @@ pub fn drawn_asphalt(tab: BrowserTab) -> List<Column> {
   }
 
   columns
+}
+
+// Paves the rest of Dry Creek in a hurry, and returns as the countdown begins.
+pub fn hurry_to_the_end(tab: BrowserTab) {
+  tab.set_frame_rate(10)
+  tab.key_down("right")
+  expect becomes_true(20s, () => tab.count(css(".bike")) == 1)
+  tab.key_up("right")
 }

@@ -1,7 +1,5 @@
 // What part of the world is in the window.
-import ../rules/run { Run }
 import ../rules/vector { Vector }
-import ./paver_art { plate_position }
 import ./picture { units_per_yard }
 
 // The window's size in pixels.
@@ -13,12 +11,6 @@ pub data Camera { subject: Vector, across: F64, zoom: F64 }
 
 // The subject is this far down the window, which leaves the earth below it for the controls.
 const down = 0.62
-
-// The shot that suits a run, with room ahead of whatever is moving.
-pub fn Camera.on(run: Run) -> Camera {
-  edge = plate_position(run.paver, run.now)
-  Camera { subject: picture.on_ground(run.paver.road, edge.x), across: 0.3, zoom: 1.0 }
-}
 
 // The camera keeps up with its subject along the road. In all else it eases toward `goal`.
 pub fn Camera.toward(self, goal: Camera, seconds: F64) -> Camera {

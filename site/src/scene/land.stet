@@ -31,7 +31,8 @@ fn back_wall(road: Road, near: Int, far: Int) -> Text {
   points([rim[0] + below] + rim + [rim[rim.size - 1] + below])
 }
 
-pub view Ravines(road: Road) {
+// The detour's railing is taken down for the ride, when it could be mistaken for a bridge.
+pub view Ravines(road: Road, is_detour_open: Bool) {
   live spans = solid_spans(road, 0, road.ground.size - 1)
 
   <linearGradient id="ravine" x2="0" y2="0.25">
@@ -40,6 +41,7 @@ pub view Ravines(road: Road) {
   </linearGradient>
   for i in 1..@spans.size {
     <polygon class="ravine" points={back_wall(road, @spans[i - 1].1, @spans[i].0)}/>
+    if not is_detour_open { continue }
     rail = points(top_line(road, @spans[i - 1].1, @spans[i].0))
     <polyline class="rail-posts" points={rail} transform="translate(0,-20)"/>
     <polyline class="rail" points={rail} transform="translate(0,-40)"/>

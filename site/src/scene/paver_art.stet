@@ -63,9 +63,11 @@ pub view PaverArt(paver: Paver, edge: Vector, tilt: Tilt) {
   live ram = @stance.center + Vector { x: -1.55, y: 1.75 }.rotated(@stance.angle)
   live station = paver.road.patches.size - 1
   live is_skirting = paver.road.ground_at(@station).is_gap
+  live is_spreading = paver.road.depth_at(@station) > 0
+    and not (paver.road.is_complete() or paver.road.ground_at(@station + 3).is_gap)
 
   <g class="paver" class.skirting={@is_skirting}>
-    if paver.road.depth_at(@station) > 0 and not paver.road.ground_at(@station + 3).is_gap {
+    if @is_spreading {
       <polygon class="mix" points={fresh_mix(paver.road, edge)}/>
     }
     <g transform={placed(@stance.center, @stance.angle)}>

@@ -1,13 +1,16 @@
 // The whole picture, from back to front.
 import ../rules/plate { Tilt }
 import ../rules/run { Run }
+import ../rules/vector { Vector }
 import ./asphalt { Asphalt, HeatGradient }
 import ./backdrop { Backdrop }
-import ./camera { Camera, Frame }
+import ./bike_art { BikeArt, Rider }
+import ./camera { Frame }
 import ./guides { ChalkLines, Forecast }
 import ./land { Land, Ravines }
 import ./landmarks { Landmarks }
 import ./paver_art { PaverArt, plate_position }
+import ./staging { Staging }
 
 var frame = window_frame()
 
@@ -23,25 +26,40 @@ task fit_window {
   }
 }
 
-pub view Scene(run: Run, camera: Camera, tilt: Tilt) {
+// Once it has finished, the paver drives on out of the picture.
+fn paver_position(run: Run) -> Vector {
+  edge = plate_position(run.paver, run.now)
+  if run.ride is none { return edge }
+  seconds = F64(run.now - run.paver.clock) / 1000.0
+  edge + Vector { x: 4.0 * seconds + seconds * seconds, y: min(seconds, 0.4) }
+}
+
+pub view Scene(run: Run, staging: Staging, tilt: Tilt) {
   live course = run.course
+  live is_paving = run.ride is none
 
   // What stands still is drawn from this, so that it isn't drawn again as the asphalt goes down.
   live bare_road = @course.bare_road()
 
   <svg class="scene" role="img" aria-label="{@course.title}, seen from the side">
-    <Backdrop camera={camera} frame={@frame}/>
-    <g class="world" transform={camera.transform(@frame)}>
+    <Backdrop camera={staging.camera} frame={@frame}/>
+    <g class="world" transform={staging.camera.transform(@frame)}>
       <Landmarks course={@course} road={@bare_road}/>
-      <Ravines road={@bare_road}/>
-      if run.ride is none { <ChalkLines course={@course} road={@bare_road}/> }
+      <Ravines road={@bare_road} is_detour_open={@is_paving}/>
+      if @is_paving { <ChalkLines course={@course} road={@bare_road}/> }
+      // The road is drawn over the bike, so that it hides as much of a tire as has sunk in.
+      if staging.bike is some(bike) {
+        <BikeArt bike={bike} road={run.paver.road} now={run.now}>
+          <Rider posture={staging.posture}/>
+        </BikeArt>
+      }
       <Land road={@bare_road}/>
       <HeatGradient road={run.paver.road} now={run.now}/>
       <Asphalt road={run.paver.road}/>
-      if run.ride is none {
-        <PaverArt paver={run.paver} edge={plate_position(run.paver, run.now)} tilt={tilt}/>
-        <Forecast paver={run.paver} tilt={tilt}/>
+      if run.ride_time() < 2000 {
+        <PaverArt paver={run.paver} edge={paver_position(run)} tilt={tilt}/>
       }
+      if @is_paving { <Forecast paver={run.paver} tilt={tilt}/> }
     </g>
   </svg>
 }

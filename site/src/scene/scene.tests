@@ -1,0 +1,88 @@
+import test_tabs { BrowserTab, css, wait }
+import ../helpers { attribute, drawn_asphalt, hold, hurry_to_the_end, open_creek, position, spot }
+
+with test_tabs
+
+test "Dry Creek is drawn as two pieces of land, with a ravine between them" {
+  tab = open_creek()
+  expect tab.count(css(".earth")) == 2 and tab.count(css(".ravine")) == 1
+  expect tab.texts(css(".post")) == ["20", "40", "80", "100"]
+}
+
+test "the paver waits to be sent off, and then lays a level mat behind its plate" {
+  tab = open_creek()
+  wait(1s)
+  expect drawn_asphalt(tab).is_empty()
+  tab.press("right")
+  wait(2s)
+  mat = drawn_asphalt(tab)
+  expect mat.size == 19 and mat.all(column => column.top == 110)
+  expect 8400 < position(tab, ".plate").x < 8700
+}
+
+test "holding Right hurries the paver" {
+  tab = open_creek()
+  hold(tab, "right", 1020ms)
+
+  // A station is begun every 45 ms, from 0 to 990.
+  expect drawn_asphalt(tab).size == 23
+}
+
+test "the plate follows the dots, and answers the lever slowly" {
+  tab = open_creek()
+  for _ in 0..3 { tab.press("up") }
+  dot = ".forecast:last-of-type"
+  forecast = spot("{attribute(tab, dot, "cx")},{attribute(tab, dot, "cy")}")
+  tab.press("right")
+  wait(3s)
+  mat = drawn_asphalt(tab)
+  expect mat[..4].map(column => column.top) == [120, 138, 163, 194]
+  expect mat[23].x == forecast.x and mat[23].top == forecast.y
+}
+
+// How far the bottom of the rear tire is below the top of a level mat.
+fn sunk(tab: BrowserTab) -> Int { 110 - (position(tab, ".rear-wheel").y - 400) }
+
+test "the bike stands in the hot mat, and rises out of it as it cools" {
+  tab = open_creek()
+  hurry_to_the_end(tab)
+  depth = drawn_asphalt(tab).first_where(column => column.x == 119_000)?.depth else 0
+  expect (sunk(tab) - depth).abs() < 15
+  wait(12s)
+  expect (sunk(tab) - depth / 2).abs() < 8
+  wait(12s)
+  expect sunk(tab) == 0
+}
+
+test "the asphalt is colored by how long it has had to cool" {
+  tab = open_creek()
+  tab.press("right")
+  wait(6110ms)
+
+  // Station 0 was laid 6 seconds ago, and station 48 about 0.7 seconds ago.
+  expect attribute(tab, "#heat > :nth-child(1)", "style").contains("75%")
+  expect attribute(tab, "#heat > :nth-child(7)", "style").contains("97%")
+}
+
+test "the throttle takes the bike toward home on the road that was laid, and the brake stops it" {
+  tab = open_creek()
+  hurry_to_the_end(tab)
+  laid = drawn_asphalt(tab)
+  hold(tab, "up", 4s)
+  expect 100_000 < position(tab, ".bike").x < 112_000
+  hold(tab, "down", 2s)
+  stopped = position(tab, ".bike").x
+  hold(tab, "down", 1s)
+  expect (position(tab, ".bike").x - stopped).abs() < 20
+  expect drawn_asphalt(tab) == laid
+}
+
+test "leaning back on the throttle lifts the front wheel, and leaning forward doesn't" {
+  (key, lifts) = each(("right", true), ("left", false))
+  tab = open_creek()
+  hurry_to_the_end(tab)
+  wait(2400ms)
+  tab.key_down("up")
+  hold(tab, key, 800ms)
+  expect (position(tab, ".front-wheel").y > 600) == lifts
+}
