@@ -3,15 +3,30 @@
 @palette { color: #ffc531; gray: warm }
 
 main {
+  --yellow: #ffc531;
+  --panel: #1d1922e0;
+  --dim: #cbc2cc;
   --hot-asphalt: #b32c0a;
   --cold-asphalt: #1f1d26;
   position: fixed;
   inset: 0;
   overflow: hidden;
+  color: #fffaf0;
   background: linear-gradient(var(--zenith), var(--horizon) 58%);
 }
 
 .scene { position: absolute; inset: 0; width: 100%; height: 100%; user-select: none }
+
+.overlay {
+  position: absolute;
+  inset: 0;
+  display: flex;
+  flex-direction: column;
+  align-items: center;
+  gap: 0.6rem;
+  padding: clamp(0.4rem, 2vmin, 1rem);
+  user-select: none;
+}
 
 /* Each course has its own time of day, from morning to midnight. */
 .course-creek {

@@ -1,6 +1,7 @@
 // Pave Out, Ride Back. The rules are in rules/, the picture is in scene/, and game.stet joins them.
 import ./game
 import ./input
+import ./panels/dashboard { Dashboard }
 import ./scene/scene { Scene }
 
 fn key_down(event: KeyEvent) {
@@ -17,5 +18,6 @@ view Page() {
     on.keyup={input.release(:key(event.code))}
   >
     <Scene run={game.run} staging={game.staging} tilt={game.tilt}/>
+    <div class="overlay"><Dashboard run={game.run}/></div>
   </main>
 }

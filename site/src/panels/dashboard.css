@@ -1,0 +1,31 @@
+.dashboard {
+  display: grid;
+  grid-template-columns: 8.5rem minmax(0, 1fr) 6.5rem;
+  gap: 1.5rem;
+  width: min(100%, 56rem);
+  padding: 0.6rem 1.1rem;
+  border-radius: 1rem;
+  background: var(--panel);
+}
+
+.gauge { display: grid; align-content: space-between; font-variant-numeric: tabular-nums }
+.clock { text-align: end }
+small { color: var(--dim); font-size: 0.78rem; font-weight: 500; white-space: nowrap }
+strong { font-size: 1.6rem; line-height: 1.15 }
+.level { height: 5px; margin-block: 2px; border-radius: 3px; background: #ffffff26 }
+.level div { height: 100%; border-radius: inherit; background: var(--yellow) }
+.low strong { color: #ff8a66 }
+.low .level div { background: #ff8a66 }
+.route { display: grid; align-content: space-between }
+h1 { margin: 0; font-size: 0.85rem; text-align: center }
+
+@media (width < 600px) {
+  .dashboard { grid-template-columns: 1fr 1fr; gap: 0.2rem 2rem }
+  .route { grid-area: 2 / span 2 }
+}
+
+@media (height < 500px) {
+  .dashboard { padding-block: 0.25rem }
+  strong { font-size: 1.1rem }
+  #laid, #speed { display: none }
+}
