@@ -2,6 +2,8 @@
 import ./game
 import ./input
 import ./panels/dashboard { Dashboard }
+import ./panels/deck { Deck }
+import ./panels/prompts { Callout, Coach }
 import ./scene/scene { Scene }
 
 fn key_down(event: KeyEvent) {
@@ -18,6 +20,11 @@ view Page() {
     on.keyup={input.release(:key(event.code))}
   >
     <Scene run={game.run} staging={game.staging} tilt={game.tilt}/>
-    <div class="overlay"><Dashboard run={game.run}/></div>
+    <div class="overlay">
+      <Dashboard run={game.run}/>
+      <Callout/>
+      <Coach/>
+      <Deck/>
+    </div>
   </main>
 }

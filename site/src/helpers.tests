@@ -10,6 +10,8 @@ pub fn hold(tab: BrowserTab, key: Str, time: Duration) {
   tab.key_up(key)
 }
 
+pub fn read(tab: BrowserTab, id: Str) -> Text { tab.texts(css("#{id}")).join("") }
+
 pub fn number(text: Str) -> F64 { text.to_float() else panic("{text} isn't a number") }
 
 // A point of the picture, in mils, with y pointing up.

@@ -1,11 +1,9 @@
-import test_tabs { BrowserTab, css, wait }
+import test_tabs { css, wait }
 import ../helpers {
-  attribute, drawn_asphalt, hold, hurry_to_the_end, number, open_creek, position, spot,
+  attribute, drawn_asphalt, hold, hurry_to_the_end, number, open_creek, position, read, spot,
 }
 
 with test_tabs
-
-fn read(tab: BrowserTab, id: Str) -> Text { tab.texts(css("#{id}")).join("") }
 
 test "the hopper starts full, and the clock at zero" {
   tab = open_creek()

@@ -52,7 +52,7 @@ view Home() {
     <rect width="48" height="48" fill="#fff8ea"/>
     <path d="M0,0h24v48h24v-24h-48z" fill="#23202a"/>
   </pattern>
-  <g transform="translate(-1050,0)">
+  <g transform="translate(-860,0)">
     <path class="chimney" d="M110,-380 v-110 h56 v140z"/>
     <path class="wall" d="M0,10 V-300 L350,-440 L700,-300 V10z"/>
     <path class="roof" d="M-40,-284 L350,-440 L740,-284"/>

@@ -13,7 +13,7 @@ path { stroke-linecap: round; stroke-linejoin: round }
 .exhaust { stroke: #2a2230; stroke-width: 13 }
 .canopy-posts { stroke: #2a2230; stroke-width: 6 }
 .driver { fill: none; stroke: #ef5d2b; stroke-width: 26 }
-.face { fill: #e9b48c }
+.face { fill: #a9683f }
 .hard-hat { fill: #fffaf0 }
 .beacon { fill: #ff7a2f }
 .track { fill: #4a4352; stroke: #1d1922; stroke-width: 9 }

@@ -1,0 +1,38 @@
+.callout { flex: 1; min-height: 0; padding-top: max(14vh - 3rem, 0rem) }
+.callout button { height: auto; padding: 0.8rem 1.6rem; border-radius: 1rem; font-size: 1.25rem }
+
+.countdown {
+  margin: 0;
+  font-size: min(7rem, 20vh);
+  font-style: italic;
+  font-weight: 900;
+  line-height: 1;
+  text-shadow: 0 5px 0 #1d1922;
+}
+
+.coach {
+  display: flex;
+  align-items: center;
+  gap: 0.6rem;
+  margin: 0;
+  padding: 0.45rem 1rem;
+  border-radius: 1rem;
+  background: #fffaf0;
+  color: #1d1922;
+  font-weight: 600;
+  line-height: 1.25;
+}
+
+.coach :global(svg) { flex: none; color: #b36b00 }
+
+@media (width < 600px), (height < 500px) {
+  .coach { padding-block: 0.25rem; font-size: 0.82rem }
+}
+
+@media (prefers-reduced-motion: no-preference) {
+  .countdown { animation: land 0.25s ease-out }
+}
+
+@keyframes land {
+  from { scale: 1.6; opacity: 0 }
+}

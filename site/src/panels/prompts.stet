@@ -1,0 +1,30 @@
+// What the game says while it's being played.
+import icons { Icon }
+import ../game
+import ../rules/advice { advice }
+import ../rules/run { turnaround }
+
+const beats = 3
+
+// This fills the sky between the dashboard and the deck.
+pub view Callout() {
+  live time = game.run.ride_time()
+
+  <div class="callout">
+    if game.phase == :ready {
+      <button class="primary" autofocus on.click={game.set_off()}>
+        "Start paving"
+        <Icon name={icons.arrow_right}/>
+      </button>
+    } else if not game.is_paving and @time < 600 {
+      beat = (-@time).ceil_div(turnaround / beats)
+      <p class="countdown" key={beat}>
+        if beat > 0 { "{beat}" } else { "Go!" }
+      </p>
+    }
+  </div>
+}
+
+pub view Coach() {
+  <p class="coach"><Icon name={icons.hard_hat}/><span>{advice(game.run).words}</span></p>
+}

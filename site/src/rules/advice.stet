@@ -1,0 +1,58 @@
+// What the foreman would say to the player just now.
+import ./bike { full_cover }
+import ./course { Gap }
+import ./road { Road }
+import ./run { Run }
+import ./units { station_x }
+
+pub table Advice | words: Str {
+  steady         | "Keep the dots just above the ground. The plate takes a few yards to answer."
+  thin           | "Too thin. Bare dirt is slow to ride, so tilt up a notch."
+  thick          | "That's deep. It's fine in a hollow, but every ton you keep is 10 points."
+  gap            | "Gap ahead. Tilt well up as the plate nears the blue line."
+  climb          | "Nothing is laid over a gap, so climbing here is free."
+  descend        | "Now tilt down, along the blue ramp. It's your takeoff on the way home."
+  level          | "Level off before the plate meets the ground."
+  empty          | "The hopper is empty. Hurry on to the end."
+  throttle       | "Hold the throttle to go. Hot asphalt is soft, and your wheels will sink."
+  jump           | "Jump ahead. Keep your speed up, and lean to land on your wheels."
+  home           | "Ride for the flag."
+}
+
+// A mat that's deeper than this many mils is worth a word.
+const thick_mat = 400
+
+pub fn advice(run: Run) -> Advice {
+  ride = run.ride else return paving_advice(run.paver.road, run.course.gaps())
+  x = ride.bike.position.x
+  if not ride.has_set_off { return :throttle }
+  if run.course.gaps().any(gap => F64(gap.near) < x < F64(gap.far + 30)) { :jump } else { :home }
+}
+
+fn paving_advice(road: Road, gaps: [Gap]) -> Advice {
+  if road.hopper == 0 { return :empty }
+  x = station_x(road.patches.size)
+  if gaps.first_where(gap => F64(gap.near - 14) < x < F64(gap.far + 8)) is some(gap) {
+    return gap_advice(gap, x)
+  }
+
+  // Judging by the last few yards stops the advice from changing at every stone.
+  recent = road.patches[max(road.patches.size - 8, 0)..]
+  if recent.is_empty() { return :steady }
+  depth = recent.sum(patch => patch.depth) / recent.size
+  if depth < full_cover * 3 / 4 { :thin } else if depth > thick_mat { :thick } else { :steady }
+}
+
+fn gap_advice(gap: Gap, x: F64) -> Advice {
+  // The plate is slow to turn over, so the time to tilt down is well before the far lip.
+  turn = F64(gap.far) - 5.0
+  if x <= F64(gap.near) {
+    :gap
+  } else if x < turn {
+    :climb
+  } else if x < F64(gap.far + 2) {
+    :descend
+  } else {
+    :level
+  }
+}

@@ -1,0 +1,15 @@
+import ./paver { Move }
+import ./plate { Tilt }
+
+fn after(stations: Size, tilt: Tilt) -> Advice {
+  advice(Run(:creek, List.filled(stations, Move { tilt })))
+}
+
+test "he talks the player through the gap from 63 to 70 yards" {
+  expect [0, 20, 100, 128, 134, 148, 170].map(stations => after(stations, 0))
+    == [:steady, :steady, :gap, :climb, :descend, :level, :steady]
+}
+
+test "he notices a mat that's too thin or too deep, and an empty hopper" {
+  expect after(30, -2) == :thin and after(30, 2) == :thick and after(110, 8) == :empty
+}
