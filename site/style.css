@@ -53,3 +53,16 @@ main {
   --zenith: #0c1233; --horizon: #6577b4; --mesa: #48548f; --earth: #33345e; --sand: #a7acd6;
   --cactus: #263457; --sun: #eef1ff; --sun-place: 560px -680px; --cloud: #6473b0; --starlight: 0.9;
 }
+
+.medal {
+  padding: 0.15rem 0.7rem;
+  border-radius: 1rem;
+  color: #1d1922;
+  font-size: 0.9rem;
+  font-style: normal;
+  font-weight: 800;
+}
+
+.bronze { background: #e09a63 }
+.silver { background: #d5dae3 }
+.gold { background: var(--yellow) }

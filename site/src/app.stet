@@ -1,30 +1,47 @@
 // Pave Out, Ride Back. The rules are in rules/, the picture is in scene/, and game.stet joins them.
+import icons { Icon }
+import ./commands
 import ./game
 import ./input
 import ./panels/dashboard { Dashboard }
 import ./panels/deck { Deck }
+import ./panels/menus { PauseMenu, Result }
 import ./panels/prompts { Callout, Coach }
 import ./scene/scene { Scene }
 
 fn key_down(event: KeyEvent) {
   if event.ctrl or event.meta or event.alt { return }
-  direction = input.direction_of(event.code) else return
+  direction = input.direction_of(event.code) else {
+    commands.hear(event)
+    return
+  }
+
   event.prevent_default()
-  if not event.repeat { game.press(:key(event.code), direction) }
+
+  // A repeat isn't a new press, but it does show that a key was held right through a menu.
+  holder = input.Holder.key(event.code)
+  if event.repeat { input.hold(holder, direction) } else { game.press(holder, direction) }
 }
 
 view Page() {
   <main
     class="dark course-{game.run.course.name}"
     on.keydown={key_down(event)}
+    on.keydown.escape.prevent={game.pause()}
     on.keyup={input.release(:key(event.code))}
   >
     <Scene run={game.run} staging={game.staging} tilt={game.tilt}/>
     <div class="overlay">
-      <Dashboard run={game.run}/>
+      <Dashboard run={game.run}>
+        <button class="ghost icon" aria-label="Pause" on.click={game.pause()}>
+          <Icon name={icons.pause}/>
+        </button>
+      </Dashboard>
       <Callout/>
       <Coach/>
       <Deck/>
     </div>
+    if game.is_paused { <PauseMenu/> }
+    if game.phase == :over and game.run.outcome() is some(outcome) { <Result outcome={outcome}/> }
   </main>
 }

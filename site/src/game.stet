@@ -1,18 +1,23 @@
 // The game in progress, and the loop that moves it on.
 import ./input { Direction, Holder, is_held }
 import ./rules/bike { Controls, Lean }
+import ./rules/course { Course }
 import ./rules/paver { Move }
 import ./rules/plate { Tilt, max_tilt }
 import ./rules/run { Run, tick_time }
 import ./scene/staging { Staging }
 
-// In the phase `ready`, the paver waits for the player to set off.
-pub type Phase = ready | playing
+// In the phase `ready`, the paver waits for the player to set off. In `over`, the result is up.
+pub type Phase = ready | playing | over
 
 // A frame that takes longer than this many ms slows the game down, and doesn't skip any of it.
 const longest_frame = 100.0
 
+// The picture plays on for this long after a ride ends.
+const wind_down = 1500ms
+
 pub var phase = Phase.ready
+pub var is_paused = false
 pub var run = Run(:creek)
 pub var tilt: Tilt = 0
 pub var staging = Staging.of(@run)
@@ -32,7 +37,42 @@ table lean_for(left: Bool, right: Bool) -> Lean {
   _     | _     => :upright
 }
 
+pub fn begin(course: Course) {
+  @run = Run(course)
+  @tilt = 0
+  cut_to(:ready)
+}
+
 pub fn set_off() { @phase = :playing }
+
+pub fn ride_again() {
+  if @is_paving { return }
+  @run.start_ride()
+  cut_to(:playing)
+}
+
+fn cut_to(next: Phase) {
+  finish.stop()
+  @phase = next
+  @is_paused = false
+  @staging = Staging.of(@run)
+}
+
+// A key may come up while a menu is open, so the menus let go of them all.
+pub fn pause() {
+  input.release_all()
+  if @run.outcome() is none { @is_paused = true }
+}
+
+pub fn resume() { @is_paused = false }
+
+action finish() {
+  restart if running
+
+  await sleep(wind_down)
+  input.release_all()
+  @phase = :over
+}
 
 pub fn set_tilt(notch: Int) { @tilt = notch.clamp(-max_tilt, max_tilt) }
 
@@ -60,8 +100,14 @@ action move_lever(direction: Direction, notches: Int) {
   }
 }
 
+fn tick() {
+  if @run.outcome() is not none { return }
+  @run.tick(Move { tilt: @tilt, is_hurrying: is_held(:right) }, @controls)
+  if @run.outcome() is not none { finish() }
+}
+
 task play {
-  run while @phase == :playing
+  run while @phase == :playing and not @is_paused
 
   var last_frame = await Window.next_frame(), spare = 0.0
   loop {
@@ -71,17 +117,17 @@ task play {
     spare += elapsed
     while spare >= F64(tick_time) {
       spare -= F64(tick_time)
-      @run.tick(Move { tilt: @tilt, is_hurrying: is_held(:right) }, @controls)
+      tick()
     }
 
     @staging.follow(@run, @controls, elapsed / 1000.0, spare / 1000.0)
   }
 }
 
-// A key that's let go while another window has the focus is never reported.
+// The game doesn't go on behind the player's back.
 task notice_leaving {
   loop {
-    await Window.wait_for(["blur"])
-    input.release_all()
+    await Window.wait_for(["blur", "visibilitychange"])
+    if @phase == :playing { pause() } else { input.release_all() }
   }
 }

@@ -57,3 +57,24 @@ pub fn hurry_to_the_end(tab: BrowserTab) {
   expect becomes_true(20s, () => tab.count(css(".bike")) == 1)
   tab.key_up("right")
 }
+
+// Paves Dry Creek as the foreman advises: up at the blue line, down over the gap, and then level.
+pub fn pave_with_a_ramp(tab: BrowserTab) {
+  tab.set_frame_rate(10)
+  for (x, notch) in [(60_000, 8), (65_000, -5), (72_000, 0)] {
+    tab.key_down("right")
+    expect becomes_true(10s, () => position(tab, ".plate").x >= x - 3000)
+    tab.key_up("right")
+    expect becomes_true(10s, () => position(tab, ".plate").x >= x)
+    tab.type("Tilt lever", "{notch}")
+  }
+
+  hurry_to_the_end(tab)
+}
+
+// Holds the throttle until the result is up.
+pub fn ride_flat_out(tab: BrowserTab) {
+  tab.key_down("up")
+  expect becomes_true(30s, () => tab.count(css("dialog")) == 1)
+  tab.key_up("up")
+}

@@ -1,8 +1,8 @@
 .dashboard {
   display: grid;
-  grid-template-columns: 8.5rem minmax(0, 1fr) 6.5rem;
-  gap: 1.5rem;
-  width: min(100%, 56rem);
+  grid-template-columns: 8.5rem minmax(0, 1fr) 6.5rem auto;
+  gap: 1.2rem;
+  width: min(100%, 60rem);
   padding: 0.6rem 1.1rem;
   border-radius: 1rem;
   background: var(--panel);
@@ -17,15 +17,18 @@ strong { font-size: 1.6rem; line-height: 1.15 }
 .low strong { color: #ff8a66 }
 .low .level div { background: #ff8a66 }
 .route { display: grid; align-content: space-between }
+.buttons { display: grid; align-content: center; margin-inline: -0.4rem }
 h1 { margin: 0; font-size: 0.85rem; text-align: center }
 
 @media (width < 600px) {
-  .dashboard { grid-template-columns: 1fr 1fr; gap: 0.2rem 2rem }
+  .dashboard { grid-template-columns: 1fr 1fr auto; gap: 0.2rem 1rem }
+  .buttons { grid-area: 1 / 3 / span 2 }
   .route { grid-area: 2 / span 2 }
 }
 
 @media (height < 500px) {
   .dashboard { padding-block: 0.25rem }
+  .buttons { grid-auto-flow: column }
   strong { font-size: 1.1rem }
   #laid, #speed { display: none }
 }

@@ -4,7 +4,8 @@ import ../rules/road { Road }
 import ../rules/run { Run }
 import ./route_map { RouteMap }
 
-pub view Dashboard(run: Run) {
+// `children` are the buttons at its end.
+pub view Dashboard(run: Run, children: view()) {
   <header class="dashboard">
     <Hopper road={run.paver.road}/>
     <div class="route">
@@ -18,6 +19,7 @@ pub view Dashboard(run: Run) {
         "{figures.miles_per_hour(run.ride?.bike.velocity.length() else 0.0)} mph"
       </small>
     </div>
+    <div class="buttons">children()</div>
   </header>
 }
 

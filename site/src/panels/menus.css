@@ -1,0 +1,32 @@
+.menu {
+  width: min(25rem, 100vw - 1.5rem);
+  border: 0;
+  border-radius: 1.2rem;
+  background: #1d1922;
+  color: #fffaf0;
+}
+
+.menu::backdrop { background: #1d192255; backdrop-filter: none }
+
+h2 {
+  display: flex;
+  align-items: center;
+  justify-content: space-between;
+  margin: 0;
+  font-size: 1.8rem;
+  font-style: italic;
+  font-weight: 900;
+}
+
+p { margin: 0; color: var(--dim) }
+.receipt { display: grid; gap: 0.6rem; margin: 0 }
+.receipt div { display: flex; align-items: baseline; justify-content: space-between; gap: 1rem }
+dt { color: inherit; font-size: 1rem }
+dt small { display: block; color: var(--dim) }
+dd { margin: 0; font-size: 1.15rem; font-weight: 700; font-variant-numeric: tabular-nums }
+.total { padding-top: 0.4rem; border-top: 2px dashed #ffffff38 }
+.total dt { font-weight: 700 }
+.total dd { color: var(--yellow); font-size: 2.2rem; line-height: 1.1 }
+.choices { display: grid; grid-template-columns: 1fr 1fr; gap: 0.5rem }
+.choices button { min-height: 2.6rem }
+.choices .primary { grid-column: span 2 }

@@ -1,0 +1,88 @@
+// The dialogs that stop the game: the pause menu, and the result of a ride.
+import widgets/dialog { AlertDialog, Dialog }
+import widgets/shortcuts
+import ../commands { Request }
+import ../game
+import ../rules/bike { Crash }
+import ../rules/figures
+import ../rules/medal { Medal, points_needed }
+import ../rules/run { Outcome }
+import ../rules/score { Score }
+
+table headline(crash: Crash) -> Str {
+  :fell    => "Into the ravine"
+  :slammed => "Hit too hard"
+  :flipped => "Landed on your head"
+}
+
+table remedy(crash: Crash) -> Str {
+  :fell    => "You need more speed, or a ramp on the far side of the gap."
+  :slammed => "If you came up short, build a taller ramp, or lay a smoother run up to it."
+  :flipped => "Lean in the air, so that both wheels meet the road together."
+}
+
+pub view PauseMenu() {
+  <Dialog
+    class="menu"
+    aria-label="Paused"
+    on.close={game.resume()}
+    on.keydown={commands.hear(event)}
+  >
+    <h2>"Paused"</h2>
+    <p>"The clock has stopped, and so has the cooling."</p>
+    <div class="choices">
+      <button class="primary" autofocus on.click={game.resume()}>"Go on"</button>
+      <Choice request={:ride_again}/>
+      <Choice request={:pave_again}/>
+    </div>
+  </Dialog>
+}
+
+pub view Result(outcome: Outcome) {
+  <AlertDialog class="menu" aria-label="Result" on.close={} on.keydown={commands.hear(event)}>
+    match outcome {
+      :home(score) => <Receipt score={score}/>
+      :crashed(crash) => {
+        <h2>{headline(crash)}</h2>
+        <p>{remedy(crash)}</p>
+      }
+    }
+    <div class="choices">
+      <Choice request={:ride_again}/>
+      <Choice request={:pave_again}/>
+    </div>
+  </AlertDialog>
+}
+
+view Receipt(score: Score) {
+  live course = game.run.course
+  live medal = Medal.won(@course, score.total())
+
+  <h2>"Home!" <span class="medal {@medal.name}">{@medal.title}</span></h2>
+  <dl class="receipt">
+    <div>
+      <dt>
+        "Rode home in {figures.seconds(score.time)} s" <small>"100 points a second under 30"</small>
+      </dt>
+      <dd>{score.time_points().with_commas()}</dd>
+    </div>
+    <div>
+      <dt>"Kept {figures.tons(score.leftover)} tons" <small>"10 points a ton"</small></dt>
+      <dd>{score.asphalt_points().with_commas()}</dd>
+    </div>
+    <div class="total"><dt>"Score"</dt><dd>{score.total().with_commas()}</dd></div>
+  </dl>
+  if @medal.next() is some(next) {
+    <p id="next-medal">"{next.title} is at {points_needed(@course, next).with_commas()}."</p>
+  }
+}
+
+// A button for a command, if that can be given now.
+view Choice(request: Request) {
+  command = commands.available.first_where(command => command.id == request) else return
+
+  <button aria-label={command.label} on.click={commands.carry_out(request)}>
+    {command.label}
+    <shortcuts.KeyCaps keys={command.keys}/>
+  </button>
+}

@@ -1,0 +1,88 @@
+import test_tabs { becomes_true, css, wait }
+import ../helpers {
+  attribute, drawn_asphalt, hold, hurry_to_the_end, number, open_creek, pave_with_a_ramp, position,
+  read, ride_flat_out,
+}
+
+with test_tabs
+
+test "a road with a ramp gets the bike home, and the score is its time and its hopper" {
+  tab = open_creek()
+  pave_with_a_ramp(tab)
+  tenths = (90_000 - drawn_asphalt(tab).sum(column => column.depth)) / 200
+  ride_flat_out(tab)
+
+  time = read(tab, "time").cut(' ').0
+  time_points = 3000 - (number(time) * 100.0).round().to_int_clamped()
+  expect tab.texts(css(".receipt dt")) == [
+    "Rode home in {time} s 100 points a second under 30",
+    "Kept {tenths / 10}.{tenths % 10} tons 10 points a ton",
+    "Score",
+  ]
+  expect tab.texts(css(".receipt dd"))
+    == [time_points, tenths, time_points + tenths].map(points => points.with_commas())
+  expect 2200 <= time_points + tenths < 2400
+  expect tab.texts(css("dialog .medal")) == ["Silver"]
+    and read(tab, "next-medal") == "Gold is at 2,400."
+}
+
+test "a level road ends in a crash, and can be ridden again just as it was" {
+  tab = open_creek()
+  hurry_to_the_end(tab)
+  tab.press("r")
+  (laid, heat) = (drawn_asphalt(tab), attribute(tab, "#heat > :nth-child(20)", "style"))
+  ride_flat_out(tab)
+  expect tab.is_visible("Hit too hard") and tab.count(css(".receipt")) == 0
+  expect attribute(tab, "#heat > :nth-child(20)", "style") != heat
+
+  tab.press("r")
+  expect tab.count(css("dialog")) == 0 and read(tab, "time") == "0.00 s"
+  expect (position(tab, ".bike").x - 118_000).abs() < 50
+  expect drawn_asphalt(tab) == laid and attribute(tab, "#heat > :nth-child(20)", "style") == heat
+}
+
+test "trying again just after a crash doesn't bring its result up later" {
+  tab = open_creek()
+  hurry_to_the_end(tab)
+  tab.key_down("up")
+  expect becomes_true(20s, () => position(tab, ".bike").x < 66_000)
+  wait(700ms)
+  tab.press("r")
+  wait(4s)
+  expect tab.count(css("dialog")) == 0 and read(tab, "time").starts_with("1.")
+}
+
+test "paving again empties the road, fills the hopper and levels the lever" {
+  tab = open_creek()
+  tab.press("up")
+  hold(tab, "right", 1s)
+  tab.click("Pause")
+  expect not tab.is_visible("Ride again")
+  tab.click("Pave again")
+  wait(1s)
+  expect drawn_asphalt(tab).is_empty() and tab.is_visible("Start paving")
+  expect read(tab, "hopper") == "45.0 tons" and read(tab, "tilt") == "Level"
+}
+
+test "a pause stops the paver and the cooling, and lets go of the keys" {
+  key = each("p", "escape")
+  tab = open_creek()
+  tab.key_down("right")
+  wait(1s)
+  tab.press(key)
+  before = (drawn_asphalt(tab), attribute(tab, "#heat > :first-child", "style"))
+  wait(10s)
+  expect (drawn_asphalt(tab), attribute(tab, "#heat > :first-child", "style")) == before
+  tab.press(key)
+  wait(1s)
+  expect 8 <= drawn_asphalt(tab).size - before.0.size <= 10
+}
+
+test "leaving the tab pauses the game" {
+  tab = open_creek()
+  tab.click("Start paving")
+  wait(500ms)
+  tab.hide()
+  tab.show()
+  expect tab.is_visible("Go on")
+}
