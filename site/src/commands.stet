@@ -3,7 +3,7 @@
 import widgets/shortcuts { Command }
 import ./game
 
-pub type Request = pause | ride_again | pave_again
+pub type Request = pause | ride_again | back_up | pave_again
 
 pub live available = available_now()
 
@@ -19,6 +19,10 @@ fn available_now() -> List<Command<Request>> {
     list.push(Command { id: :ride_again, label: "Ride again", keys: "r" })
   }
 
+  if game.run.checkpoint() is not none and game.run.outcome() is not some(:home(_)) {
+    list.push(Command { id: :back_up, label: "Redo this gap", keys: "g" })
+  }
+
   list.push(Command { id: :pave_again, label: "Pave again", keys: "n" })
   list
 }
@@ -27,6 +31,7 @@ pub fn carry_out(request: Request) {
   match request {
     :pause => if game.is_paused { game.resume() } else { game.pause() }
     :ride_again => game.ride_again()
+    :back_up => game.back_up()
     :pave_again => game.begin(game.run.course)
   }
 }

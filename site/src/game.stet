@@ -43,6 +43,14 @@ pub fn begin(course: Course) {
   cut_to(:ready)
 }
 
+// The paver goes back to before the latest gap, and waits there with the lever as it was.
+pub fn back_up() {
+  station = @run.checkpoint() else return
+  @run = @run.rewound(station)
+  @tilt = @run.paver.moves.last()?.tilt else 0
+  cut_to(:ready)
+}
+
 pub fn set_off() { @phase = :playing }
 
 pub fn ride_again() {

@@ -33,6 +33,7 @@ pub view PauseMenu() {
     <div class="choices">
       <button class="primary" autofocus on.click={game.resume()}>"Go on"</button>
       <Choice request={:ride_again}/>
+      <Choice request={:back_up}/>
       <Choice request={:pave_again}/>
     </div>
   </Dialog>
@@ -49,6 +50,7 @@ pub view Result(outcome: Outcome) {
     }
     <div class="choices">
       <Choice request={:ride_again}/>
+      <Choice request={:back_up}/>
       <Choice request={:pave_again}/>
     </div>
   </AlertDialog>

@@ -86,3 +86,18 @@ test "leaving the tab pauses the game" {
   tab.show()
   expect tab.is_visible("Go on")
 }
+
+test "after a crash, the gap can be paved again without losing the road before it" {
+  tab = open_creek()
+  hurry_to_the_end(tab)
+  kept = drawn_asphalt(tab)[..94]
+  ride_flat_out(tab)
+  tab.click("Redo this gap")
+  expect drawn_asphalt(tab) == kept and tab.count(css(".bike")) == 0
+  tenths = (90_000 - kept.sum(column => column.depth)) / 200
+  expect read(tab, "hopper") == "{tenths / 10}.{tenths % 10} tons"
+
+  pave_with_a_ramp(tab)
+  ride_flat_out(tab)
+  expect tab.count(css(".receipt")) == 1 and not tab.is_visible("Redo this gap")
+}

@@ -3,6 +3,7 @@ import ./bike { Bike, Controls, Crash }
 import ./course { Course }
 import ./paver { Move, Paver }
 import ./score { Score }
+import ./units { station_before, stations_per_yard }
 
 // A run moves on by this many milliseconds at a time, whatever the screen's frame rate is.
 pub const tick_time = 5
@@ -12,6 +13,9 @@ pub const turnaround = 2400
 
 // The bike starts this many yards from the far end.
 const start_margin = 2.0
+
+// Paving can be taken up again from this many yards before a gap.
+const checkpoint_lead = 16
 
 pub type Outcome = home(Score) | crashed(Crash)
 
@@ -101,4 +105,22 @@ pub fn Run.start_ride(edit self) {
 fn Run.start_line(self) -> Ride {
   x = F64(@course.yards) - start_margin
   Ride { bike: Bike.parked(@paver.road, x, @now) }
+}
+
+// The latest station that it would help to pave again from, if there is one but the start.
+pub fn Run.checkpoint(self) -> Size? {
+  trouble = match @ride {
+    none => @paver.road.patches.size - 1
+    // A bad landing can end in a crash well past the gap.
+    some(ride) => station_before(ride.bike.position.x + 10.0)
+  }
+
+  stations =
+    @course.gaps().filter_map(gap => Size.of((gap.near - checkpoint_lead) * stations_per_yard))
+  stations.last_where(station => station <= trouble)
+}
+
+// The run as it was when the paver had laid this many stations, with the rest back in the hopper.
+pub fn Run.rewound(self, stations: Size) -> Run {
+  Run(@course, @paver.moves[..min(stations, @paver.moves.size)])
 }

@@ -75,3 +75,19 @@ test "any road can be ridden any way, and the bike stays in the world" (
     expect ride.bike.velocity.length() < 40.0 and -7.0 < ride.bike.position.y < 30.0
   }
 }
+
+test "a rewound run is just as it was at the time" (moves: List<Move>, later: List<Move>) {
+  expect Run(:mesa, moves + later).rewound(moves.size) == Run(:mesa, moves)
+}
+
+test "the checkpoint is 16 yards before the last gap that the paver came near" {
+  checkpoints =
+    [0, 64, 65, 184, 185, 321].map(n => Run(:potholes, List.filled(n, Move {})).checkpoint())
+  expect checkpoints == [none, none, 64, 64, 184, 184]
+}
+
+test "after a crash, the checkpoint is before the gap that caused it" {
+  var run = Run(:potholes, List.filled(321, Move {}))
+  play(edit run, 20_000, controls: throttle)
+  expect run.checkpoint() == 184
+}
