@@ -7,10 +7,11 @@ import ./panels/dashboard { Dashboard }
 import ./panels/deck { Deck }
 import ./panels/menus { PauseMenu, Result }
 import ./panels/prompts { Callout, Coach }
+import ./panels/title { Title }
 import ./scene/scene { Scene }
 
 fn key_down(event: KeyEvent) {
-  if event.ctrl or event.meta or event.alt { return }
+  if event.ctrl or event.meta or event.alt or game.phase == :title { return }
   direction = input.direction_of(event.code) else {
     commands.hear(event)
     return
@@ -32,16 +33,20 @@ view Page() {
   >
     <Scene run={game.run} staging={game.staging} tilt={game.tilt}/>
     <div class="overlay">
-      <Dashboard run={game.run}>
-        <button class="ghost icon" aria-label="Pause" on.click={game.pause()}>
-          <Icon name={icons.pause}/>
-        </button>
-      </Dashboard>
-      <Callout/>
-      <Coach/>
-      <Deck/>
+      if game.phase == :title { <Title/> } else { <Instruments/> }
     </div>
     if game.is_paused { <PauseMenu/> }
     if game.phase == :over and game.run.outcome() is some(outcome) { <Result outcome={outcome}/> }
   </main>
+}
+
+view Instruments() {
+  <Dashboard run={game.run}>
+    <button class="ghost icon" aria-label="Pause" on.click={game.pause()}>
+      <Icon name={icons.pause}/>
+    </button>
+  </Dashboard>
+  <Callout/>
+  <Coach/>
+  <Deck/>
 }

@@ -3,7 +3,7 @@
 import widgets/shortcuts { Command }
 import ./game
 
-pub type Request = pause | ride_again | back_up | pave_again
+pub type Request = pause | ride_again | back_up | pave_again | courses
 
 pub live available = available_now()
 
@@ -24,6 +24,7 @@ fn available_now() -> List<Command<Request>> {
   }
 
   list.push(Command { id: :pave_again, label: "Pave again", keys: "n" })
+  list.push(Command { id: :courses, label: "All courses", keys: "c" })
   list
 }
 
@@ -32,6 +33,7 @@ pub fn carry_out(request: Request) {
     :pause => if game.is_paused { game.resume() } else { game.pause() }
     :ride_again => game.ride_again()
     :back_up => game.back_up()
+    :courses => game.show_title(game.run.course)
     :pave_again => game.begin(game.run.course)
   }
 }

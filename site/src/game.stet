@@ -1,14 +1,18 @@
 // The game in progress, and the loop that moves it on.
+import storage
+import ./demo { Demo }
 import ./input { Direction, Holder, is_held }
 import ./rules/bike { Controls, Lean }
 import ./rules/course { Course }
+import ./rules/foreman
 import ./rules/paver { Move }
 import ./rules/plate { Tilt, max_tilt }
+import ./rules/records { Records }
 import ./rules/run { Run, tick_time }
 import ./scene/staging { Staging }
 
 // In the phase `ready`, the paver waits for the player to set off. In `over`, the result is up.
-pub type Phase = ready | playing | over
+pub type Phase = title | ready | playing | over
 
 // A frame that takes longer than this many ms slows the game down, and doesn't skip any of it.
 const longest_frame = 100.0
@@ -16,15 +20,27 @@ const longest_frame = 100.0
 // The picture plays on for this long after a ride ends.
 const wind_down = 1500ms
 
-pub var phase = Phase.ready
+pub var phase = Phase.title
 pub var is_paused = false
-pub var run = Run(:creek)
+var demo = Demo(:creek)
+pub var run = @demo.opening(:creek)
 pub var tilt: Tilt = 0
 pub var staging = Staging.of(@run)
 
+var prefers_stillness = Window.matches_media("(prefers-reduced-motion: reduce)")
+
+pub live records = storage.slot("records", Records {})
+pub var is_new_best = false
+
 pub live is_paving = @run.ride is none
 
-live controls = Controls {
+live is_moving = if @phase == :title {
+  not @prefers_stillness
+} else {
+  @phase == :playing and not @is_paused
+}
+
+live held_controls = Controls {
   throttle: is_held(:up),
   brake: is_held(:down),
   lean: lean_for(is_held(:left), is_held(:right)),
@@ -35,6 +51,12 @@ table lean_for(left: Bool, right: Bool) -> Lean {
   true  | false => :forward
   false | true  => :back
   _     | _     => :upright
+}
+
+pub fn show_title(course: Course) {
+  @demo = Demo(course)
+  @run = @demo.opening(course)
+  cut_to(:title)
 }
 
 pub fn begin(course: Course) {
@@ -69,7 +91,7 @@ fn cut_to(next: Phase) {
 // A key may come up while a menu is open, so the menus let go of them all.
 pub fn pause() {
   input.release_all()
-  if @run.outcome() is none { @is_paused = true }
+  if @phase != :title and @run.outcome() is none { @is_paused = true }
 }
 
 pub fn resume() { @is_paused = false }
@@ -79,7 +101,7 @@ action finish() {
 
   await sleep(wind_down)
   input.release_all()
-  @phase = :over
+  if @phase == :title { show_title(@run.course.next() else :creek) } else { @phase = :over }
 }
 
 pub fn set_tilt(notch: Int) { @tilt = notch.clamp(-max_tilt, max_tilt) }
@@ -110,12 +132,23 @@ action move_lever(direction: Direction, notches: Int) {
 
 fn tick() {
   if @run.outcome() is not none { return }
-  @run.tick(Move { tilt: @tilt, is_hurrying: is_held(:right) }, @controls)
-  if @run.outcome() is not none { finish() }
+  if @phase == :title { @tilt = @demo.next_move(@run).tilt }
+  @run.tick(Move { tilt: @tilt, is_hurrying: is_held(:right) }, controls())
+  outcome = @run.outcome() else return
+  if outcome is :home(score) and @phase == :playing {
+    course = @run.course
+    @is_new_best = @records.change(it => it.enter(course, score))
+  }
+
+  finish()
+}
+
+fn controls() -> Controls {
+  if @phase == :title { foreman.controls(@run) } else { @held_controls }
 }
 
 task play {
-  run while @phase == :playing and not @is_paused
+  run while @is_moving
 
   var last_frame = await Window.next_frame(), spare = 0.0
   loop {
@@ -128,7 +161,7 @@ task play {
       tick()
     }
 
-    @staging.follow(@run, @controls, elapsed / 1000.0, spare / 1000.0)
+    @staging.follow(@run, controls(), elapsed / 1000.0, spare / 1000.0)
   }
 }
 

@@ -2,7 +2,11 @@
 import test_tabs { BrowserTab, becomes_true, css, open_tab, wait }
 
 // Dry Creek, with the paver waiting at home.
-pub fn open_creek() -> BrowserTab { open_tab("/") }
+pub fn open_creek() -> BrowserTab {
+  tab = open_tab("/")
+  tab.click("Dry Creek")
+  tab
+}
 
 pub fn hold(tab: BrowserTab, key: Str, time: Duration) {
   tab.key_down(key)

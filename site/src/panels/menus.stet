@@ -35,6 +35,7 @@ pub view PauseMenu() {
       <Choice request={:ride_again}/>
       <Choice request={:back_up}/>
       <Choice request={:pave_again}/>
+      <Choice request={:courses}/>
     </div>
   </Dialog>
 }
@@ -49,9 +50,13 @@ pub view Result(outcome: Outcome) {
       }
     }
     <div class="choices">
+      if outcome is :home(_) and game.run.course.next() is some(next) {
+        <button class="primary" on.click={game.begin(next)}>"Next: {next.title}"</button>
+      }
       <Choice request={:ride_again}/>
       <Choice request={:back_up}/>
       <Choice request={:pave_again}/>
+      <Choice request={:courses}/>
     </div>
   </AlertDialog>
 }
@@ -74,9 +79,16 @@ view Receipt(score: Score) {
     </div>
     <div class="total"><dt>"Score"</dt><dd>{score.total().with_commas()}</dd></div>
   </dl>
-  if @medal.next() is some(next) {
-    <p id="next-medal">"{next.title} is at {points_needed(@course, next).with_commas()}."</p>
-  }
+  <p id="standing">
+    if game.is_new_best {
+      "That’s your best yet."
+    } else if game.records.value.best_on(@course) is some(best) {
+      "Your best is {best.total().with_commas()}."
+    }
+    if @medal.next() is some(next) {
+      " {next.title} is at {points_needed(@course, next).with_commas()}."
+    }
+  </p>
 }
 
 // A button for a command, if that can be given now.

@@ -23,7 +23,7 @@ test "a road with a ramp gets the bike home, and the score is its time and its h
     == [time_points, tenths, time_points + tenths].map(points => points.with_commas())
   expect 2200 <= time_points + tenths < 2400
   expect tab.texts(css("dialog .medal")) == ["Silver"]
-    and read(tab, "next-medal") == "Gold is at 2,400."
+    and read(tab, "standing") == "That’s your best yet. Gold is at 2,400."
 }
 
 test "a level road ends in a crash, and can be ridden again just as it was" {

@@ -12,11 +12,11 @@ pub table Course | title: Str      | yards: Size | tons: Size | roughness: F64 {
 }
 
 pub table pitch(course: Course) -> Str {
-  :creek    => "One hollow, one gap, and plenty of asphalt."
-  :potholes => "There isn't enough to fill them all."
+  :creek    => "Two hollows, one gap, and plenty of asphalt."
+  :potholes => "Fill the small holes. Is the big one worth it?"
   :mesa     => "Climb on the way out, and fly on the way home."
   :badlands => "Three gaps, and the first ramp you ride is still hot."
-  :leap     => "The widest gap of all, and little to spare."
+  :leap     => "The widest gap of all, by moonlight."
 }
 
 // A gap's two lips, in yards from home. The ride home takes off from `far` and lands past `near`.

@@ -1,4 +1,5 @@
 // The score, which combines the riding time with the asphalt left over.
+import json { Json }
 
 // A ride earns a point for each hundredth of a second that it has in hand on this many ms.
 pub const time_allowed = 30_000
@@ -7,6 +8,7 @@ pub const time_allowed = 30_000
 const pounds_per_point = 200
 
 pub data Score { time: Size, leftover: Size }
+pub Score is Json
 
 pub fn Score.time_points(self) -> Int { max(time_allowed - @time, 0).ceil_div(10) }
 

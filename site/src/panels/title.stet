@@ -1,0 +1,44 @@
+// The first screen, where a course is chosen.
+import ../game
+import ../rules/course { Course, pitch }
+import ../rules/medal { Medal }
+
+pub view Title() {
+  <header>
+    <h1><span>"Pave out,"</span> " " <span>"ride back"</span></h1>
+    <p>
+      "Steer a paver’s slow, floating plate to fill the hollows and build your ramps. "
+      "Then race a motorcycle home on exactly the road you left behind."
+    </p>
+  </header>
+  <nav aria-label="Courses">
+    for course in Course.all { <CourseCard course={course}/> }
+  </nav>
+}
+
+view CourseCard(course: Course) {
+  live is_next =
+    Course.all.first_where(other => game.records.value.best_on(other) is none) == course
+
+  <button
+    class="plain course"
+    class.next={@is_next}
+    id="course-{course.name}"
+    aria-label={course.title}
+    autofocus={@is_next}
+    on.click={game.begin(course)}
+  >
+    <strong>{course.title}</strong>
+    <small>"{course.yards} yards · {course.tons} tons"</small>
+    <span class="pitch">{pitch(course)}</span>
+    <span class="standing">
+      if game.records.value.best_on(course) is some(best) {
+        medal = Medal.won(course, best.total())
+        <span class="medal {medal.name}">{medal.title}</span>
+        <b>{best.total().with_commas()}</b>
+      } else {
+        <b>"Play →"</b>
+      }
+    </span>
+  </button>
+}

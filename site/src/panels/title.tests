@@ -1,0 +1,70 @@
+import test_tabs { becomes_true, css, open_blank_tab, open_tab, wait }
+import ../helpers { drawn_asphalt, open_creek, pave_with_a_ramp, position, read, ride_flat_out }
+
+with test_tabs
+
+// These are worth 2,484 points on Dry Creek and 1,750 on Pothole Flats.
+const saved =
+  `{"best":{"creek":{"time":7900,"leftover":54943},"potholes":{"time":13000,"leftover":10000}}}`
+
+test "each course opens with its own land and load" {
+  (title, tons, ravines) = each(
+    ("Dry Creek", "45.0 tons", 1),
+    ("Pothole Flats", "60.0 tons", 2),
+    ("Mesa Steps", "65.0 tons", 2),
+    ("The Badlands", "70.0 tons", 3),
+    ("Midnight Leap", "70.0 tons", 3),
+  )
+  tab = open_tab("/")
+  tab.click(title)
+  expect tab.texts(css("h1")) == [title] and read(tab, "hopper") == tons
+  expect tab.count(css(".ravine")) == ravines and drawn_asphalt(tab).is_empty()
+}
+
+test "the foreman plays behind the title, heeds no keys and sets no record" {
+  tab = open_tab("/")
+  tab.set_frame_rate(10)
+  tab.press("n")
+  tab.press("escape")
+  expect becomes_true(30s, () => tab.count(css(".bike")) == 1 and position(tab, ".bike").x < 100)
+  expect becomes_true(5s, () => tab.count(css(".ravine")) == 2)
+  expect tab.count(css("dialog")) == 0 and tab.count(css(".medal")) == 0
+}
+
+test "the title stands still for someone who asks for less motion" {
+  tab = open_blank_tab()
+  tab.set_reduced_motion(true)
+  tab.visit("/")
+  before = position(tab, ".plate")
+  wait(1s)
+  expect position(tab, ".plate") == before
+}
+
+test "a score is kept after a reload, and the next course is offered" {
+  tab = open_creek()
+  pave_with_a_ramp(tab)
+  ride_flat_out(tab)
+  score = tab.texts(css(".total dd"))
+  tab.click("Next: Pothole Flats")
+  expect tab.texts(css("h1")) == ["Pothole Flats"] and tab.is_visible("Start paving")
+  tab.reload()
+  expect tab.texts(css("#course-creek b")) == score and tab.is_focused("Pothole Flats")
+}
+
+test "a worse ride leaves the best score alone" {
+  tab = open_creek()
+  tab.store(:local, "records", saved)
+  pave_with_a_ramp(tab)
+  ride_flat_out(tab)
+  expect read(tab, "standing") == "Your best is 2,484. Gold is at 2,400."
+  tab.click("All courses")
+  expect tab.texts(css(".medal")) == ["Gold", "Silver"]
+  expect tab.texts(css(".standing b")) == ["2,484", "1,750", "Play →", "Play →", "Play →"]
+}
+
+test "saved scores that can't be read are passed over" {
+  tab = open_tab("/")
+  tab.store(:local, "records", `{"best":{"creek":{"time":-1}}}`)
+  tab.reload()
+  expect tab.count(css(".course")) == 5 and tab.count(css(".medal")) == 0
+}
