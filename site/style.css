@@ -6,7 +6,7 @@ main {
   --yellow: #ffc531;
   --panel: #1d1922e0;
   --dim: #cbc2cc;
-  --hot-asphalt: #b32c0a;
+  --hot-asphalt: #ff5a14;
   --cold-asphalt: #1f1d26;
   position: fixed;
   inset: 0;

@@ -1,2 +1,3 @@
 stop { stop-color: color-mix(in oklab, var(--hot-asphalt) var(--heat), var(--cold-asphalt)) }
-.asphalt { fill: url(#heat) }
+.asphalt { fill: var(--cold-asphalt) }
+.glow { fill: url(#heat); opacity: 0.42 }

@@ -43,7 +43,10 @@ pub view HeatGradient(road: Road, now: Int) {
 }
 
 pub view Asphalt(road: Road) {
+  live pieces = outlines(road)
+
   <g class="mat">
-    for i, outline in outlines(road) key i { <polygon class="asphalt" points={outline}/> }
+    for i, outline in @pieces key i { <polygon class="asphalt" points={outline}/> }
   </g>
+  for i, outline in @pieces key i { <polygon class="glow" points={outline}/> }
 }

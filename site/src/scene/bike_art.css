@@ -13,7 +13,7 @@ path { fill: none; stroke-linecap: round; stroke-linejoin: round }
 .seat { stroke: #1d1922; stroke-width: 10 }
 .bars { stroke: #1d1922; stroke-width: 6 }
 .lamp { fill: #fff3c4; stroke: #1d1922; stroke-width: 4 }
-.beam { fill: #fff3c4; opacity: calc(var(--starlight) * 0.16) }
+.beam { fill: url(#beam); opacity: calc(var(--starlight) * 0.45) }
 .legs { stroke: #27365e; stroke-width: 19 }
 .boot { stroke: #1d1922; stroke-width: 13 }
 .torso { stroke: #ef5d2b; stroke-width: 29 }

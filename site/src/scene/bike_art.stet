@@ -8,16 +8,34 @@ import ./picture { placed, point }
 const steering_head = Vector { x: -0.5, y: 0.3 }
 const swingarm_pivot = Vector { x: 0.14, y: -0.3 }
 
-// The wheels are drawn where the rules put them, and the fork and swingarm reach out to them.
-pub view BikeArt(bike: Bike, road: Road, now: Int, children: view()) {
-  live front = bike.hub(front_mount, road, now)
-  live rear = bike.hub(rear_mount, road, now)
+// The wheels are drawn where the rules put them.
+pub view RiddenBike(bike: Bike, road: Road, now: Int, posture: F64) {
+  <Machine
+    bike={bike}
+    front={bike.hub(front_mount, road, now)}
+    rear={bike.hub(rear_mount, road, now)}
+  >
+    <Rider posture={posture}/>
+  </Machine>
+}
 
-  <g class="front-wheel" transform={rolled(@front)}><Wheel/></g>
-  <g class="rear-wheel" transform={rolled(@rear)}><Wheel/></g>
-  <path class="swingarm" d="M{point(bike.place(swingarm_pivot))} L{point(@rear)}"/>
-  <path class="fork" d="M{point(bike.place(steering_head))} L{point(@front)}"/>
+pub view WreckedBike(bike: Bike, rider: Bike) {
+  <Machine bike={bike} front={bike.place(front_mount)} rear={bike.place(rear_mount)}></Machine>
+  <g class="thrown" transform="{placed(rider.position, rider.angle)} translate(0,35)">
+    <Rider posture={1.0}/>
+  </g>
+}
+
+// The fork and the swingarm reach out to wherever the wheels are.
+view Machine(bike: Bike, front: Vector, rear: Vector, children: view()) {
+  <g class="front-wheel" transform={rolled(front)}><Wheel/></g>
+  <g class="rear-wheel" transform={rolled(rear)}><Wheel/></g>
+  <path class="swingarm" d="M{point(bike.place(swingarm_pivot))} L{point(rear)}"/>
+  <path class="fork" d="M{point(bike.place(steering_head))} L{point(front)}"/>
   <g class="bike" transform={placed(bike.position, bike.angle)}>
+    <linearGradient id="beam">
+      <stop stop-color="#fff3c400"/><stop offset="1" stop-color="#fff3c4"/>
+    </linearGradient>
     <path class="beam" d="M-66,-26 L-760,-130 V110z"/>
     <path class="engine" d="M-34,0 h56 l6,26 l-14,16 h-36 l-14,-16z"/>
     <path class="pipe" d="M-34,14 q-12,26 20,24 q44,0 60,-30 l46,-12"/>
@@ -40,7 +58,7 @@ view Wheel() {
 }
 
 // `posture` goes from -1, leaning back, to 1, leaning over the bars.
-pub view Rider(posture: F64) {
+view Rider(posture: F64) {
   live hip = Vector { x: 0.28 - 0.16 * posture, y: 0.36 + 0.05 * posture.abs() }
   live shoulder = @hip + Vector { y: 0.46 }.rotated(0.62 + 0.34 * posture)
   live elbow = (@shoulder + Vector { x: -0.36, y: 0.5 }) / 2.0 + Vector { x: 0.04, y: -0.09 }

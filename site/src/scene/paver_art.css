@@ -8,8 +8,8 @@ path { stroke-linecap: round; stroke-linejoin: round }
 .hopper { fill: #f5a81c }
 .ribs { stroke: #c97f10; stroke-width: 6 }
 .vents, .stripes { stroke: #2a2230; stroke-width: 8 }
-.mix { fill: var(--hot-asphalt) }
-.heap { fill: color-mix(in oklab, var(--hot-asphalt) 35%, var(--cold-asphalt)) }
+.mix { fill: color-mix(in srgb, var(--hot-asphalt) 42%, var(--cold-asphalt)) }
+.heap { fill: var(--cold-asphalt) }
 .exhaust { stroke: #2a2230; stroke-width: 13 }
 .canopy-posts { stroke: #2a2230; stroke-width: 6 }
 .driver { fill: none; stroke: #ef5d2b; stroke-width: 26 }

@@ -98,7 +98,7 @@ view Tractor(fullness: F64, travelled: F64) {
   <path class="canopy" d="M-176,-284 q4,-20 26,-20 h96 q22,0 26,20z"/>
   <circle class="beacon" cx="-102" cy="-310" r="9"/>
   <path
-    class="mix heap"
+    class="heap"
     d="M24,0 q10,-46 40,-58 q30,-26 62,-14 q40,0 70,72z"
     transform="translate(0,-150) scale(1,{fullness.to_fixed(3)})"
   />

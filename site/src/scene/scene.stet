@@ -4,9 +4,10 @@ import ../rules/run { Run }
 import ../rules/vector { Vector }
 import ./asphalt { Asphalt, HeatGradient }
 import ./backdrop { Backdrop }
-import ./bike_art { BikeArt, Rider }
+import ./bike_art { RiddenBike, WreckedBike }
 import ./camera { Frame }
 import ./guides { ChalkLines, Forecast }
+import ./haze { Puffs, Steam }
 import ./land { Land, Ravines }
 import ./landmarks { Landmarks }
 import ./paver_art { PaverArt, plate_position }
@@ -47,11 +48,15 @@ pub view Scene(run: Run, staging: Staging, tilt: Tilt) {
       <Landmarks course={@course} road={@bare_road}/>
       <Ravines road={@bare_road} is_detour_open={@is_paving}/>
       if @is_paving { <ChalkLines course={@course} road={@bare_road}/> }
+      <Steam road={run.paver.road} now={run.now} near={staging.camera.subject.x}/>
+      <Puffs puffs={staging.puffs}/>
       // The road is drawn over the bike, so that it hides as much of a tire as has sunk in.
       if staging.bike is some(bike) {
-        <BikeArt bike={bike} road={run.paver.road} now={run.now}>
-          <Rider posture={staging.posture}/>
-        </BikeArt>
+        if staging.thrown_rider is some(rider) {
+          <WreckedBike bike={bike} rider={rider}/>
+        } else {
+          <RiddenBike bike={bike} road={run.paver.road} now={run.now} posture={staging.posture}/>
+        }
       }
       <Land road={@bare_road}/>
       <HeatGradient road={run.paver.road} now={run.now}/>

@@ -1,5 +1,7 @@
 import test_tabs { BrowserTab, css, wait }
-import ../helpers { attribute, drawn_asphalt, hold, hurry_to_the_end, open_creek, position, spot }
+import ../helpers {
+  attribute, drawn_asphalt, hold, hurry_to_the_end, open_creek, position, ride_flat_out, spot,
+}
 
 with test_tabs
 
@@ -85,4 +87,22 @@ test "leaning back on the throttle lifts the front wheel, and leaning forward do
   tab.key_down("up")
   hold(tab, key, 800ms)
   expect (position(tab, ".front-wheel").y > 600) == lifts
+}
+
+test "hot asphalt steams and throws tar, and cold asphalt does neither" {
+  (delay, is_hot) = each((0s, true), (25s, false))
+  tab = open_creek()
+  hurry_to_the_end(tab)
+  wait(delay)
+  hold(tab, "up", 3500ms)
+  expect (tab.count(css(".steam")) > 0) == is_hot and (tab.count(css(".tar")) > 0) == is_hot
+}
+
+test "a crash throws the rider, who is back on the bike for the next try" {
+  tab = open_creek()
+  hurry_to_the_end(tab)
+  ride_flat_out(tab)
+  expect tab.count(css(".thrown .rider")) == 1 and tab.count(css(".bike .rider")) == 0
+  tab.click("Ride again")
+  expect tab.count(css(".thrown")) == 0 and tab.count(css(".bike .rider")) == 1
 }
