@@ -47,6 +47,6 @@ view Instruments() {
     </button>
   </Dashboard>
   <Callout/>
-  <Coach/>
+  if game.run.outcome() is none { <Coach/> }
   <Deck/>
 }

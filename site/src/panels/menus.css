@@ -1,9 +1,16 @@
 .menu {
+  display: grid;
+  gap: 0.9rem;
   width: min(25rem, 100vw - 1.5rem);
   border: 0;
   border-radius: 1.2rem;
   background: #1d1922;
   color: #fffaf0;
+}
+
+/* Where there is room, it stays clear of the road, so that the player can see what went wrong. */
+@media (height >= 700px) {
+  .menu { margin-top: 8rem }
 }
 
 .menu::backdrop { background: #1d192255; backdrop-filter: none }

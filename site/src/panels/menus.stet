@@ -46,7 +46,10 @@ pub view Result(outcome: Outcome) {
       :home(score) => <Receipt score={score}/>
       :crashed(crash) => {
         <h2>{headline(crash)}</h2>
-        <p>{remedy(crash)}</p>
+        <p>
+          {remedy(crash)}
+          if game.run.paver.road.hopper == 0 { " The hopper ran dry, so pave thinner." }
+        </p>
       }
     }
     <div class="choices">

@@ -101,3 +101,12 @@ test "after a crash, the gap can be paved again without losing the road before i
   ride_flat_out(tab)
   expect tab.count(css(".receipt")) == 1 and not tab.is_visible("Redo this gap")
 }
+
+test "a crash after the asphalt ran out says so" {
+  (notch, has_run_out) = each(("2", true), ("0", false))
+  tab = open_creek()
+  tab.type("Tilt lever", notch)
+  hurry_to_the_end(tab)
+  ride_flat_out(tab)
+  expect tab.has_text(css("dialog"), "The hopper ran dry") == has_run_out
+}
