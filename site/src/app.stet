@@ -1,8 +1,10 @@
 // Pave Out, Ride Back. The rules are in rules/, the picture is in scene/, and game.stet joins them.
 import icons { Icon }
+import widgets/toasts { ToastList }
 import ./commands
 import ./game
 import ./input
+import ./links
 import ./panels/dashboard { Dashboard }
 import ./panels/deck { Deck }
 import ./panels/menus { PauseMenu, Result }
@@ -24,6 +26,8 @@ fn key_down(event: KeyEvent) {
   if event.repeat { input.hold(holder, direction) } else { game.press(holder, direction) }
 }
 
+task follow_link { links.open_challenge() }
+
 view Page() {
   <main
     class="dark course-{game.run.course.name}"
@@ -37,6 +41,7 @@ view Page() {
     </div>
     if game.is_paused { <PauseMenu/> }
     if game.phase == :over and game.run.outcome() is some(outcome) { <Result outcome={outcome}/> }
+    <ToastList/>
   </main>
 }
 

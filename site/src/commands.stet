@@ -19,13 +19,19 @@ fn available_now() -> List<Command<Request>> {
     list.push(Command { id: :ride_again, label: "Ride again", keys: "r" })
   }
 
-  if game.run.checkpoint() is not none and game.run.outcome() is not some(:home(_)) {
+  if can_back_up() {
     list.push(Command { id: :back_up, label: "Redo this gap", keys: "g" })
   }
 
-  list.push(Command { id: :pave_again, label: "Pave again", keys: "n" })
+  label = if game.time_to_beat is none { "Pave again" } else { "Pave your own" }
+  list.push(Command { id: :pave_again, label, keys: "n" })
   list.push(Command { id: :courses, label: "All courses", keys: "c" })
   list
+}
+
+fn can_back_up() -> Bool {
+  is_home = game.run.outcome() is some(:home(_))
+  game.run.checkpoint() is not none and game.time_to_beat is none and not is_home
 }
 
 pub fn carry_out(request: Request) {

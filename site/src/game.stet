@@ -3,6 +3,7 @@ import storage
 import ./demo { Demo }
 import ./input { Direction, Holder, is_held }
 import ./rules/bike { Controls, Lean }
+import ./rules/challenge { Challenge }
 import ./rules/course { Course }
 import ./rules/foreman
 import ./rules/paver { Move }
@@ -11,7 +12,7 @@ import ./rules/records { Records }
 import ./rules/run { Run, tick_time }
 import ./scene/staging { Staging }
 
-// In the phase `ready`, the paver waits for the player to set off. In `over`, the result is up.
+// In the phase `ready`, the game waits for the player to set off. In `over`, the result is up.
 pub type Phase = title | ready | playing | over
 
 // A frame that takes longer than this many ms slows the game down, and doesn't skip any of it.
@@ -31,6 +32,9 @@ var prefers_stillness = Window.matches_media("(prefers-reduced-motion: reduce)")
 
 pub live records = storage.slot("records", Records {})
 pub var is_new_best = false
+
+// This is set while the road is one that someone else paved. Such a ride sets no record.
+pub var time_to_beat: Int? = none
 
 pub live is_paving = @run.ride is none
 
@@ -61,7 +65,16 @@ pub fn show_title(course: Course) {
 
 pub fn begin(course: Course) {
   @run = Run(course)
+  @time_to_beat = none
   @tilt = 0
+  cut_to(:ready)
+}
+
+pub fn accept(challenge: Challenge) {
+  @run = Run(challenge.course, challenge.moves)
+  @run.start_ride()
+  @tilt = 0
+  @time_to_beat = challenge.time
   cut_to(:ready)
 }
 
@@ -109,7 +122,11 @@ pub fn set_tilt(notch: Int) { @tilt = notch.clamp(-max_tilt, max_tilt) }
 // A key or a pad has gone down.
 pub fn press(holder: Holder, direction: Direction) {
   input.hold(holder, direction)
-  if not @is_paving { return }
+  if not @is_paving {
+    if @phase == :ready { set_off() }
+    return
+  }
+
   match direction {
     :up => move_lever(direction, 1)
     :down => move_lever(direction, -1)
@@ -135,7 +152,7 @@ fn tick() {
   if @phase == :title { @tilt = @demo.next_move(@run).tilt }
   @run.tick(Move { tilt: @tilt, is_hurrying: is_held(:right) }, controls())
   outcome = @run.outcome() else return
-  if outcome is :home(score) and @phase == :playing {
+  if outcome is :home(score) and @phase == :playing and @time_to_beat is none {
     course = @run.course
     @is_new_best = @records.change(it => it.enter(course, score))
   }

@@ -1,8 +1,10 @@
 // The dialogs that stop the game: the pause menu, and the result of a ride.
+import icons { Icon }
 import widgets/dialog { AlertDialog, Dialog }
 import widgets/shortcuts
 import ../commands { Request }
 import ../game
+import ../links
 import ../rules/bike { Crash }
 import ../rules/figures
 import ../rules/medal { Medal, points_needed }
@@ -60,13 +62,15 @@ pub view Result(outcome: Outcome) {
       <Choice request={:back_up}/>
       <Choice request={:pave_again}/>
       <Choice request={:courses}/>
+      if outcome is :home(_) {
+        <button on.click={links.copy_challenge()}><Icon name={icons.link}/>"Dare a friend"</button>
+      }
     </div>
   </AlertDialog>
 }
 
 view Receipt(score: Score) {
-  live course = game.run.course
-  live medal = Medal.won(@course, score.total())
+  live medal = Medal.won(game.run.course, score.total())
 
   <h2>"Home!" <span class="medal {@medal.name}">{@medal.title}</span></h2>
   <dl class="receipt">
@@ -82,16 +86,34 @@ view Receipt(score: Score) {
     </div>
     <div class="total"><dt>"Score"</dt><dd>{score.total().with_commas()}</dd></div>
   </dl>
-  <p id="standing">
-    if game.is_new_best {
-      "That’s your best yet."
-    } else if game.records.value.best_on(@course) is some(best) {
-      "Your best is {best.total().with_commas()}."
-    }
-    if @medal.next() is some(next) {
-      " {next.title} is at {points_needed(@course, next).with_commas()}."
-    }
-  </p>
+  <p id="standing">{standing(score)}</p>
+}
+
+// How a score compares with the friend's, or with the player's best and the next medal.
+fn standing(score: Score) -> Text {
+  if game.time_to_beat is some(theirs) { return against_friend(score.time, theirs) }
+  course = game.run.course
+  best = game.records.value.best_on(course) else score
+  record = if game.is_new_best {
+    "That’s your best yet."
+  } else {
+    "Your best is {best.total().with_commas()}."
+  }
+
+  next = Medal.won(course, score.total()).next() else return record
+  "{record} {next.title} is at {points_needed(course, next).with_commas()}."
+}
+
+// The times are compared as the clock shows them, in hundredths.
+fn against_friend(yours: Int, theirs: Int) -> Text {
+  lead = (theirs / 10 - yours / 10) * 10
+  if lead == 0 { return "A dead heat with your friend." }
+  margin = figures.seconds(lead.abs())
+  if lead > 0 {
+    "You beat your friend by {margin} s."
+  } else {
+    "Your friend was {margin} s faster."
+  }
 }
 
 // A button for a command, if that can be given now.

@@ -6,6 +6,9 @@ import ../helpers {
 
 with test_tabs
 
+expect against_friend(8000, 8255) == "You beat your friend by 0.25 s."
+expect against_friend(9500, 8255) == "Your friend was 1.25 s faster."
+
 test "a road with a ramp gets the bike home, and the score is its time and its hopper" {
   tab = open_creek()
   pave_with_a_ramp(tab)

@@ -2,6 +2,7 @@
 import icons { Icon }
 import ../game
 import ../rules/advice { advice }
+import ../rules/figures
 import ../rules/run { turnaround }
 
 const beats = 3
@@ -12,9 +13,11 @@ pub view Callout() {
 
   <div class="callout">
     if game.phase == :ready {
+      if game.time_to_beat is some(ms) {
+        <p class="dare">"A friend paved this road, and rode it home in {figures.seconds(ms)} s."</p>
+      }
       <button class="primary" autofocus on.click={game.set_off()}>
-        "Start paving"
-        <Icon name={icons.arrow_right}/>
+        if game.is_paving { "Start paving" <Icon name={icons.arrow_right}/> } else { "Ride it" }
       </button>
     } else if not game.is_paving and @time < 600 {
       beat = (-@time).ceil_div(turnaround / beats)

@@ -64,12 +64,14 @@ fn Course.contour(self) -> List<(Int, F64)> {
   }
 }
 
+pub fn Course.stations(self) -> Size { @yards * stations_per_yard + 1 }
+
 // The course's ground with nothing laid on it, and a full hopper.
 pub fn Course.bare_road(self) -> Road {
   claim result.hopper == @tons * pounds_per_ton and result.patches.is_empty()
 
   (contour, gaps) = (@contour(), @gaps())
-  ground = List.filled_by(@yards * stations_per_yard + 1, station => {
+  ground = List.filled_by(@stations(), station => {
     x = station_x(station)
     height = height_on(contour, x) + @roughness * bumps(x)
     Ground {

@@ -1,0 +1,38 @@
+import test_tabs { css, open_tab, wait }
+import ./helpers { drawn_asphalt, open_creek, pave_with_a_ramp, read, ride_flat_out }
+
+with test_tabs
+
+test "a friend who opens the link rides the same road, and sets no record by it" {
+  tab = open_creek()
+  pave_with_a_ramp(tab)
+  ride_flat_out(tab)
+  tab.click("Dare a friend")
+  link = tab.copied() else panic("nothing was copied")
+
+  friend = open_tab("/?{link.cut('?').1 else ""}", browser: "friend")
+  friend.set_frame_rate(10)
+  wait(1s)
+  expect drawn_asphalt(friend) == drawn_asphalt(tab)
+  expect friend.is_visible("A friend paved this road, and rode it home in {read(tab, "time")}.")
+  friend.click("Ride it")
+  ride_flat_out(friend)
+  expect read(friend, "standing") == "A dead heat with your friend."
+  friend.click("All courses")
+  expect friend.count(css(".course")) == 5 and friend.count(css(".medal")) == 0
+}
+
+test "a friend's road can't be patched, but the course can be paved afresh" {
+  tab = open_tab("/?road=creek-9000-{"i".repeat(241)}")
+  tab.set_frame_rate(10)
+  ride_flat_out(tab)
+  expect not tab.is_visible("Redo this gap")
+  tab.click("Pave your own")
+  expect drawn_asphalt(tab).is_empty() and tab.count(css(".dare")) == 0
+}
+
+test "a link that was cut short leads to the title, with a word of why" {
+  tab = open_tab("/?road=creek-9000-iiii")
+  expect tab.is_visible("That link’s road is damaged, so here are the courses instead.")
+  expect tab.count(css(".course")) == 5
+}
