@@ -11,8 +11,10 @@ import ./panels/menus { PauseMenu, Result }
 import ./panels/prompts { Callout, Coach }
 import ./panels/title { Title }
 import ./scene/scene { Scene }
+import ./sound
 
 fn key_down(event: KeyEvent) {
+  sound.wake()
   if event.ctrl or event.meta or event.alt or game.phase == :title { return }
   direction = input.direction_of(event.code) else {
     commands.hear(event)
@@ -33,6 +35,7 @@ view Page() {
     class="dark course-{game.run.course.name}"
     on.keydown={key_down(event)}
     on.keydown.escape.prevent={game.pause()}
+    on.click={sound.wake()}
     on.keyup={input.release(:key(event.code))}
   >
     <Scene run={game.run} staging={game.staging} tilt={game.tilt}/>
@@ -49,6 +52,14 @@ view Instruments() {
   <Dashboard run={game.run}>
     <button class="ghost icon" aria-label="Pause" on.click={game.pause()}>
       <Icon name={icons.pause}/>
+    </button>
+    <button
+      class="ghost icon"
+      aria-label="Sound"
+      aria-pressed={sound.is_on}
+      on.click={sound.toggle()}
+    >
+      <Icon name={if sound.is_on { icons.volume_2 } else { icons.volume_x }}/>
     </button>
   </Dashboard>
   <Callout/>

@@ -2,8 +2,9 @@
 // here.
 import widgets/shortcuts { Command }
 import ./game
+import ./sound
 
-pub type Request = pause | ride_again | back_up | pave_again | courses
+pub type Request = pause | ride_again | back_up | pave_again | courses | sound
 
 pub live available = available_now()
 
@@ -26,6 +27,12 @@ fn available_now() -> List<Command<Request>> {
   label = if game.time_to_beat is none { "Pave again" } else { "Pave your own" }
   list.push(Command { id: :pave_again, label, keys: "n" })
   list.push(Command { id: :courses, label: "All courses", keys: "c" })
+  list.push(Command {
+    id: :sound,
+    label: if sound.is_on { "Sound off" } else { "Sound on" },
+    keys: "m",
+  })
+
   list
 }
 
@@ -40,6 +47,7 @@ pub fn carry_out(request: Request) {
     :ride_again => game.ride_again()
     :back_up => game.back_up()
     :courses => game.show_title(game.run.course)
+    :sound => sound.toggle()
     :pave_again => game.begin(game.run.course)
   }
 }

@@ -38,6 +38,7 @@ pub view PauseMenu() {
       <Choice request={:back_up}/>
       <Choice request={:pave_again}/>
       <Choice request={:courses}/>
+      <Choice request={:sound}/>
     </div>
   </Dialog>
 }

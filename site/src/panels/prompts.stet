@@ -3,14 +3,9 @@ import icons { Icon }
 import ../game
 import ../rules/advice { advice }
 import ../rules/figures
-import ../rules/run { turnaround }
-
-const beats = 3
 
 // This fills the sky between the dashboard and the deck.
 pub view Callout() {
-  live time = game.run.ride_time()
-
   <div class="callout">
     if game.phase == :ready {
       if game.time_to_beat is some(ms) {
@@ -19,8 +14,8 @@ pub view Callout() {
       <button class="primary" autofocus on.click={game.set_off()}>
         if game.is_paving { "Start paving" <Icon name={icons.arrow_right}/> } else { "Ride it" }
       </button>
-    } else if not game.is_paving and @time < 600 {
-      beat = (-@time).ceil_div(turnaround / beats)
+    } else if not game.is_paving and game.run.ride_time() < 600 {
+      beat = game.run.countdown()
       <p class="countdown" key={beat}>
         if beat > 0 { "{beat}" } else { "Go!" }
       </p>

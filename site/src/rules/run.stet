@@ -9,7 +9,7 @@ import ./units { station_before, stations_per_yard }
 pub const tick_time = 5
 
 // The time from the paver finishing to the ride's clock starting.
-pub const turnaround = 2400
+const turnaround = 2400
 
 // The bike starts this many yards from the far end.
 const start_margin = 2.0
@@ -42,6 +42,11 @@ pub fn Run.new(course: Course, moves: [Move] = []) -> Run {
 
 // The time on the ride's clock. It's negative during the countdown.
 pub fn Run.ride_time(self) -> Int { @now - @paver.clock - turnaround }
+
+// This counts 3, 2 and 1 through the turnaround, and is 0 before and after.
+pub fn Run.countdown(self) -> Int {
+  if @ride is none { 0 } else { max(-@ride_time(), 0).ceil_div(turnaround / 3) }
+}
 
 pub fn Run.outcome(self) -> Outcome? { (try @ride).outcome }
 
