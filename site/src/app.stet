@@ -23,7 +23,7 @@ fn key_down(event: KeyEvent) {
 
   event.prevent_default()
 
-  // A repeat isn't a new press, but it does show that a key was held right through a menu.
+  // A repeat isn't a new press, but it does show that a key went down while a menu was open.
   holder = input.Holder.key(event.code)
   if event.repeat { input.hold(holder, direction) } else { game.press(holder, direction) }
 }
@@ -35,7 +35,7 @@ view Page() {
     class="dark course-{game.run.course.name}"
     on.keydown={key_down(event)}
     on.keydown.escape.prevent={game.pause()}
-    on.click={sound.wake()}
+    on.pointerup={sound.wake()}
     on.keyup={input.release(:key(event.code))}
   >
     <Scene run={game.run} staging={game.staging} tilt={game.tilt}/>

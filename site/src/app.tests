@@ -1,4 +1,4 @@
-import test_tabs { open_tab }
+import test_tabs { browser_only, css, open_tab, wait }
 import ./helpers { open_creek, ride_flat_out }
 
 with test_tabs
@@ -20,4 +20,34 @@ test "a ride with the sound on raises no error" {
   tab.click("Sound")
   ride_flat_out(tab)
   expect tab.browser_messages().is_empty()
+}
+
+test "Escape doesn't leave the player without a result to choose from" {
+  browser_only()
+  tab = open_tab("/?road=creek-9000-{"i".repeat(241)}")
+  tab.set_frame_rate(10)
+  ride_flat_out(tab)
+  for _ in 0..3 { tab.press("escape") }
+  tab.click("Ride again")
+  expect tab.count(css("dialog")) == 0
+}
+
+test "the controls fit a phone either way up, and leave the road in view" {
+  (width, height) = each((360, 700), (740, 360))
+  tab = open_creek()
+  tab.resize(width, height)
+  wait(100ms)
+  plate = tab.bounding_box(css(".plate"))
+  for box in tab.bounding_boxes(css(".pad, .lever, .dashboard, .coach")) {
+    expect box.x >= 0.0 and box.x + box.width <= F64(width) and box.y + box.height <= F64(height)
+    expect not box.overlaps(plate)
+  }
+}
+
+test "nothing that a person presses makes the page fail" {
+  set_time_limit(120s)
+  tab = open_creek()
+  tab.set_frame_rate(10)
+  tab.run_random_steps(60)
+  expect tab.count(css(".scene")) == 1
 }

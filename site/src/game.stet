@@ -101,9 +101,8 @@ fn cut_to(next: Phase) {
   @staging = Staging.of(@run)
 }
 
-// A key may come up while a menu is open, so the menus let go of them all.
 pub fn pause() {
-  input.release_all()
+  input.release_pads()
   if @phase != :title and @run.outcome() is none { @is_paused = true }
 }
 
@@ -113,7 +112,7 @@ action finish() {
   restart if running
 
   await sleep(wind_down)
-  input.release_all()
+  input.release_pads()
   if @phase == :title { show_title(@run.course.next() else :creek) } else { @phase = :over }
 }
 
@@ -141,7 +140,7 @@ action move_lever(direction: Direction, notches: Int) {
 
   set_tilt(@tilt + notches)
   await sleep(200ms)
-  while is_held(direction) and @is_paving {
+  while is_held(direction) and @is_paving and not @is_paused {
     set_tilt(@tilt + notches)
     await sleep(50ms)
   }
@@ -182,10 +181,11 @@ task play {
   }
 }
 
-// The game doesn't go on behind the player's back.
+// The game doesn't go on behind the player's back, and a key that's let go there is never reported.
 task notice_leaving {
   loop {
     await Window.wait_for(["blur", "visibilitychange"])
-    if @phase == :playing { pause() } else { input.release_all() }
+    input.release_all()
+    if @phase == :playing { pause() }
   }
 }

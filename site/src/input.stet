@@ -22,4 +22,7 @@ pub fn hold(holder: Holder, direction: Direction) { @held[holder] = direction }
 
 pub fn release(holder: Holder) { _ = @held.swap_remove(holder) }
 
+// A menu covers the pads, so they wouldn't hear a finger lift.
+pub fn release_pads() { @held.retain((holder, _) => holder is :key(_)) }
+
 pub fn release_all() { @held = Map() }

@@ -67,13 +67,14 @@ test "paving again empties the road, fills the hopper and levels the lever" {
   expect read(tab, "hopper") == "45.0 tons" and read(tab, "tilt") == "Level"
 }
 
-test "a pause stops the paver and the cooling, and lets go of the keys" {
+test "a pause stops the paver and the cooling, and hears a key that's let go meanwhile" {
   key = each("p", "escape")
   tab = open_creek()
   tab.key_down("right")
   wait(1s)
   tab.press(key)
   before = (drawn_asphalt(tab), attribute(tab, "#heat > :first-child", "style"))
+  tab.key_up("right")
   wait(10s)
   expect (drawn_asphalt(tab), attribute(tab, "#heat > :first-child", "style")) == before
   tab.press(key)
@@ -83,11 +84,11 @@ test "a pause stops the paver and the cooling, and lets go of the keys" {
 
 test "leaving the tab pauses the game" {
   tab = open_creek()
-  tab.click("Start paving")
+  tab.key_down("right")
   wait(500ms)
   tab.hide()
   tab.show()
-  expect tab.is_visible("Go on")
+  expect tab.is_visible("Go on") and tab.count(css(".held")) == 0
 }
 
 test "after a crash, the gap can be paved again without losing the road before it" {
@@ -112,4 +113,14 @@ test "a crash after the asphalt ran out says so" {
   hurry_to_the_end(tab)
   ride_flat_out(tab)
   expect tab.has_text(css("dialog"), "The hopper ran dry") == has_run_out
+}
+
+test "a throttle that's held right through a crash and a retry still works" {
+  tab = open_creek()
+  hurry_to_the_end(tab)
+  tab.key_down("up")
+  expect becomes_true(20s, () => tab.count(css("dialog")) == 1)
+  tab.press("r")
+  wait(4s)
+  expect position(tab, ".bike").x < 112_000
 }
