@@ -19,7 +19,7 @@ table headline(crash: Crash) -> Str {
 
 table remedy(crash: Crash) -> Str {
   :fell    => "You need more speed, or a ramp on the far side of the gap."
-  :slammed => "If you came up short, build a taller ramp, or lay a smoother run up to it."
+  :slammed => "If you came up short, build a taller ramp, and keep the landing side low."
   :flipped => "Lean in the air, so that both wheels meet the road together."
 }
 

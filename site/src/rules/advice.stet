@@ -9,8 +9,8 @@ pub table Advice | words: Str {
   steady         | "Keep the dots just above the ground. The plate takes a few yards to answer."
   thin           | "Too thin. Bare dirt is slow to ride, so tilt up a notch."
   thick          | "That's deep. It's fine in a hollow, but every ton you keep is 10 points."
-  gap            | "Gap ahead. Tilt well up as the plate nears the blue line."
-  climb          | "Nothing is laid over a gap, so climbing here is free."
+  gap            | "Gap ahead. Stay low right up to the edge, since you'll be landing here."
+  climb          | "Now tilt all the way up. Nothing is laid over a gap, so climbing is free."
   descend        | "Now tilt down, along the blue ramp. It's your takeoff on the way home."
   level          | "Level off before the plate meets the ground."
   empty          | "The hopper is empty. Hurry on to the end."
@@ -45,8 +45,8 @@ fn paving_advice(road: Road, gaps: [Gap]) -> Advice {
 
 fn gap_advice(gap: Gap, x: F64) -> Advice {
   // The plate is slow to turn over, so the time to tilt down is well before the far lip.
-  turn = F64(gap.far) - 5.0
-  if x <= F64(gap.near) {
+  turn = F64(gap.far) - 4.0
+  if x < F64(gap.near - 1) {
     :gap
   } else if x < turn {
     :climb

@@ -27,6 +27,9 @@ const grip = 1.5
 const lean_torque = 5.6
 const spin_damping = 3.0
 
+// A rider who isn't leaning steadies the bike.
+const steadying = 2.5
+
 // Each of these is the drag on a wheel for each unit of its load and its speed.
 const asphalt_drag = 0.002
 const dirt_drag = 0.028
@@ -81,6 +84,7 @@ pub fn Bike.advance(edit self, controls: Controls, road: Road, now: Int, seconds
   if @body_crash(road) is some(crash) { return crash }
   var force = Vector { y: -gravity }
   var torque = controls.lean.turn * lean_torque - @spin * spin_damping * inertia
+  if controls.lean == :upright { torque -= steadying * (@angle.sin() + @spin * inertia) }
   for mount in [front_mount, rear_mount] {
     touch = @footing(mount, road, now) else continue
     squeeze = touch.hub.y - @place(mount).y

@@ -26,8 +26,8 @@ pub fn chalk(road: Road, gap: Gap) -> Chalk {
   (near, far) = (gap.near * stations_per_yard, gap.far * stations_per_yard)
   width = gap.far - gap.near
   lip = min(600 + 55 * width, 1500)
-  (climb, descent) = (120, min(80 + 5 * width, 150))
-  first = near - 4
+  (climb, descent) = (140, min(80 + 5 * width, 150))
+  first = near - 1
   heights = List.filled_by(far + lip / descent + 1 - first, i => {
     rising = road.ground_at(near).height + mat_depth + climb * i
     falling = road.ground_at(far).height + lip + descent * (far - first - i)

@@ -6,9 +6,16 @@ fn play(edit run: Run, ms: Int, move: Move = Move {}, controls: Controls = Contr
   for _ in 0..ms / tick_time { run.tick(move, controls) }
 }
 
-// Dry Creek, paved level but for a hump that has the gap at its top.
-fn humped_creek() -> Run {
-  tilts = List.filled_by(241, i => if 122 <= i < 133 { 8 } else if 133 <= i < 149 { -5 } else { 0 })
+// Dry Creek, paved level but for a climb from station `up` to `down`, and then a descent.
+fn humped_creek(up: Int = 122, down: Int = 133, descent: Int = -5) -> Run {
+  tilts = List.filled_by(241, i => if up <= i < down {
+    8
+  } else if down <= i < down + 16 {
+    descent
+  } else {
+    0
+  })
+
   var run = Run(:creek, tilts.map(tilt => Move { tilt: Tilt.of(tilt) else panic("too steep") }))
   run.start_ride()
   run
@@ -90,4 +97,10 @@ test "after a crash, the checkpoint is before the gap that caused it" {
   var run = Run(:potholes, List.filled(321, Move {}))
   play(edit run, 20_000, controls: throttle)
   expect run.checkpoint() == 184
+}
+
+test "Dry Creek forgives a beginner who tilts early or late, and never leans" {
+  var run = humped_creek(up: each(124, 127), down: each(133, 140, 146), descent: each(-4, -8))
+  play(edit run, 20_000, controls: throttle)
+  expect run.outcome() is some(:home(_))
 }
