@@ -6,7 +6,7 @@ main {
   --yellow: #ffc531;
   --panel: #1d1922e0;
   --dim: #cbc2cc;
-  --hot-asphalt: #ff5a14;
+  --hot-asphalt: #ff2a12;
   --cold-asphalt: #1f1d26;
   position: fixed;
   inset: 0;
@@ -45,12 +45,12 @@ main {
 }
 
 .course-badlands {
-  --zenith: #43387a; --horizon: #ffa577; --mesa: #8a4a6c; --earth: #63334a; --sand: #dd9678;
+  --zenith: #43387a; --horizon: #ffa577; --mesa: #8a4a6c; --earth: #7a4055; --sand: #dd9678;
   --cactus: #463a58; --sun: #ffe0a3; --sun-place: -520px -330px; --cloud: #ffb3a0; --starlight: 0.3;
 }
 
 .course-leap {
-  --zenith: #0c1233; --horizon: #6577b4; --mesa: #48548f; --earth: #33345e; --sand: #a7acd6;
+  --zenith: #0c1233; --horizon: #6577b4; --mesa: #48548f; --earth: #4a4b7d; --sand: #c3c7ea;
   --cactus: #263457; --sun: #eef1ff; --sun-place: 560px -680px; --cloud: #6473b0; --starlight: 0.9;
 }
 

@@ -6,7 +6,7 @@
   place-content: center;
   justify-items: center;
   gap: 0.3rem;
-  width: 6.2rem;
+  width: 6.6rem;
   height: 5.2rem;
   padding: 0.2rem;
   border-radius: 1rem;
@@ -52,12 +52,12 @@ dd { margin: 0; font-size: 1.1rem; font-weight: 700; font-variant-numeric: tabul
   .deck { justify-content: space-between }
 }
 
-@media (width < 780px) {
+@media (width < 800px) {
   .deck { flex-wrap: wrap; justify-content: space-between; gap: 0.5rem }
-  .pad { width: min(20.5vw, 6.2rem); height: 4.6rem }
+  .pad { width: min(20.5vw, 6.6rem); height: 4.6rem }
 }
 
-@media (width < 780px) and (height >= 500px) {
+@media (width < 800px) and (height >= 500px) {
   .lever { order: -1; grid-template-columns: 3.2rem 1fr; width: 100% }
 }
 

@@ -37,3 +37,9 @@ dd { margin: 0; font-size: 1.15rem; font-weight: 700; font-variant-numeric: tabu
 .choices { display: grid; grid-template-columns: 1fr 1fr; gap: 0.5rem }
 .choices button { min-height: 2.6rem }
 .choices .primary { grid-column: span 2 }
+
+/* On a phone that's on its side, the buttons go beside the words. */
+@media (height < 500px) and (width >= 600px) {
+  .menu { grid-template-columns: 1fr 1fr; gap: 0.6rem 1.5rem; width: 42rem; padding: 1rem 1.3rem }
+  .choices { grid-area: 1 / 2 / span 3; align-content: center }
+}

@@ -68,6 +68,9 @@ small, .pitch { color: inherit; opacity: 0.8 }
 
 @media (height < 620px) {
   p { margin-top: 0.5rem; padding-block: 0.25rem; font-size: 0.85rem }
-  .course { padding-block: 0.4rem }
+  nav { grid-auto-columns: minmax(8rem, 13.5rem); gap: 0.4rem }
+  strong { font-size: 1rem }
+  small { font-size: 0.72rem }
+  .course { padding: 0.4rem 0.6rem }
   .pitch { display: none }
 }

@@ -2,8 +2,8 @@ path { fill: none; stroke-linecap: round; stroke-linejoin: round }
 
 /* The tire's stroke brings it out to the radius that the rules use. */
 .tire { fill: none; stroke: #17141b; stroke-width: 12 }
-.rim { fill: none; stroke: #e9e4dc; stroke-width: 4 }
-.spokes { stroke: #e9e4dc; stroke-width: 2.5 }
+.rim { fill: none; stroke: #a9a3b3; stroke-width: 4 }
+.spokes { stroke: #5d5668; stroke-width: 2.5 }
 .hub { fill: #4a4352 }
 .swingarm { stroke: #3a3442; stroke-width: 10 }
 .fork { stroke: #ffc531; stroke-width: 8 }

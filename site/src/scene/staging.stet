@@ -70,8 +70,10 @@ fn shot(run: Run, riding: Bike?) -> Camera {
     return Camera { subject: on_ground(run.paver.road, edge.x), across: 0.3, zoom: 1.0 }
   }
 
+  // The camera stops at home, and lets the bike roll on past.
+  ground = on_ground(run.paver.road, max(bike.position.x, -4.0))
+
   // Following half of a jump's height keeps both the bike and its landing in view.
-  ground = on_ground(run.paver.road, bike.position.x)
   height = max(bike.position.y - ground.y - 1.0, 0.0)
   pace = min(bike.velocity.x.abs() / 22.0, 1.0)
   Camera {
