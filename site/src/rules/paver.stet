@@ -47,6 +47,13 @@ pub fn Paver.advance(edit self, move: Move) {
   require not @road.is_complete()
   spec station = old @road.patches.size
 
+  spec below = old @road.ground[station].height
+  spec floating = old @plate.glide(move.tilt, below)
+
+  // The plate goes where its tilt takes it, unless the hopper is too low to hold it up.
+  claim @plate.slope == floating.slope
+  claim @plate.height == min(floating.height, below + (old @road.hopper + 5) / 6)
+
   // The top of the new asphalt is where the plate passed, and it cools from when it passed.
   claim @road.patches.size == station + 1
   claim @road.ground[station].is_gap or @road.surface_at(station) == @plate.height
