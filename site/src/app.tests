@@ -1,4 +1,4 @@
-import test_tabs { browser_only, css, open_tab, wait }
+import test_tabs { css, open_tab, wait }
 import ./helpers { open_creek, ride_flat_out }
 
 with test_tabs
@@ -23,7 +23,6 @@ test "a ride with the sound on raises no error" {
 }
 
 test "Escape doesn't leave the player without a result to choose from" {
-  browser_only()
   tab = open_tab("/?road=creek-9000-{"i".repeat(241)}")
   tab.set_frame_rate(10)
   ride_flat_out(tab)

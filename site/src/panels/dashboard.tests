@@ -21,6 +21,7 @@ test "the asphalt in the picture and the asphalt in the hopper add up to the loa
     pounds = drawn_asphalt(tab).sum(column => column.depth)
     left = (90_000 - pounds) / 200
     expect read(tab, "hopper") == "{left / 10}.{left % 10} tons"
+    expect attribute(tab, ".level div", "style") == "width: {(90_000 - pounds) / 900}%;"
     expect read(tab, "laid") == "{(450 - left) / 10}.{(450 - left) % 10} laid of 45.0"
   }
 

@@ -124,3 +124,14 @@ test "a throttle that's held right through a crash and a retry still works" {
   wait(4s)
   expect position(tab, ".bike").x < 112_000
 }
+
+test "redoing a gap puts the lever back as it was there" {
+  tab = open_creek()
+  tab.set_frame_rate(10)
+  tab.press("down")
+  hold(tab, "right", 5s)
+  tab.type("Tilt lever", "6")
+  wait(1s)
+  tab.press("g")
+  expect read(tab, "tilt") == "Down 4%" and position(tab, ".plate").x == 46_500
+}

@@ -1,3 +1,4 @@
+import ./bike { Controls }
 import ./paver { Move }
 import ./plate { Tilt }
 
@@ -12,4 +13,16 @@ test "he talks the player through the gap from 63 to 70 yards" {
 
 test "he notices a mat that's too thin or too deep, and an empty hopper" {
   expect after(30, -2) == :thin and after(30, 2) == :thick and after(110, 8) == :empty
+}
+
+test "on the way home, he warns of the jump from 30 yards before it" {
+  var trip = Run(:creek, List.filled(241, Move {})), said = List<(Advice, Int)>()
+  trip.start_ride()
+  while trip.outcome() is none and said.size < 3 {
+    x = (trip.ride?.bike.position.x else 0.0).round().to_int_clamped()
+    if said.last()?.0 != advice(trip) { said.push((advice(trip), x)) }
+    trip.tick(Move {}, Controls { throttle: true })
+  }
+
+  expect said == [(:throttle, 118), (:home, 118), (:jump, 100)]
 }

@@ -1,6 +1,7 @@
 import test_tabs { BrowserTab, css, wait }
 import ../helpers {
-  attribute, drawn_asphalt, hold, hurry_to_the_end, open_creek, position, ride_flat_out, spot,
+  Column, Spot, attribute, drawn_asphalt, hold, hurry_to_the_end, open_creek, pave_with_a_ramp,
+  position, ride_flat_out, spot,
 }
 
 with test_tabs
@@ -105,4 +106,45 @@ test "a crash throws the rider, who is back on the bike for the next try" {
   expect tab.count(css(".thrown .rider")) == 1 and tab.count(css(".bike .rider")) == 0
   tab.click("Ride again")
   expect tab.count(css(".thrown")) == 0 and tab.count(css(".bike .rider")) == 1
+}
+
+test "the blue ramp stands on the far lip of the gap, and slopes away from it" {
+  tab = open_creek()
+  corners = attribute(tab, ".takeoff", "points").split(' ').list().map(text => spot(text))
+  (foot, lip, next) = (corners[0], corners[1], corners[2])
+  expect foot.x == 70_000 and lip.x == 70_000 and lip.y - foot.y == 985
+  expect next.x == 70_500 and lip.y - next.y == 115
+}
+
+// How many mils there are between a tire and the drawn asphalt. It's negative if they overlap.
+fn clearance(hub: Spot, mat: [Column]) -> F64 {
+  var nearest = 10_000.0
+  for i in 1..mat.size {
+    (from, to) = (mat[i - 1], mat[i])
+    if to.x - from.x > 500 or (from.x - hub.x).abs() > 1000 { continue }
+    for step in 0..=50 {
+      across = F64(from.x + step * 10 - hub.x)
+      up = F64(from.top - hub.y) + F64((to.top - from.top) * step) / 50.0
+      nearest = min(nearest, across.hypot(up))
+    }
+  }
+
+  nearest - 400.0
+}
+
+test "on a cold road, the drawn tire runs along the top of the drawn asphalt, ramp and all" {
+  tab = open_creek()
+  pave_with_a_ramp(tab)
+  wait(24s)
+  mat = drawn_asphalt(tab)
+  tab.key_down("up")
+  var touches = List<Spot>()
+  while position(tab, ".bike").x > 5000 and tab.count(css(".thrown")) == 0 {
+    wait(100ms)
+    hub = position(tab, ".rear-wheel")
+    expect clearance(hub, mat) > -2.0
+    if clearance(hub, mat) < 2.0 { touches.push(hub) }
+  }
+
+  expect touches.size > 40 and touches.any(hub => 70_000 < hub.x < 75_000 and hub.y > 900)
 }
