@@ -22,7 +22,7 @@ path { stroke-linecap: round; stroke-linejoin: round }
 .arm { stroke: #2a2230; stroke-width: 19 }
 .ram { stroke: #e4e0da; stroke-width: 8 }
 .sole { fill: none; stroke: #f4f1ec; stroke-width: 10 }
-.smoke { fill: #fff; opacity: 0 }
+.smoke { fill: #fff; opacity: 0; transform-box: fill-box; transform-origin: center }
 
 @media (prefers-reduced-motion: no-preference) {
   .smoke { animation: puff 1.2s calc(var(--turn) * -0.4s) linear infinite }
@@ -30,5 +30,5 @@ path { stroke-linecap: round; stroke-linejoin: round }
 
 @keyframes puff {
   from { opacity: 0.6 }
-  to { opacity: 0; translate: -110px -90px; r: 36px }
+  to { opacity: 0; transform: translate(-110px, -90px) scale(3) }
 }

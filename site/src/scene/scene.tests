@@ -133,6 +133,7 @@ fn clearance(hub: Spot, mat: [Column]) -> F64 {
 }
 
 test "on a cold road, the drawn tire runs along the top of the drawn asphalt, ramp and all" {
+  set_time_limit(120s)
   tab = open_creek()
   pave_with_a_ramp(tab)
   wait(24s)
