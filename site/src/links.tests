@@ -31,6 +31,13 @@ test "a friend's road can't be patched, but the course can be paved afresh" {
   expect drawn_asphalt(tab).is_empty() and tab.count(css(".dare")) == 0
 }
 
+test "a link's road is laid from its own course's load" {
+  tab = open_tab("/?road=mesa-9000-{"i".repeat(361)}")
+  left = (130_000 - drawn_asphalt(tab).sum(column => column.depth)) / 200
+  expect 0 < left < 650 and read(tab, "hopper") == "{left / 10}.{left % 10} tons"
+  expect read(tab, "laid") == "{(650 - left) / 10}.{(650 - left) % 10} laid of 65.0"
+}
+
 test "a link that was cut short leads to the title, with a word of why" {
   tab = open_tab("/?road=creek-9000-iiii")
   expect tab.is_visible("That link’s road is damaged, so here are the courses instead.")

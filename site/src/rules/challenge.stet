@@ -2,6 +2,7 @@
 import ./course { Course }
 import ./paver { Move }
 import ./plate { Tilt, max_tilt }
+import ./run { Run }
 
 // It holds the paver's moves and not the road, so no link can give a road that breaks the rules.
 pub data Challenge { course: Course, time: u32, moves: List<Move> }
@@ -19,7 +20,17 @@ fn move_of(byte: u8) -> Move? {
   Move { tilt: try Tilt.of(notch), is_hurrying }
 }
 
+spec fn spelled(challenge: Challenge) -> [u8] {
+  "{challenge.course.name}-{challenge.time}-".bytes + challenge.moves.map(letter)
+}
+
+spec fn is_whole(challenge: Challenge) -> Bool {
+  challenge.moves.size == challenge.course.stations()
+}
+
 pub fn Challenge.code(self) -> Text {
+  claim result.bytes == spelled(self)
+
   var code = "{@course.name}-{@time}-"
   for move in @moves { code.push(letter(move)) }
   code
@@ -27,10 +38,32 @@ pub fn Challenge.code(self) -> Text {
 
 // It's none unless the code has a move for every station, since links often get cut short.
 pub fn Challenge.read(code: Str) -> Challenge? {
+  claim if result is some(challenge) { is_whole(challenge) }
+  claim every sent: Challenge {
+    if is_whole(sent) and code.bytes == spelled(sent) { result == sent }
+  }
+
   [name, time, letters] = code.split('-').list() else return none
   course = try Course.from_name(name)
   var moves = List<Move>()
-  for byte in letters.bytes { moves.push(try move_of(byte)) }
+  for at, byte in letters.bytes {
+    invariant moves.size == at and every i, move in moves { move_of(letters.bytes[i]) == move }
+
+    moves.push(try move_of(byte))
+  }
+
   if moves.size != course.stations() { return none }
   Challenge { course, time: try u32.of(try time.to_int()), moves }
+}
+
+// Whatever is in a link, it's either refused or gives a road that's paved from end to end.
+pub proof fn a_link_gives_a_whole_road(code: Str) {
+  claim if Challenge.read(code) is some(challenge) {
+    if Run(challenge.course, challenge.moves) returns run { run.paver.road.is_complete() }
+  }
+}
+
+pub proof fn reads_back(challenge: Challenge) {
+  require is_whole(challenge)
+  claim Challenge.read(challenge.code()) == challenge
 }

@@ -69,6 +69,7 @@ pub fn Course.stations(self) -> Size { @yards * stations_per_yard + 1 }
 // The course's ground with nothing laid on it, and a full hopper.
 pub fn Course.bare_road(self) -> Road {
   claim result.hopper == @tons * pounds_per_ton and result.patches.is_empty()
+  claim result.ground.size == @yards * 2 + 1
 
   (contour, gaps) = (@contour(), @gaps())
   ground = List.filled_by(@stations(), station => {

@@ -1,5 +1,6 @@
 // How the rules' numbers are written for the player.
 import ./road { Road }
+import ./run { Run }
 
 const pounds_per_tenth = 200
 
@@ -10,6 +11,11 @@ pub fn tenths_left_and_laid(road: Road) -> (Int, Int) {
   claim if road.load % 200 == 0 { (result.0 + result.1) * 200 == road.load }
 
   (road.hopper / pounds_per_tenth, road.laid().ceil_div(pounds_per_tenth))
+}
+
+pub proof fn the_dashboard_adds_up(run: Run) {
+  amounts = tenths_left_and_laid(run.paver.road)
+  claim amounts.0 + amounts.1 == run.course.tons * 10
 }
 
 pub fn tenths(count: Int) -> Text { "{count / 10}.{count % 10}" }

@@ -1,6 +1,6 @@
 // The paver, which tows the plate from one station to the next.
 import ./plate { Plate, Tilt }
-import ./road { Road }
+import ./road { Ground, Road }
 
 // What the player asks of the paver for one station.
 pub data Move { tilt: Tilt = 0, is_hurrying: Bool = false }
@@ -22,9 +22,52 @@ pub type Paver {
   // Every move so far. These are enough to lay the same road again.
   pub readonly moves: List<Move>,
 }
+  // The road is just what those moves lay, so it depends on nothing but them, the ground and the
+  // load.
+  claim @moves.size == @road.patches.size
+  claim every i, patch in @road.patches {
+    then = progress(@road.ground, @road.load, @moves[..i + 1])
+    patch.depth == then.depth and patch.laid_at == then.clock
+  }
+  claim @plate.height == progress(@road.ground, @road.load, @moves).height
+  claim @plate.slope == progress(@road.ground, @road.load, @moves).slope
+  claim @clock == progress(@road.ground, @road.load, @moves).clock
+  claim @road.hopper == progress(@road.ground, @road.load, @moves).hopper
+
+// How things stand after some moves. `depth` is what the last of them laid. The numbers are written
+// out again on purpose, since changing one would change the road in every link that's been shared.
+spec data Progress { height: Int, slope: Int, clock: Int, hopper: Int, depth: Int }
+
+spec fn progress(ground: [Ground], load: Int, moves: [Move]) -> Progress {
+  require 0 < ground.size and moves.size <= ground.size
+
+  move = moves.last() else return Progress {
+    height: ground[0].height + 110,
+    slope: 0,
+    clock: 0,
+    hopper: load,
+    depth: 0,
+  }
+
+  before = progress(ground, load, moves[..moves.size - 1])
+  below = ground[moves.size - 1]
+  shortfall = move.tilt * 400 - before.slope
+  slope = before.slope + if shortfall > 0 { (shortfall + 5) / 6 } else { (shortfall - 5) / 6 }
+  floating = min(max(before.height + slope / 20, below.height), below.height + 1800)
+  height = min(floating, below.height + (before.hopper + 5) / 6)
+  depth = if below.is_gap { 0 } else { height - below.height }
+  Progress {
+    height,
+    slope,
+    clock: before.clock + station_time(below.is_gap, move.is_hurrying),
+    hopper: before.hopper - depth,
+    depth,
+  }
+}
 
 pub fn Paver.new(take road: Road) -> Paver {
-  claim identical(result.road, road)
+  require road.patches.is_empty()
+  claim identical(result.road, road) and result.clock == 0
 
   Paver {
     plate: Plate { height: road.ground_at(0).height + first_depth },
@@ -55,7 +98,7 @@ pub fn Paver.advance(edit self, move: Move) {
   claim @plate.height == min(floating.height, below + (old @road.hopper + 5) / 6)
 
   // The top of the new asphalt is where the plate passed, and it cools from when it passed.
-  claim @road.patches.size == station + 1
+  claim @road.patches.size == station + 1 and @moves == old @moves + [move]
   claim @road.ground[station].is_gap or @road.surface_at(station) == @plate.height
   claim @road.patches[station].laid_at == @clock and @clock > old @clock
 
@@ -74,6 +117,11 @@ pub fn Paver.advance(edit self, move: Move) {
 
 // Makes the moves in order, for as long as there is road left to lay.
 pub fn Paver.follow(edit self, moves: [Move]) {
+  spec room = old @road.ground.size - old @road.patches.size
+  claim @moves == old @moves + moves[..min(moves.size, room)]
+  claim every i, patch in old @road.patches { @road.patches[i] == patch }
+  claim @road.ground == old @road.ground and @road.load == old @road.load
+
   for move in moves {
     if not @road.is_complete() { @advance(move) }
   }

@@ -30,14 +30,25 @@ pub type Run {
   // This is none while the paver is still at work.
   pub readonly ride: Ride?,
 }
+  // However a run began, its asphalt adds up to its own course's load, on that course's ground.
+  claim @paver.road.patches.sum(patch => patch.depth) + @paver.road.hopper == @course.tons * 2000
+  claim @paver.road.ground == @course.bare_road().ground
   // Nobody rides until the whole road is laid.
   claim @ride is none or @paver.road.is_complete()
 
 // A run in which the paver has already made `moves`.
 pub fn Run.new(course: Course, moves: [Move] = []) -> Run {
+  claim result.course == course and result.ride is none and result.now == result.paver.clock
+  claim result.paver.moves == moves[..min(moves.size, course.stations())]
+
   var paver = Paver(course.bare_road())
   paver.follow(moves)
   Run { course, now: paver.clock, paver, ride: none }
+}
+
+// A link holds only the course and the moves, and those give the same road, just as hot.
+pub proof fn moves_lay_the_same_road(run: Run) {
+  claim if Run(run.course, run.paver.moves) returns again { again.paver == run.paver }
 }
 
 // The time on the ride's clock. It's negative during the countdown.
@@ -127,5 +138,12 @@ pub fn Run.checkpoint(self) -> Size? {
 
 // The run as it was when the paver had laid this many stations, with the rest back in the hopper.
 pub fn Run.rewound(self, stations: Size) -> Run {
+  spec kept = min(stations, @paver.moves.size)
+  claim result.course == @course and result.ride is none and result.now == result.paver.clock
+  claim result.paver.moves == @paver.moves[..kept]
+  claim result.paver.road.patches == @paver.road.patches[..kept]
+  claim result.paver.road.hopper
+    == @paver.road.hopper + @paver.road.patches[kept..].sum(patch => patch.depth)
+
   Run(@course, @paver.moves[..min(stations, @paver.moves.size)])
 }

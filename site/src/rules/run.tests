@@ -87,6 +87,18 @@ test "a rewound run is just as it was at the time" (moves: List<Move>, later: Li
   expect Run(:mesa, moves + later).rewound(moves.size) == Run(:mesa, moves)
 }
 
+test "a redo puts back in the hopper just the asphalt that it takes up, however often it's done" {
+  (course, load) = each((Course.creek, 90_000), (Course.potholes, 120_000), (Course.leap, 140_000))
+  var run = Run(course, List.filled(200, Move { tilt: 1, is_hurrying: true }))
+  for stations in [500, 150, 64, 0] {
+    kept = run.paver.road.patches[..min(stations, run.paver.road.patches.size)].map(it => it)
+    run = run.rewound(stations)
+    expect run.paver.road.patches == kept
+    expect run.paver.road.hopper == load - kept.sum(patch => patch.depth)
+    play(edit run, 1000, move: Move { tilt: -2 })
+  }
+}
+
 test "the checkpoint is 16 yards before the last gap that the paver came near" {
   checkpoints =
     [0, 64, 65, 184, 185, 321].map(n => Run(:potholes, List.filled(n, Move {})).checkpoint())
