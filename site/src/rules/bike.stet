@@ -81,6 +81,10 @@ pub fn Bike.hub(self, mount: Vector, road: Road, now: Int) -> Vector {
 
 // Moves the bike on by a short time, unless it has crashed.
 pub fn Bike.advance(edit self, controls: Controls, road: Road, now: Int, seconds: F64) -> Crash? {
+  // The springs and the drag both go by this road, as soft as it is now.
+  claim before cooling.bearing_at(under, _, time) { identical(under, road) and time == now }
+  claim before cooling.sink_at(under, _, time) { identical(under, road) and time == now }
+
   if @body_crash(road) is some(crash) { return crash }
   var force = Vector { y: -gravity }
   var torque = controls.lean.turn * lean_torque - @spin * spin_damping * inertia

@@ -41,6 +41,69 @@ test "cold asphalt is fastest, warm is slower, and dirt is slowest" {
   expect 13.0 < speed_after_sprint(paved(_ => 0), cold) < 15.0
 }
 
+// Lets the springs come to rest, and then gives the bike a push toward home.
+fn rolling(road: Road, x: F64, now: Int) -> Bike {
+  var bike = Bike.parked(road, x, cold)
+  expect ride(edit bike, Controls { brake: true }, road, now, 4) is none
+  Bike { ..bike, velocity: Vector { x: -20.0 } }
+}
+
+// On a level road with no sinking, the bike's center is this far above the asphalt.
+const ride_height = 0.8343
+
+test "a moving bike rides lower, and is slowed more, by just as much as it sinks" {
+  // The last number is the speed that's lost in each yard.
+  (depth, age, sunk, loss) = each(
+    (200, 0, 200, 0.360),
+    (200, 6000, 150, 0.276),
+    (200, 18_000, 50, 0.108),
+    (200, 24_000, 0, 0.024),
+    (1000, 12_000, 110, 0.209),
+    (30, 12_000, 15, 0.205),
+    (0, 0, 0, 0.336),
+  )
+  road = paved(_ => depth)
+  var bike = rolling(road, 150.0, age)
+  start = bike.position.x
+  expect ride(edit bike, Controls {}, road, age, 2) is none
+  expect bike.position.y.is_near(F64(depth - sunk) / 1000.0 + ride_height, 0.004)
+  expect ((bike.velocity.x + 20.0) / (start - bike.position.x)).is_near(loss, 0.002)
+}
+
+// A level mat, 200 mils deep, which has set everywhere but at the stations that are `fresh`.
+fn patched(fresh: fn(Int) -> Bool) -> Road {
+  var road = Road(List.filled(400, Ground { height: 0 }), 1_000_000)
+  for i in 0..400 {
+    road.lay(200, if fresh(i) { cold - 12_000 } else { 0 })
+  }
+
+  road
+}
+
+test "each wheel sinks by the age of the stretch that's under it" {
+  (is_front_fresh, nose_down) = each((true, 1.0), (false, -1.0))
+  road = patched(i => (i < 100) == is_front_fresh)
+  var bike = Bike.parked(paved(_ => 200), 49.75, cold)
+  expect ride(edit bike, Controls { brake: true }, road, cold, 3) is none
+  drop = bike.hub(rear_mount, road, cold).y - bike.hub(front_mount, road, cold).y
+  expect drop.is_near(0.1 * nose_down, 1e-9)
+  expect bike.position.y.is_near(0.15 + ride_height, 0.004) and bike.angle * nose_down > 0.04
+}
+
+test "a bike is slowed on a soft stretch, and not before it or after it" {
+  // That's from 100 to 130 yards.
+  road = patched(i => 200 <= i < 260)
+  var bike = rolling(road, 160.0, cold), speeds = List<F64>()
+  for x in [150.0, 135.0, 122.0, 107.0, 90.0, 75.0] {
+    while bike.position.x > x { expect bike.advance(Controls {}, road, cold, 0.005) is none }
+    speeds.push(-bike.velocity.x)
+  }
+
+  expect (speeds[0] - speeds[1]).is_near(15.0 * 0.024, 0.02)
+  expect (speeds[2] - speeds[3]).is_near(15.0 * 0.192, 0.05)
+  expect (speeds[4] - speeds[5]).is_near(15.0 * 0.024, 0.02)
+}
+
 test "the brake stops the bike, even with the throttle open" {
   road = paved(_ => 100)
   var bike = Bike { ..Bike.parked(road, 150.0, cold), velocity: Vector { x: -20.0 } }

@@ -33,6 +33,8 @@ pub type Paver {
   claim @plate.slope == progress(@road.ground, @road.load, @moves).slope
   claim @clock == progress(@road.ground, @road.load, @moves).clock
   claim @road.hopper == progress(@road.ground, @road.load, @moves).hopper
+  // Nothing is laid before the paver sets out, or after the time on its clock.
+  claim 0 <= @clock and every patch in @road.patches { 0 < patch.laid_at <= @clock }
 
 // How things stand after some moves. `depth` is what the last of them laid. The numbers are written
 // out again on purpose, since changing one would change the road in every link that's been shared.

@@ -1,5 +1,6 @@
 // One trip out and back, from the paver setting off to the bike getting home or crashing.
 import ./bike { Bike, Controls, Crash }
+import ./cooling
 import ./course { Course }
 import ./paver { Move, Paver }
 import ./score { Score }
@@ -35,6 +36,9 @@ pub type Run {
   claim @paver.road.ground == @course.bare_road().ground
   // Nobody rides until the whole road is laid.
   claim @ride is none or @paver.road.is_complete()
+  // No wheel meets asphalt whose cooling has yet to begin.
+  claim @ride is none or @paver.clock <= @now
+  claim @ride is none or every patch in @paver.road.patches { patch.laid_at <= @now }
 
 // A run in which the paver has already made `moves`.
 pub fn Run.new(course: Course, moves: [Move] = []) -> Run {
@@ -52,7 +56,11 @@ pub proof fn moves_lay_the_same_road(run: Run) {
 }
 
 // The time on the ride's clock. It's negative during the countdown.
-pub fn Run.ride_time(self) -> Int { @now - @paver.clock - turnaround }
+pub fn Run.ride_time(self) -> Int {
+  claim result == @now - @paver.clock - 2400
+
+  @now - @paver.clock - turnaround
+}
 
 // This counts 3, 2 and 1 through the turnaround, and is 0 before and after.
 pub fn Run.countdown(self) -> Int {
@@ -72,6 +80,21 @@ pub fn Run.tick(edit self, move: Move, controls: Controls) {
   } else {
     identical(self, old self)
   }
+
+  // The paver keeps time with the run, and sets out for a station as soon as it has reached the
+  // last.
+  claim if old @ride is none and not old @paver.road.is_complete() and @now >= old @paver.clock {
+    @paver.moves == old @paver.moves + [move]
+  } else {
+    identical(@paver, old @paver)
+  }
+
+  // Every wheel, moving or parked, is borne by this run's road as it is at this moment.
+  claim before cooling.bearing_at(road, _, time) {
+    identical(road, old @paver.road) and time == old @now + 5
+  }
+
+  claim before cooling.sink(_, time) { time == old @now + 5 }
 
   // A score is made from this ride's clock and this road's hopper.
   claim if old @outcome() is none and @outcome() is some(:home(score)) {
@@ -113,6 +136,9 @@ fn Run.steer(edit self, controls: Controls) {
 pub fn Run.start_ride(edit self) {
   require @paver.road.is_complete()
   claim identical(@paver, old @paver) and @now == @paver.clock
+  claim before cooling.bearing_at(road, _, time) {
+    identical(road, old @paver.road) and time == old @paver.clock
+  }
 
   @now = @paver.clock
   @ride = @start_line()

@@ -83,6 +83,26 @@ test "any road can be ridden any way, and the bike stays in the world" (
   }
 }
 
+// The model keeps its own clock, which starts when the last of Dry Creek's 241 stations is laid.
+test "from the start line to the end, the bike moves by the time since the road was laid" {
+  delay = each(0, 3000, 20_000)
+  var run = humped_creek()
+  road = copy run.paver.road
+  var now = 228 * 110 + 13 * 200 + 2400 + delay
+  play(edit run, 2400 + delay)
+  var bike = Bike.parked(road, 118.0, now), ticks = 0
+  while run.outcome() is none and ticks < 4000 {
+    expect run.ride?.bike == bike
+    controls = Controls { throttle: ticks % 200 < 190 }
+    run.tick(Move {}, controls)
+    now += 5
+    ticks += 1
+    _ = bike.advance(controls, road, now, 0.005)
+  }
+
+  expect run.outcome() == :home(Score { time: delay + ticks * 5, leftover: road.hopper })
+}
+
 test "a rewound run is just as it was at the time" (moves: List<Move>, later: List<Move>) {
   expect Run(:mesa, moves + later).rewound(moves.size) == Run(:mesa, moves)
 }
