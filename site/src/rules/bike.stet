@@ -69,6 +69,13 @@ pub fn Bike.place(self, part: Vector) -> Vector { @position + part.rotated(@angl
 
 // How the wheel on `mount` touches the road. It's none while that wheel is in the air.
 pub fn Bike.footing(self, mount: Vector, road: Road, now: Int) -> Contact? {
+  spec lowest = @place(mount)
+  spec below = wheel.contact(road, lowest.x, now)
+  claim identical(
+    result,
+    if below is some(touch) and touch.hub.y >= lowest.y { below } else { none },
+  )
+
   stretched = @place(mount)
   touch = try wheel.contact(road, stretched.x, now)
   if touch.hub.y >= stretched.y { touch } else { none }
@@ -76,6 +83,11 @@ pub fn Bike.footing(self, mount: Vector, road: Road, now: Int) -> Contact? {
 
 // Where the middle of a wheel is. On the ground, that's exactly where the road puts it.
 pub fn Bike.hub(self, mount: Vector, road: Road, now: Int) -> Vector {
+  claim identical(
+    result,
+    if @footing(mount, road, now) is some(touch) { touch.hub } else { @place(mount) },
+  )
+
   @footing(mount, road, now)?.hub else @place(mount)
 }
 
@@ -84,6 +96,19 @@ pub fn Bike.advance(edit self, controls: Controls, road: Road, now: Int, seconds
   // The springs and the drag both go by this road, as soft as it is now.
   claim before cooling.bearing_at(under, _, time) { identical(under, road) and time == now }
   claim before cooling.sink_at(under, _, time) { identical(under, road) and time == now }
+
+  // The rider's head meets the top of the asphalt, and goes through only where there's a gap.
+  spec head = old @place(Vector { x: -0.1, y: 0.95 })
+  spec station = station_before(head.x)
+  spec ground = road.ground_at(station)
+  spec top = ground.height + (road.patches.get(station)?.depth else 0)
+  claim (result == :flipped) == (not ground.is_gap and head.y - F64(top) / 1000.0 < 0.15)
+  claim (result == :fell) == (ground.is_gap and head.y - F64(top) / 1000.0 < -3.0)
+
+  // A bike can't carry on with a wheel driven into the road, and a crash leaves it where it was.
+  claim if result is none { not is_bottomed_out(old self, road, now) }
+  claim if result == :slammed { is_bottomed_out(old self, road, now) }
+  claim if result is not none { identical(self, old self) }
 
   if @body_crash(road) is some(crash) { return crash }
   var force = Vector { y: -gravity }
@@ -109,6 +134,12 @@ pub fn Bike.advance(edit self, controls: Controls, road: Road, now: Int, seconds
   @position += @velocity * seconds
   @angle += @spin * seconds
   none
+}
+
+spec fn is_bottomed_out(bike: Bike, road: Road, now: Int) -> Bool {
+  any mount in [front_mount, rear_mount] {
+    bike.footing(mount, road, now) is some(touch) and touch.hub.y - bike.place(mount).y > 0.7
+  }
 }
 
 fn Bike.body_crash(self, road: Road) -> Crash? {

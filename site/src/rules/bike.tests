@@ -1,3 +1,4 @@
+import math { pi }
 import ./road { Ground }
 
 const cold = 100_000
@@ -148,4 +149,33 @@ test "a bike that creeps over the lip falls in" {
 test "landing upside down is a crash" {
   var bike = Bike { position: Vector { x: 50.0, y: 3.0 }, angle: 3.1 }
   expect ride(edit bike, Controls {}, paved(_ => 100), cold, 2) == :flipped
+}
+
+// One step of a bike that's upside down, with its rider's head at (x, y).
+fn crash_with_head_at(road: Road, x: F64, y: F64) -> Crash? {
+  var bike = Bike { position: Vector { x: x - 0.1, y: y + 0.95 }, angle: pi }
+  bike.advance(Controls {}, road, cold, 0.005)
+}
+
+test "the rider's head meets the top of the asphalt, however deep that is" {
+  depth = each(0, 110, 1800)
+  road = paved(i => if 100 <= i < 104 { depth } else { 0 })
+  top = F64(depth) / 1000.0
+  expect crash_with_head_at(road, 50.7, top + 0.14) == :flipped
+  expect crash_with_head_at(road, 50.7, top + 0.16) is none
+  expect crash_with_head_at(road, 54.0, 0.16) is none
+}
+
+test "in a gap there is nothing for the head to meet, until it's three yards down" {
+  road = paved(i => if 200 < i < 224 { none } else { 1000 })
+  expect [0.0, -2.99, -3.01].map(y => crash_with_head_at(road, 106.0, y)) == [none, none, :fell]
+}
+
+test "either wheel is wrecked by a wall of asphalt, and rolls up a low step" {
+  (depth, crash) = each((1000, some(Crash.slammed)), (300, none))
+  is_backward = each(false, true)
+  road = paved(i => if (i < 100) == is_backward { 100 } else { depth })
+  var bike = Bike.parked(road, if is_backward { 46.0 } else { 54.0 }, cold)
+  bike.velocity.x = if is_backward { 20.0 } else { -20.0 }
+  expect ride(edit bike, Controls {}, road, cold, 1) == crash
 }

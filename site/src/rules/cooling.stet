@@ -35,6 +35,9 @@ pub proof fn older_is_firmer(older: Patch, later: Int, newer: Patch, earlier: In
 }
 
 pub fn sink_at(road: Road, station: Int, now: Int) -> Int {
+  claim result
+    == if 0 <= station < road.patches.size { sink(road.patches[station], now) } else { 0 }
+
   if road.patches.get(station) is some(patch) { sink(patch, now) } else { 0 }
 }
 

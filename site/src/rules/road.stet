@@ -48,7 +48,11 @@ pub fn Road.lay(edit self, wanted: Size, now: Int) {
 }
 
 // The land goes on, level, past both ends of the road.
-pub fn Road.ground_at(self, station: Int) -> Ground { @ground[station.clamp(0, @ground.size - 1)] }
+pub fn Road.ground_at(self, station: Int) -> Ground {
+  claim if 0 <= station < @ground.size { result == @ground[station] }
+
+  @ground[station.clamp(0, @ground.size - 1)]
+}
 
 pub fn Road.depth_at(self, station: Int) -> Size {
   if @patches.get(station) is some(patch) { patch.depth } else { 0 }

@@ -3,6 +3,7 @@ import ./bike { Bike, Controls, Crash }
 import ./cooling
 import ./course { Course }
 import ./paver { Move, Paver }
+import ./road { Road }
 import ./score { Score }
 import ./units { station_before, stations_per_yard }
 
@@ -36,6 +37,10 @@ pub type Run {
   claim @paver.road.ground == @course.bare_road().ground
   // Nobody rides until the whole road is laid.
   claim @ride is none or @paver.road.is_complete()
+  // Nobody has a score without having ridden all the way to the flag.
+  claim if @ride is some(ride) and ride.outcome is some(:home(score)) {
+    ride.bike.position.x <= 0.0 and score.leftover == @paver.road.hopper
+  }
   // No wheel meets asphalt whose cooling has yet to begin.
   claim @ride is none or @paver.clock <= @now
   claim @ride is none or every patch in @paver.road.patches { patch.laid_at <= @now }
@@ -81,8 +86,7 @@ pub fn Run.tick(edit self, move: Move, controls: Controls) {
     identical(self, old self)
   }
 
-  // The paver keeps time with the run, and sets out for a station as soon as it has reached the
-  // last.
+  // The paver sets out for each station as soon as it has reached the one before.
   claim if old @ride is none and not old @paver.road.is_complete() and @now >= old @paver.clock {
     @paver.moves == old @paver.moves + [move]
   } else {
@@ -95,6 +99,25 @@ pub fn Run.tick(edit self, move: Move, controls: Controls) {
   }
 
   claim before cooling.sink(_, time) { time == old @now + 5 }
+
+  // Once the ride's clock runs and the rider has set off, the bike moves by one tick's worth. The
+  // ride ends when it crashes or its center reaches the flag, and never otherwise.
+  claim if old @ride is some(earlier) and earlier.outcome is none {
+    if @ride_time() > 0 and (earlier.has_set_off or controls.throttle) {
+      @ride is some(later) and has_moved_on(earlier.bike, later, controls, @paver.road, @now)
+    } else {
+      is_on_the_line(self)
+    }
+  }
+
+  // The bike is brought to the line as soon as the plate has reached the last station.
+  claim if old @ride is none {
+    if old @paver.road.is_complete() and @now >= @paver.clock {
+      is_on_the_line(self)
+    } else {
+      @ride is none
+    }
+  }
 
   // A score is made from this ride's clock and this road's hopper.
   claim if old @outcome() is none and @outcome() is some(:home(score)) {
@@ -115,12 +138,31 @@ pub fn Run.tick(edit self, move: Move, controls: Controls) {
   }
 }
 
+spec fn is_on_the_line(run: Run) -> Bool {
+  bike = Bike.parked(run.paver.road, F64(run.course.yards) - 2.0, run.now)
+  identical(run.ride, some(Ride { bike, has_set_off: false, outcome: none }))
+}
+
+spec fn has_moved_on(from: Bike, ride: Ride, controls: Controls, road: Road, now: Int) -> Bool {
+  var bike = from
+  crash = bike.advance(controls, road, now, 0.005)
+  ends_rightly = match crash {
+    some(cause) => ride.outcome == :crashed(cause)
+    none if bike.position.x <= 0.0 => ride.outcome is some(:home(_))
+    none => ride.outcome is none
+  }
+
+  identical(ride.bike, bike) and ride.has_set_off and ends_rightly
+}
+
 fn Run.pave(edit self, move: Move) {
   if @now < @paver.clock { return }
   if @paver.road.is_complete() { @ride = @start_line() } else { @paver.advance(move) }
 }
 
 fn Run.steer(edit self, controls: Controls) {
+  proved require @outcome() is none
+
   time = @ride_time()
   edit ride = @ride else return
   ride.has_set_off = true
@@ -136,6 +178,7 @@ fn Run.steer(edit self, controls: Controls) {
 pub fn Run.start_ride(edit self) {
   require @paver.road.is_complete()
   claim identical(@paver, old @paver) and @now == @paver.clock
+  claim is_on_the_line(self)
   claim before cooling.bearing_at(road, _, time) {
     identical(road, old @paver.road) and time == old @paver.clock
   }

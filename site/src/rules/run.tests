@@ -59,6 +59,17 @@ test "a hump at the gap gets the bike home, and a second try goes just as the fi
   expect run.outcome() == :home(score)
 }
 
+test "the ride ends in the tick that takes the bike's center to the flag" {
+  var run = humped_creek(), before = 118.0
+  while run.outcome() is none and run.ride_time() < 20_000 {
+    before = run.ride?.bike.position.x else panic("the ride has gone")
+    run.tick(Move {}, throttle)
+  }
+
+  expect run.outcome() is some(:home(_))
+  expect before > 0.0 and (run.ride?.bike.position.x else 1.0) <= 0.0
+}
+
 test "a bike that waits stays on the line, and then finds the road cooler and faster" {
   var hasty = humped_creek(), patient = humped_creek()
   play(edit hasty, 2400 + 2000, controls: throttle)

@@ -13,7 +13,11 @@ pub const pounds_per_ton = 2000
 pub fn station_x(station: Int) -> F64 { F64(station) / F64(stations_per_yard) }
 
 // The last station that is no further from home than x yards.
-pub fn station_before(x: F64) -> Int { (x * F64(stations_per_yard)).floor().to_int_clamped() }
+pub fn station_before(x: F64) -> Int {
+  claim if x.abs() <= 1e6 { F64(result) == (x * 2.0).floor() }
+
+  (x * F64(stations_per_yard)).floor().to_int_clamped()
+}
 
 pub fn yards(mils: Int) -> F64 { F64(mils) / F64(mils_per_yard) }
 

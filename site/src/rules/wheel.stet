@@ -19,6 +19,9 @@ pub data Contact {
 
 // Lowers a wheel at x until it touches the road. It's none if there is only a gap below it.
 pub fn contact(road: Road, x: F64, now: Int) -> Contact? {
+  // The road's height is read only as it bears a wheel, and so never without the sinking.
+  claim never uses Road.surface_at except [cooling.bearing_at]
+
   var touches = List<Contact>()
   for station in station_before(x - radius)..=station_before(x + radius) {
     start = point_at(road, station, now) else continue
@@ -31,6 +34,12 @@ pub fn contact(road: Road, x: F64, now: Int) -> Contact? {
 }
 
 fn point_at(road: Road, station: Int, now: Int) -> Vector? {
+  spec bearing = cooling.bearing_at(road, station, now)
+  claim (result is none) == (bearing is none)
+  claim if result is some(point) and bearing is some(height) {
+    point.x == F64(station) / 2.0 and point.y == F64(height) / 1000.0
+  }
+
   Vector { x: station_x(station), y: yards(try cooling.bearing_at(road, station, now)) }
 }
 

@@ -53,3 +53,52 @@ test "a wheel rests on exactly the profile that was laid" (depths: [Depth; 7], a
 
   expect hub_height(road, x, age).is_near(highest, 0.0001)
 }
+
+type Height = Int where -300 <= it <= 300
+data Sample { ground: Height, depth: Depth, laid_at: u16, is_gap: Bool }
+
+// Each thousandth of a yard of the road that can bear a wheel, as its x and y in mils.
+fn bearing_points(samples: [Sample], now: Int) -> List<(Int, F64)> {
+  heights = samples.map(sample => {
+    left = (24_000 - (now - sample.laid_at)).clamp(0, 24_000)
+    F64(sample.ground + sample.depth - min(sample.depth, 220) * left / 24_000)
+  })
+
+  var points = List<(Int, F64)>()
+  for i, sample in samples {
+    if sample.is_gap { continue }
+    points.push((i * 500, heights[i]))
+    if samples.get(i + 1)?.is_gap != false { continue }
+    for step in 1..500 {
+      points.push((i * 500 + step, heights[i] + (heights[i + 1] - heights[i]) * F64(step) / 500.0))
+    }
+  }
+
+  points
+}
+
+test "on rough ground, by gaps and on asphalt of mixed ages, a tire touches and never cuts in" (
+  samples: [Sample; 6],
+  at: u8,
+  now: u16,
+) {
+  var road = Road(samples.map(it => Ground { height: it.ground, is_gap: it.is_gap }), 1_000_000)
+  for sample in samples { road.lay(sample.depth, sample.laid_at) }
+  x = 750.5 + F64(at) * 4.0
+  beneath = bearing_points(samples, now).filter(point => (F64(point.0) - x).abs() < 400.0)
+  touch = contact(road, x / 1000.0, now) else {
+    expect beneath.is_empty()
+    return
+  }
+
+  hub = touch.hub * 1000.0
+  distances = beneath.map(point => (F64(point.0) - hub.x).hypot(point.1 - hub.y))
+  expect hub.x.is_near(x, 1e-6) and beneath.all(point => point.1 < hub.y)
+  expect distances.all(distance => distance > 399.999)
+    and distances.any(distance => distance < 400.1)
+
+  // The push comes from where the tire touches, and that's the station whose softness drags on it.
+  tread = hub - touch.normal * 400.0
+  expect beneath.any(point => (F64(point.0) - tread.x).hypot(point.1 - tread.y) < 3.0)
+  expect (F64(touch.station * 500) - tread.x).abs() < 250.001
+}
