@@ -8,6 +8,11 @@ pub fn open_creek() -> BrowserTab {
   tab
 }
 
+// Dry Creek, paved in a hurry and level but for a hump at the gap, with the bike on the line.
+pub fn open_hot_creek() -> BrowserTab {
+  open_tab("/?road=creek-9000-{"I".repeat(122)}{"Q".repeat(11)}{"D".repeat(16)}{"I".repeat(92)}")
+}
+
 pub fn hold(tab: BrowserTab, key: Str, time: Duration) {
   tab.key_down(key)
   wait(time)
@@ -17,6 +22,11 @@ pub fn hold(tab: BrowserTab, key: Str, time: Duration) {
 pub fn read(tab: BrowserTab, id: Str) -> Text { tab.texts(css("#{id}")).join("") }
 
 pub fn number(text: Str) -> F64 { text.to_float() else panic("{text} isn't a number") }
+
+// What the ride's clock shows, in ms.
+pub fn ride_time(tab: BrowserTab) -> Int {
+  (number(read(tab, "time").cut(' ').0) * 1000.0).round().to_int_clamped()
+}
 
 // A point of the picture, in mils, with y pointing up.
 pub data Spot { x: Int, y: Int }
@@ -40,14 +50,17 @@ pub fn position(tab: BrowserTab, selector: Str) -> Spot {
 
 pub data Column { x: Int, top: Int, depth: Int }
 
+pub fn corners(tab: BrowserTab, selector: Str) -> List<Spot> {
+  attribute(tab, selector, "points").split(' ').list().map(text => spot(text))
+}
+
 // The asphalt that's drawn, station by station.
 pub fn drawn_asphalt(tab: BrowserTab) -> List<Column> {
   var columns = List<Column>()
   for piece in 1..=tab.count(css(".world .asphalt")) {
-    outline = attribute(tab, ".world .mat > :nth-child({piece})", "points")
-    corners = outline.split(' ').list().map(text => spot(text))
-    for i, top in corners[..corners.size / 2] {
-      columns.push(Column { x: top.x, top: top.y, depth: top.y - corners[corners.size - 1 - i].y })
+    outline = corners(tab, ".world .mat > :nth-child({piece})")
+    for i, top in outline[..outline.size / 2] {
+      columns.push(Column { x: top.x, top: top.y, depth: top.y - outline[outline.size - 1 - i].y })
     }
   }
 

@@ -1,8 +1,11 @@
-import test_tabs { BrowserTab, css, wait }
+import test_tabs { BrowserTab, becomes_true, css, open_tab, wait }
 import ../helpers {
   Column, Spot, attribute, drawn_asphalt, hold, hurry_to_the_end, open_creek, pave_with_a_ramp,
-  position, ride_flat_out, spot,
+  position, ride_flat_out, spot, corners, number, open_hot_creek, ride_time,
 }
+import ../rules/challenge { Challenge }
+import ../rules/course { Course }
+import ../rules/foreman
 
 with test_tabs
 
@@ -110,8 +113,8 @@ test "a crash throws the rider, who is back on the bike for the next try" {
 
 test "the blue ramp stands on the far lip of the gap, and slopes away from it" {
   tab = open_creek()
-  corners = attribute(tab, ".takeoff", "points").split(' ').list().map(text => spot(text))
-  (foot, lip, next) = (corners[0], corners[1], corners[2])
+  ramp = corners(tab, ".takeoff")
+  (foot, lip, next) = (ramp[0], ramp[1], ramp[2])
   expect foot.x == 70_000 and lip.x == 70_000 and lip.y - foot.y == 985
   expect next.x == 70_500 and lip.y - next.y == 115
 }
@@ -148,4 +151,88 @@ test "on a cold road, the drawn tire runs along the top of the drawn asphalt, ra
   }
 
   expect touches.size > 40 and touches.any(hub => 70_000 < hub.x < 75_000 and hub.y > 900)
+}
+
+// The hot creek's mat as it bears a wheel, when the ride's clock shows `time`. The paver took 45 ms
+// over a station and 90 over each of the gap's 13, and the countdown took 2,400.
+fn softened(mat: [Column], time: Int) -> List<Column> {
+  mat.map(column => {
+    station = column.x / 500
+    age = time + 2400 + (240 - station) * 45 + if station < 127 { 13 * 45 } else { 0 }
+    sink = min(column.depth, 220) * max(24_000 - age, 0) / 24_000
+    Column { ..column, top: column.top - sink, depth: column.depth - sink }
+  })
+}
+
+test "on a hot road, each drawn tire is sunk by its stretch's age, all the way home" {
+  set_time_limit(120s)
+  wheel = each(".front-wheel", ".rear-wheel")
+  tab = open_hot_creek()
+  tab.set_frame_rate(10)
+  mat = drawn_asphalt(tab)
+  tab.key_down("up")
+  expect becomes_true(3s, () => ride_time(tab) > 0)
+  var touches = List<Spot>()
+  while position(tab, ".bike").x > 3000 {
+    expect tab.count(css(".thrown")) == 0
+    (hub, center) = (position(tab, wheel), position(tab, ".bike"))
+    gap = clearance(hub, softened(mat, ride_time(tab)))
+    expect gap > -2.0
+    if gap < 2.0 {
+      touches.push(hub)
+    } else {
+      // A wheel that's off the road hangs at the full stretch of its spring.
+      expect F64(hub.x - center.x).hypot(F64(hub.y - center.y)).is_near(986.2, 2.0)
+    }
+
+    wait(100ms)
+  }
+
+  expect touches.size > 50
+    and touches.any(hub => hub.x > 110_000)
+    and touches.any(hub => hub.x < 20_000)
+}
+
+const bike_styles: [u8] = embed "bike_art.css"
+
+test "a tire is drawn as big as the wheel that the rules rest on the road" {
+  tab = open_hot_creek()
+  style = bike_styles.cut_bytes(".tire \{").1?.cut('}').0 else panic("a tire has no style")
+  stroke = style.cut_bytes("stroke-width:").1?.trim().utf8() else panic("a tire has no stroke")
+  expect number(attribute(tab, ".front-wheel .tire", "r")) + number(stroke) / 2.0 == 40.0
+}
+
+test "every course's asphalt is drawn as it was laid, on land that's drawn as it lies" {
+  course = each(Course.all)
+  moves = foreman.moves(course.bare_road(), course.gaps())
+  road = Run(course, moves).paver.road
+  tab = open_tab("/?road={Challenge { course, time: 9000, moves }.code()}")
+  var laid = List<Column>(), land = List<Spot>()
+  for station, ground in road.ground {
+    if ground.is_gap { continue }
+    depth = road.patches[station].depth
+    laid.push(Column { x: station * 500, top: ground.height + depth, depth })
+  }
+
+  expect drawn_asphalt(tab) == laid
+  for piece in 0..=course.gaps().size {
+    land.append(corners(tab, ".world > polygon:nth-child({piece + 1} of .earth)"))
+  }
+
+  expect laid.all(column => land.has(Spot { x: column.x, y: column.top - column.depth }))
+}
+
+test "the clock stops as the drawn bike passes the drawn flag" {
+  set_time_limit(120s)
+  tab = open_hot_creek()
+  tab.set_frame_rate(10)
+  flag = position(tab, "g:has(> .flagpole)").x
+  tab.key_down("up")
+  expect becomes_true(20s, () => position(tab, ".bike").x < flag + 4000)
+  tab.set_frame_rate(100)
+  while position(tab, ".bike").x > flag { wait(10ms) }
+  crossing = ride_time(tab)
+  expect position(tab, ".bike").x > flag - 300
+  wait(2s)
+  expect tab.count(css(".receipt")) == 1 and 0 <= ride_time(tab) - crossing <= 10
 }
