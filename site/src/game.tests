@@ -1,0 +1,74 @@
+import test_tabs { BrowserTab, becomes_true, css, open_tab, wait }
+import ./helpers {
+  attribute, drawn_asphalt, hurry_to_the_end, open_creek, open_hot_creek, pave_with_a_ramp,
+  ride_flat_out, ride_time, spot,
+}
+
+with test_tabs
+
+test "a ride takes the same time however fast or slow the screen is" {
+  set_time_limit(120s)
+  var times = List<Int>()
+  for rate in [4, 10, 37] {
+    tab = open_hot_creek()
+    tab.set_frame_rate(rate)
+    tab.key_down("up")
+    expect becomes_true(60s, () => tab.count(css(".receipt")) == 1)
+    times.push(ride_time(tab))
+    tab.close()
+  }
+
+  expect times[0] > 6000 and times.all(time => time == times[0])
+}
+
+// Sets the lever for each station as the foreman would.
+fn pave_like_the_foreman(tab: BrowserTab, course: Course) {
+  moves = foreman.moves(course.bare_road(), course.gaps())
+  tab.click("Start paving")
+  while tab.count(css(".bike")) == 0 {
+    last = spot(attribute(tab, ".here", "d")[1..].cut(' ').0).x / 500
+    tab.type("Tilt lever", "{moves.get(last + 1)?.tilt else 0}")
+    wait(100ms)
+  }
+}
+
+test "a ride on a later course is scored, saved and shared as that course's" {
+  set_time_limit(120s)
+  tab = open_tab("/")
+  tab.set_frame_rate(10)
+  tab.click("Pothole Flats")
+  pave_like_the_foreman(tab, :potholes)
+  left = 120_000 - drawn_asphalt(tab).sum(column => column.depth)
+  ride_flat_out(tab)
+  points = 3000 - ride_time(tab) / 10 + left / 200
+  expect tab.texts(css(".total dd")) == [points.with_commas()]
+  expect 2000 <= points < 2200 and tab.texts(css("dialog .medal")) == ["Gold"]
+
+  tab.click("Dare a friend")
+  link = tab.copied() else panic("nothing was copied")
+  friend = open_tab("/?{link.cut('?').1 else ""}", browser: "friend")
+  expect friend.texts(css("h1")) == ["Pothole Flats"]
+    and drawn_asphalt(friend) == drawn_asphalt(tab)
+
+  tab.click("All courses")
+  expect tab.texts(css(".standing b"))
+    == ["Play →", points.with_commas(), "Play →", "Play →", "Play →"]
+}
+
+test "a crash saves no score" {
+  tab = open_creek()
+  hurry_to_the_end(tab)
+  ride_flat_out(tab)
+  tab.click("All courses")
+  expect tab.texts(css(".standing b")) == List.filled(5, "Play →")
+}
+
+test "a score doesn't undo one that another tab has saved since this one opened" {
+  tab = open_creek()
+  pave_with_a_ramp(tab)
+  tab.store(:local, "records", `{"best":{"mesa":{"time":10000,"leftover":0}}}`, is_heard: false)
+  ride_flat_out(tab)
+  score = tab.texts(css(".total dd"))
+  tab.reload()
+  expect tab.texts(css(".standing b")) == score + ["Play →", "2,000", "Play →", "Play →"]
+}
