@@ -149,7 +149,7 @@ action move_lever(direction: Direction, notches: Int) {
 fn tick() {
   if @run.outcome() is not none { return }
   if @phase == :title { @tilt = @demo.next_move(@run).tilt }
-  @run.tick(Move { tilt: @tilt, is_hurrying: is_held(:right) }, controls())
+  @run.tick(Move { tilt: @tilt, is_hurrying: @phase != :title and is_held(:right) }, controls())
   outcome = @run.outcome() else return
   if outcome is :home(score) and @phase == :playing and @time_to_beat is none {
     course = @run.course

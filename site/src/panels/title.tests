@@ -31,6 +31,23 @@ test "the foreman plays behind the title, heeds no keys and sets no record" {
   expect tab.count(css("dialog")) == 0 and tab.count(css(".medal")) == 0
 }
 
+test "a key that's still held from the game doesn't hurry the foreman" {
+  var places = List<Int>()
+  for is_held in [false, true] {
+    tab = open_creek()
+    tab.key_down("right")
+    if not is_held { tab.key_up("right") }
+    tab.press("c")
+    wait(1s)
+    places.push(position(tab, ".plate").x)
+    tab.close()
+  }
+
+  // He starts at 71.5 yards, and covers half a yard every 110 ms.
+  expect 75_700 < places[0] < 76_200
+  expect places[1] == places[0]
+}
+
 test "the title stands still for someone who asks for less motion" {
   tab = open_blank_tab()
   tab.set_reduced_motion(true)
