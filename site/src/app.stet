@@ -10,8 +10,20 @@ import ./panels/deck { Deck }
 import ./panels/menus { PauseMenu, Result }
 import ./panels/prompts { Callout, Coach }
 import ./panels/title { Title }
+import ./rules/records { Records }
 import ./scene/scene { Scene }
 import ./sound
+
+// A score is entered only for a ride that has just got home, under its own course, and never for
+// the foreman's ride or on a friend's road.
+claim before game.keep_score(course, score) {
+  course == game.run.course
+    and game.run.outcome() == :home(score)
+    and game.phase == :playing
+    and game.time_to_beat is none
+}
+
+claim never uses Records.enter except [game.keep_score]
 
 fn key_down(event: KeyEvent) {
   sound.wake()

@@ -10,6 +10,7 @@ import ./rules/paver { Move }
 import ./rules/plate { Tilt, max_tilt }
 import ./rules/records { Records }
 import ./rules/run { Run, tick_time }
+import ./rules/score { Score }
 import ./scene/staging { Staging }
 
 // In the phase `ready`, the game waits for the player to set off. In `over`, the result is up.
@@ -152,11 +153,14 @@ fn tick() {
   @run.tick(Move { tilt: @tilt, is_hurrying: @phase != :title and is_held(:right) }, controls())
   outcome = @run.outcome() else return
   if outcome is :home(score) and @phase == :playing and @time_to_beat is none {
-    course = @run.course
-    @is_new_best = @records.change(it => it.enter(course, score))
+    keep_score(@run.course, score)
   }
 
   finish()
+}
+
+fn keep_score(course: Course, score: Score) {
+  @is_new_best = @records.change(it => it.enter(course, score))
 }
 
 fn controls() -> Controls {
