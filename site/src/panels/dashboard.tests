@@ -22,6 +22,8 @@ test "the asphalt in the picture and the asphalt in the hopper add up to the loa
     left = (90_000 - pounds) / 200
     expect read(tab, "hopper") == "{left / 10}.{left % 10} tons"
     expect attribute(tab, ".level div", "style") == "width: {(90_000 - pounds) / 900}%;"
+    heap = attribute(tab, ".heap", "transform").cut_last(',').1?.strip_suffix(")") else ""
+    expect number(heap).is_near(F64(90_000 - pounds) / 90_000.0, 0.0006)
     expect read(tab, "laid") == "{(450 - left) / 10}.{(450 - left) % 10} laid of 45.0"
   }
 

@@ -105,6 +105,23 @@ test "a bike is slowed on a soft stretch, and not before it or after it" {
   expect (speeds[4] - speeds[5]).is_near(15.0 * 0.024, 0.02)
 }
 
+test "each wheel is dragged by the station that it's on, and not by one nearby" {
+  // The ground is raised by as much as a wheel sinks, so the bike stays level. The soft stretch is
+  // nearer than any other from 99.75 to 129.75 yards, and the wheels are 0.85 from the center.
+  (x, soft_wheels) =
+    each((130.65, 0.0), (130.55, 1.0), (128.95, 1.0), (128.85, 2.0), (100.55, 1.0), (98.85, 0.0))
+  ground = List.filled_by(400, i => Ground { height: if 200 <= i < 260 { 100 } else { 0 } })
+  var road = Road(ground, 1_000_000)
+  for i in 0..400 {
+    road.lay(200, if 200 <= i < 260 { cold - 12_000 } else { 0 })
+  }
+
+  var bike = rolling(road, 160.0, cold)
+  bike.position.x = x
+  expect bike.advance(Controls {}, road, cold, 0.005) is none
+  expect ((bike.velocity.x + 20.0) / 0.1).is_near(0.024 + 0.084 * soft_wheels, 0.001)
+}
+
 test "the brake stops the bike, even with the throttle open" {
   road = paved(_ => 100)
   var bike = Bike { ..Bike.parked(road, 150.0, cold), velocity: Vector { x: -20.0 } }

@@ -9,6 +9,7 @@ const soft_layer = 220
 // How much longer a patch needs before it's hard.
 pub fn time_to_set(patch: Patch, now: Int) -> Int {
   claim 0 <= result <= cooling_time
+  claim if patch.laid_at <= now { result == max(24_000 - (now - patch.laid_at), 0) }
 
   (patch.laid_at + cooling_time - now).clamp(0, cooling_time)
 }

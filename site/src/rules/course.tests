@@ -23,3 +23,17 @@ test "every contour runs in order, from home to the end of its course" {
   expect distances.first() == 0 and distances.last() == course.yards
   for i in 1..distances.size { expect distances[i - 1] < distances[i] }
 }
+
+test "on every course, the ground has a gap just where the course lists one" {
+  course = each(Course.all)
+  var listed = List<Int>(), found = List<Int>()
+  for gap in course.gaps() {
+    for station in gap.near * 2 + 1..gap.far * 2 { listed.push(station) }
+  }
+
+  for station, ground in course.bare_road().ground {
+    if ground.is_gap { found.push(station) }
+  }
+
+  expect found == listed
+}

@@ -30,7 +30,11 @@ pub fn Road.new(take ground: List<Ground>, load: Size) -> Road {
   Road { ground, load, hopper: load, patches: [] }
 }
 
-pub fn Road.is_complete(self) -> Bool { @patches.size == @ground.size }
+pub fn Road.is_complete(self) -> Bool {
+  claim result == (@patches.size >= @ground.size)
+
+  @patches.size == @ground.size
+}
 
 // Lays the next station as deep as is wanted, or as deep as the hopper allows.
 pub fn Road.lay(edit self, wanted: Size, now: Int) {

@@ -70,6 +70,23 @@ test "the asphalt is colored by how long it has had to cool" {
   expect attribute(tab, "#heat > :nth-child(7)", "style").contains("97%")
 }
 
+// The heat that's drawn at home, at 40 yards and at the far end.
+fn drawn_heat(tab: BrowserTab) -> List<Text> {
+  [1, 11, 31].map(stop => attribute(tab, "#heat > :nth-child({stop})", "style"))
+}
+
+test "a friend's road starts as hot as when it was finished, and cools as it's ridden" {
+  tab = open_hot_creek()
+  tab.set_frame_rate(10)
+  wait(5s)
+
+  // Those stations were laid 11,385 ms, 7,785 ms and no time before the paver finished.
+  expect drawn_heat(tab) == ["--heat: 53%;", "--heat: 68%;", "--heat: 100%;"]
+  tab.key_down("up")
+  expect becomes_true(10s, () => ride_time(tab) >= 3600)
+  expect drawn_heat(tab) == ["--heat: 28%;", "--heat: 43%;", "--heat: 75%;"]
+}
+
 test "the throttle takes the bike toward home on the road that was laid, and the brake stops it" {
   tab = open_creek()
   hurry_to_the_end(tab)
