@@ -22,19 +22,34 @@ Once you're home, **Dare a friend** copies a link to your road and your time. Ri
 
 ## The rules that it keeps
 
-**Asphalt on the ground and in the hopper always adds up to the starting load.** This is proved, to the pound, for every road that the program can make. It's also proved that none is laid in a gap, and that the dashboard's two amounts still add up once they're rounded to tenths of a ton. That the picture and the dashboard show those amounts is only tested.
+**Asphalt on the ground and in the hopper always adds up to the starting load.**
 
-**The motorcycle rides the exact profile that was laid.** It's proved that the top of the asphalt is where the plate passed, that the paver never touches it again, and that neither riding nor riding again changes the road. It's proved that each point of the road, every half yard, bears a wheel at the height that was laid, less the sinking. Resting a round wheel on those points is only tested, against a slow model. So are the bike's motion, and that the drawn tire runs along the drawn asphalt.
+- Proved: this holds to the pound in every run, and the load is that course's own, even after a redo or from a link. None is laid in a gap. A redo keeps the earlier stretches as they were, and puts the rest back in the hopper. The dashboard's two amounts still add up once they're rounded to tenths of a ton.
+- Only tested: that the picture and the dashboard show those amounts, that each course's ground has the gaps that it lists, and where a redo begins.
 
-**Wheels sink according to how long each stretch has had to cool.** It's proved that each stretch cools from when the plate passed it, and that the sinking falls steadily to nothing over 24 seconds. It's proved that a wheel never sinks further than the asphalt is deep, and that of two equally deep stretches, the older is never the softer. That the bike is given the right time, and is slowed by sinking, is only tested.
+**The motorcycle rides the exact profile that was laid.**
+
+- Proved: the top of the asphalt is where the plate passed, the paver never touches it again, and neither riding nor riding again changes the road. The same moves always lay the same road at the same times, and a link's code reads back as the course, time and moves that were written. A code is either refused or gives a whole road.
+- Proved: each point of the road, every half yard, bears a wheel at the height that was laid, less the sinking, and the bike is always given its own run's road. The rider's head meets the top of the asphalt, as measured at the last point on the home side of it. A bike can't carry on with a wheel driven past its spring's travel.
+- Only tested: resting a round wheel on those points, against a slow model. So are parking the bike and its motion, since no claim says what the springs, the engine or the brake do. So is the picture: the asphalt and land of every course, and both tires along the asphalt of Dry Creek.
+
+**Wheels sink according to how long each stretch has had to cool.**
+
+- Proved: each stretch cools from when the plate passed it, and the sinking falls steadily to nothing over 24 seconds. A wheel never sinks further than the asphalt is deep, and of two equally deep stretches, the older is never the softer. Whenever a run works out how far a wheel sinks, moving or parked, it uses the time on its own clock, and every step moves that clock on until the run is over.
+- Only tested: that the bike's body rides lower by that much and is slowed by it, that the drawn tires and the drawn heat go by the same clock, and that this clock keeps up with real time and stops for a pause.
 
 It's also proved that:
 
 - the plate's slope moves toward its tilt by about a sixth of the difference every half yard at most, and never passes it, and the plate never digs into the ground
+- the bike stays on the start line until the ride's clock is running and the throttle is opened, and then moves one 5 ms step for each 5 ms on that clock
+- a ride ends when the bike crashes or its center reaches home, and never otherwise, though that the flag is drawn there is only tested
 - a score is made from that ride's clock and that road's hopper, and a faster ride or a fuller hopper never scores less
-- entering a score replaces a course's best only if it's higher, and leaves the other courses alone
+- entering a score replaces a course's best only if it's higher, and neither gives any other course a best nor changes one
+- the page offers a score to be kept only if it's the current ride's, under that ride's course, and never behind the title or while there's a friend's time to beat, though that it's then entered and saved is only tested
 
-The proofs say nothing about a call that overflows a 64-bit number. Everything else is only tested, including the controls, the menus, saving, the links, and that gold can be won on every course. The sound is only tested for raising no errors, and nobody has listened to it.
+The proofs say nothing about a call that panics. That could come from overflowing a 64-bit number, from a course whose contour is malformed or whose start line is over a gap, which the tests rule out for all five, or from starting a ride on an unfinished road, which is checked on every call. The claims about which road and time the bike is given, and about which scores are kept, also rely on Stet's experimental model of a page.
+
+Everything else is only tested, including the controls, the menus, copying and opening a link, and that gold can be won on every course. The sound is only tested for raising no errors, and nobody has listened to it.
 
 ## The code
 
