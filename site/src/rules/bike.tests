@@ -188,6 +188,21 @@ test "in a gap there is nothing for the head to meet, until it's three yards dow
   expect [0.0, -2.99, -3.01].map(y => crash_with_head_at(road, 106.0, y)) == [none, none, :fell]
 }
 
+test "a gap is open to the head right up to both of its lips" {
+  // The lips are at 100 and 112 yards.
+  road = paved(i => if 200 < i < 224 { none } else { 100 })
+  expect [99.95, 100.05, 100.45, 111.95, 112.05].map(x => crash_with_head_at(road, x, 0.0))
+    == [:flipped, none, none, none, :flipped]
+}
+
+test "on a ramp, the head meets the slope between two stations" {
+  // From 50 to 50.5 yards, the asphalt goes from 1 yard deep to `next`.
+  (next, top) = each((1160, 1.144), (840, 0.856))
+  road = paved(i => if i <= 100 { 1000 } else { next })
+  expect crash_with_head_at(road, 50.45, top + 0.14) == :flipped
+  expect crash_with_head_at(road, 50.45, top + 0.16) is none
+}
+
 test "either wheel is wrecked by a wall of asphalt, and rolls up a low step" {
   (depth, crash) = each((1000, some(Crash.slammed)), (300, none))
   is_backward = each(false, true)
