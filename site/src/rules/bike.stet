@@ -97,13 +97,16 @@ pub fn Bike.advance(edit self, controls: Controls, road: Road, now: Int, seconds
   claim before cooling.bearing_at(under, _, time) { identical(under, road) and time == now }
   claim before cooling.sink_at(under, _, time) { identical(under, road) and time == now }
 
-  // The rider's head meets the top of the asphalt, and goes through only where there's a gap.
+  // The rider's head meets the top of the asphalt, which runs straight from one station to the
+  // next, and meets nothing between the lips of a gap.
   spec head = old @place(Vector { x: -0.1, y: 0.95 })
   spec station = station_before(head.x)
   spec ground = road.ground_at(station)
-  spec top = ground.height + (road.patches.get(station)?.depth else 0)
-  claim (result == :flipped) == (not ground.is_gap and head.y - F64(top) / 1000.0 < 0.15)
-  claim (result == :fell) == (ground.is_gap and head.y - F64(top) / 1000.0 < -3.0)
+  spec is_over_gap = ground.is_gap or road.ground_at(station + 1).is_gap
+  spec from = laid_height(road, station)
+  spec top = from + (laid_height(road, station + 1) - from) * (head.x * 2.0 - F64(station))
+  claim (result == :flipped) == (not is_over_gap and head.y - top < 0.15)
+  claim (result == :fell) == (is_over_gap and head.y - F64(ground.height) / 1000.0 < -3.0)
 
   // A bike can't carry on with a wheel driven into the road, and a crash leaves it where it was.
   claim if result is none { not is_bottomed_out(old self, road, now) }
@@ -134,6 +137,10 @@ pub fn Bike.advance(edit self, controls: Controls, road: Road, now: Int, seconds
   @position += @velocity * seconds
   @angle += @spin * seconds
   none
+}
+
+spec fn laid_height(road: Road, station: Int) -> F64 {
+  F64(road.ground_at(station).height + (road.patches.get(station)?.depth else 0)) / 1000.0
 }
 
 spec fn is_bottomed_out(bike: Bike, road: Road, now: Int) -> Bool {

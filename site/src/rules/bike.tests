@@ -203,6 +203,25 @@ test "on a ramp, the head meets the slope between two stations" {
   expect crash_with_head_at(road, 50.45, top + 0.16) is none
 }
 
+type Depth = Size where it <= 1800
+data Sample { depth: Depth, is_gap: Bool }
+
+// Whether the head counts as having hit a road of these stations, `x` yards along it.
+fn hits_head(samples: [Sample], x: F64, y: F64) -> Bool {
+  var road = Road(samples.map(sample => Ground { height: 0, is_gap: sample.is_gap }), 1_000_000)
+  for sample in samples { road.lay(sample.depth, 0) }
+  crash_with_head_at(road, x, y) == :flipped
+}
+
+test "the head meets any road just as it meets its mirror image" (samples: [Sample; 5], at: u8) {
+  // These keep clear of the stations themselves, where rounding could tip the answer.
+  x = (F64(at) + 0.5) / 128.0
+  for step in 0..40 {
+    y = F64(step) / 20.0 + 0.000_001
+    expect hits_head(samples, x, y) == hits_head(samples.reversed(), 2.0 - x, y)
+  }
+}
+
 test "either wheel is wrecked by a wall of asphalt, and rolls up a low step" {
   (depth, crash) = each((1000, some(Crash.slammed)), (300, none))
   is_backward = each(false, true)
