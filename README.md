@@ -30,7 +30,7 @@ Once you're home, **Dare a friend** copies a link to your road and your time. Ri
 **The motorcycle rides the exact profile that was laid.**
 
 - Proved: the top of the asphalt is where the plate passed, the paver never touches it again, and neither riding nor riding again changes the road. The same moves always lay the same road at the same times, and a link's code reads back as the course, time and moves that were written. A code is either refused or gives a whole road.
-- Proved: each point of the road, every half yard, bears a wheel at the height that was laid, less the sinking, and the bike is always given its own run's road. The rider's head meets the top of the asphalt, as measured at the last point on the home side of it. A bike can't carry on with a wheel driven past its spring's travel.
+- Proved: each point of the road, every half yard, bears a wheel at the height that was laid, less the sinking, and the bike is always given its own run's road. The rider's head meets the top of the asphalt, which runs straight from one point to the next, and meets nothing in a gap. A bike can't carry on with a wheel driven past its spring's travel.
 - Only tested: resting a round wheel on those points, against a slow model. So are parking the bike and its motion, since no claim says what the springs, the engine or the brake do. So is the picture: the asphalt and land of every course, and both tires along the asphalt of Dry Creek.
 
 **Wheels sink according to how long each stretch has had to cool.**

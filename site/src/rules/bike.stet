@@ -151,12 +151,11 @@ spec fn is_bottomed_out(bike: Bike, road: Road, now: Int) -> Bool {
 
 fn Bike.body_crash(self, road: Road) -> Crash? {
   head = @place(helmet)
-  station = station_before(head.x)
-  above = head.y - yards(road.surface_at(station))
-  if road.ground_at(station).is_gap {
-    if above < -fatal_drop { :fell } else { none }
+  if road.surface_under(head.x) is some(top) {
+    if head.y - top < 0.15 { :flipped } else { none }
   } else {
-    if above < 0.15 { :flipped } else { none }
+    rim = yards(road.ground_at(station_before(head.x)).height)
+    if head.y - rim < -fatal_drop { :fell } else { none }
   }
 }
 

@@ -1,5 +1,6 @@
 // The road, and the hopper that it comes from. This is the only record of what was laid: the
 // picture and the motorcycle both read it.
+import ./units { station_before, stations_per_yard, yards }
 
 // The land at one station. Over a gap, `height` is that of the track that goes round it.
 pub data Ground { height: Int, is_gap: Bool = false }
@@ -65,6 +66,15 @@ pub fn Road.depth_at(self, station: Int) -> Size {
 // The height of the top of the asphalt, or of the ground where there is none.
 pub fn Road.surface_at(self, station: Int) -> Int {
   @ground_at(station).height + @depth_at(station)
+}
+
+// The same height in yards, at x yards from home. The surface runs straight from one station to the
+// next, and there is none between the lips of a gap.
+pub fn Road.surface_under(self, x: F64) -> F64? {
+  station = station_before(x)
+  if @ground_at(station).is_gap or @ground_at(station + 1).is_gap { return none }
+  (from, to) = (yards(@surface_at(station)), yards(@surface_at(station + 1)))
+  from + (to - from) * (x * F64(stations_per_yard) - F64(station))
 }
 
 // How many pounds are on the ground. It's added up afresh, and not worked out from the hopper.

@@ -2,7 +2,6 @@
 import ../rules/bike { Bike, gravity }
 import ../rules/course
 import ../rules/road { Road }
-import ../rules/units { station_before, yards }
 import ../rules/vector { Vector }
 
 // A tumbling thing is treated as a ball of this radius.
@@ -13,11 +12,7 @@ pub fn thrown_from(bike: Bike) -> Bike {
   Bike { ..bike, velocity: Vector { x: bike.velocity.x * 0.8, y: 4.5 }, spin: 7.0 }
 }
 
-fn floor_at(road: Road, x: F64) -> F64? {
-  station = station_before(x)
-  if road.ground_at(station).is_gap { return none }
-  yards(road.surface_at(station)) + clearance
-}
+fn floor_at(road: Road, x: F64) -> F64? { (try road.surface_under(x)) + clearance }
 
 pub fn tumble(edit body: Bike, road: Road, seconds: F64) {
   body.velocity.y -= gravity * seconds
@@ -49,4 +44,11 @@ test "a wreck comes to rest on the road, or drops down the ravine that it's in" 
 
   expect on_road.position.y.is_near(clearance, 0.1) and on_road.velocity.x.abs() < 0.1
   expect in_ravine.position.y < -20.0 and 63.0 < in_ravine.position.x < 70.0
+}
+
+test "a wreck finds no ledge just inside either lip of a ravine" {
+  var body = Bike { position: Vector { x: each(63.2, 69.8), y: 2.0 } }
+  road = course.Course.creek.bare_road()
+  for _ in 0..200 { tumble(edit body, road, 0.016) }
+  expect body.position.y < -20.0
 }
