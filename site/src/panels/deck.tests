@@ -1,5 +1,7 @@
 import test_tabs { css, wait }
-import ../helpers { attribute, drawn_asphalt, hold, hurry_to_the_end, open_creek, position, read }
+import ../helpers {
+  attribute, drawn_asphalt, hold, hurry_to_the_end, open_creek, open_hot_creek, position, read,
+}
 
 with test_tabs
 
@@ -76,4 +78,31 @@ test "a touch that the browser takes away lets go of its pad" {
   expect tab.texts(css(".held")) == ["Hurry"]
   tab.cancel_touch()
   expect tab.count(css(".held")) == 0
+}
+
+test "a throttle that's taken up during a pause works as the ride goes on" {
+  tab = open_hot_creek()
+  tab.set_frame_rate(10)
+  tab.click("Ride it")
+  wait(3s)
+  tab.press("p")
+
+  // A keyboard repeats only the last key to go down, so P ends Up's repeats.
+  tab.key_down("up")
+  tab.press("p")
+  wait(2s)
+  expect position(tab, ".bike").x < 112_000
+}
+
+test "a pad that's let go at the title isn't still held in the next game" {
+  tab = open_creek()
+  tab.hover("Hurry")
+  tab.pointer_down()
+  expect tab.texts(css(".held")) == ["Hurry"]
+  tab.press("c")
+  tab.pointer_up()
+  tab.click("Dry Creek")
+  tab.click("Start paving")
+  wait(1s)
+  expect 8 <= drawn_asphalt(tab).size <= 10
 }
