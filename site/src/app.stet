@@ -27,6 +27,7 @@ claim never uses Records.enter except [game.keep_score]
 
 fn key_down(event: KeyEvent) {
   sound.wake()
+  input.notice(event)
   if event.ctrl or event.meta or event.alt or game.phase == :title { return }
   direction = input.direction_of(event.code) else {
     commands.hear(event)
@@ -34,10 +35,7 @@ fn key_down(event: KeyEvent) {
   }
 
   event.prevent_default()
-
-  // A repeat isn't a new press, but it does show that a key went down while a menu was open.
-  holder = input.Holder.key(event.code)
-  if event.repeat { input.hold(holder, direction) } else { game.press(holder, direction) }
+  if not event.repeat { game.press(:key(event.code), direction) }
 }
 
 task follow_link { links.open_challenge() }

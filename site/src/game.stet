@@ -59,6 +59,7 @@ table lean_for(left: Bool, right: Bool) -> Lean {
 }
 
 pub fn show_title(course: Course) {
+  input.release_pads()
   @demo = Demo(course)
   @run = @demo.opening(course)
   cut_to(:title)

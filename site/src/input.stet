@@ -20,9 +20,15 @@ pub fn is_held(direction: Direction) -> Bool { @held.any((_, other) => other == 
 
 pub fn hold(holder: Holder, direction: Direction) { @held[holder] = direction }
 
+// Every screen calls this, so that a key that goes down in a menu is held when the game goes on.
+pub fn notice(event: KeyEvent) {
+  if event.ctrl or event.meta or event.alt { return }
+  if direction_of(event.code) is some(direction) { hold(:key(event.code), direction) }
+}
+
 pub fn release(holder: Holder) { _ = @held.swap_remove(holder) }
 
-// A menu covers the pads, so they wouldn't hear a finger lift.
+// A menu covers the pads and the title removes them, so they wouldn't hear a finger lift.
 pub fn release_pads() { @held.retain((holder, _) => holder is :key(_)) }
 
 pub fn release_all() { @held = Map() }

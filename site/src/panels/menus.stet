@@ -4,6 +4,7 @@ import widgets/dialog { AlertDialog, Dialog }
 import widgets/shortcuts
 import ../commands { Request }
 import ../game
+import ../input
 import ../links
 import ../rules/bike { Crash }
 import ../rules/figures
@@ -23,13 +24,14 @@ table remedy(crash: Crash) -> Str {
   :flipped => "Lean in the air, so that both wheels meet the road together."
 }
 
+// A key that goes down in a dialog never reaches the page's own handler.
+fn key_down(event: KeyEvent) {
+  input.notice(event)
+  commands.hear(event)
+}
+
 pub view PauseMenu() {
-  <Dialog
-    class="menu"
-    aria-label="Paused"
-    on.close={game.resume()}
-    on.keydown={commands.hear(event)}
-  >
+  <Dialog class="menu" aria-label="Paused" on.close={game.resume()} on.keydown={key_down(event)}>
     <h2>"Paused"</h2>
     <p>"The clock has stopped, and so has the cooling."</p>
     <div class="choices">
@@ -44,7 +46,7 @@ pub view PauseMenu() {
 }
 
 pub view Result(outcome: Outcome) {
-  <AlertDialog class="menu" aria-label="Result" on.close={} on.keydown={commands.hear(event)}>
+  <AlertDialog class="menu" aria-label="Result" on.close={} on.keydown={key_down(event)}>
     match outcome {
       :home(score) => <Receipt score={score}/>
       :crashed(crash) => {
