@@ -135,3 +135,11 @@ test "redoing a gap puts the lever back as it was there" {
   tab.press("g")
   expect read(tab, "tilt") == "Down 4%" and position(tab, ".plate").x == 46_500
 }
+
+test "holding Escape leaves the game paused" {
+  tab = open_creek()
+  tab.press("right")
+  tab.key_down("escape")
+  tab.key_repeat("escape")
+  expect tab.is_visible("Go on")
+}
