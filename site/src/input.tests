@@ -1,4 +1,4 @@
-import test_tabs { BrowserTab, css, open_tab }
+import test_tabs { BrowserTab, css, open_tab, wait }
 import ./helpers { open_creek, open_hot_creek, ride_flat_out }
 
 with test_tabs
@@ -62,4 +62,26 @@ test "no pad stays held once the pointer is up, whatever was asked for meanwhile
   tab.pointer_up()
   if command == :c { tab.click("Dry Creek") }
   expect tab.count(css(".pad")) == 4 and lit_pads(tab).is_empty()
+}
+
+// What shows once a command's key has been down for 1.2 seconds of a ride's countdown.
+fn screen_after(command: Command, is_paused: Bool, does_repeat: Bool) -> Text {
+  tab = open_hot_creek()
+  tab.click("Ride it")
+  if is_paused { tab.click("Pause") }
+  tab.key_down(command.name)
+  for _ in 0..3 {
+    if does_repeat { tab.key_repeat(command.name) }
+    wait(400ms)
+  }
+
+  screen = tab.screen()
+  tab.close()
+  screen
+}
+
+test "the keyboard's repeats add nothing to a command" {
+  command = each(Command.p, Command.escape, Command.r, Command.n, Command.c)
+  is_paused = each(false, true)
+  expect screen_after(command, is_paused, true) == screen_after(command, is_paused, false)
 }
