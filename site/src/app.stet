@@ -44,7 +44,7 @@ view Page() {
   <main
     class="dark course-{game.run.course.name}"
     on.keydown={key_down(event)}
-    on.keydown.escape.prevent={game.pause()}
+    on.keydown.escape.prevent={if not event.repeat { game.pause() }}
     on.pointerup={sound.wake()}
     on.keyup={input.release(:key(event.code))}
   >

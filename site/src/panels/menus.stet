@@ -28,6 +28,9 @@ table remedy(crash: Crash) -> Str {
 fn key_down(event: KeyEvent) {
   input.notice(event)
   commands.hear(event)
+
+  // Otherwise the Escape that opened the dialog would close it, if it's held.
+  if event.key == "Escape" and event.repeat { event.prevent_default() }
 }
 
 pub view PauseMenu() {
