@@ -19,7 +19,12 @@ pub fn toggle() {
 
 // A browser allows sound only from a click or a key press, so each of those calls this.
 pub fn wake() {
-  if not @is_on or @speaker is not none or not window.supports("AudioContext") { return }
+  if not @is_on or not window.supports("AudioContext") { return }
+  if @speaker is some(output) {
+    if output.context.state != :running { resume(output.context) }
+    return
+  }
+
   context = AudioContext()
   engine = OscillatorNode(context, frequency: 50, type: :sawtooth)
   muffler = BiquadFilterNode(context, frequency: 480, type: :lowpass)
@@ -29,6 +34,14 @@ pub fn wake() {
   engine_volume.connect(context.destination)
   engine.start()
   @speaker = Speaker { context, engine, engine_volume }
+}
+
+// Some keys, such as Alt, don't count, and leave the sound suspended. If the browser refuses again,
+// the next press has another try.
+action resume(context: AudioContext) {
+  restart if running
+
+  await context.resume() catch _ { return }
 }
 
 live is_audible = game.phase == :playing and not game.is_paused and @is_on
