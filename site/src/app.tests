@@ -1,5 +1,5 @@
 import test_tabs { css, open_tab, wait }
-import ./helpers { open_creek, ride_flat_out }
+import ./helpers { open_creek, open_hot_creek, ride_flat_out }
 
 with test_tabs
 
@@ -32,7 +32,7 @@ test "Escape doesn't leave the player without a result to choose from" {
 }
 
 test "the controls fit a phone either way up, and leave the road in view" {
-  (width, height) = each((360, 700), (740, 360))
+  (width, height) = each((360, 700), (740, 360), (375, 553), (568, 320))
   tab = open_creek()
   tab.resize(width, height)
   wait(100ms)
@@ -41,6 +41,14 @@ test "the controls fit a phone either way up, and leave the road in view" {
     expect box.x >= 0.0 and box.x + box.width <= F64(width) and box.y + box.height <= F64(height)
     expect not box.overlaps(plate)
   }
+}
+
+test "the score isn't cut off on the narrowest phone" {
+  tab = open_hot_creek()
+  tab.set_frame_rate(10)
+  ride_flat_out(tab)
+  tab.resize(320, 568)
+  expect not tab.overflows_horizontally(css("dialog"))
 }
 
 test "nothing that a person presses makes the page fail" {
