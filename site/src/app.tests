@@ -1,5 +1,5 @@
-import test_tabs { css, open_tab, wait }
-import ./helpers { open_creek, open_hot_creek, ride_flat_out }
+import test_tabs { BrowserTab, css, open_tab, wait }
+import ./helpers { hurry_to_the_end, open_creek, open_hot_creek, ride_flat_out }
 
 with test_tabs
 
@@ -31,24 +31,58 @@ test "Escape doesn't leave the player without a result to choose from" {
   expect tab.count(css("dialog")) == 0
 }
 
-test "the controls fit a phone either way up, and leave the road in view" {
-  (width, height) = each((360, 700), (740, 360), (375, 553), (568, 320))
-  tab = open_creek()
-  tab.resize(width, height)
-  wait(100ms)
-  plate = tab.bounding_box(css(".plate"))
-  for box in tab.bounding_boxes(css(".pad, .lever, .dashboard, .coach")) {
-    expect box.x >= 0.0 and box.x + box.width <= F64(width) and box.y + box.height <= F64(height)
-    expect not box.overlaps(plate)
+// Windows from the smallest phone's, either way up, and on both sides of each of the styles'
+// breaks.
+fn window_sizes() -> List<(Int, Int)> {
+  var sizes: List<(Int, Int)> = [(360, 700), (740, 360), (375, 553), (320, 568)]
+  for width in [320, 360, 568, 599, 600, 799, 800, 1280] {
+    for height in [320, 499, 500, 639, 640, 800] {
+      if width >= 568 or height >= 500 { sizes.push((width, height)) }
+    }
+  }
+
+  sizes
+}
+
+test "the controls fit any window, and leave the plate or the bike in view" {
+  set_time_limit(120s)
+  is_riding = each(false, true)
+  tab = if is_riding { open_hot_creek() } else { open_creek() }
+  for (width, height) in window_sizes() {
+    tab.resize(width, height)
+    wait(100ms)
+    subject = tab.bounding_box(css(if is_riding { ".rear-wheel .hub" } else { ".plate" }))
+    for box in tab.bounding_boxes(css(".pad, .lever, .dashboard, .coach")) {
+      expect box.x >= 0.0 and box.x + box.width <= F64(width) and box.y + box.height <= F64(height)
+      expect not box.overlaps(subject)
+    }
   }
 }
 
-test "the score isn't cut off on the narrowest phone" {
+fn expect_the_menu_to_fit(tab: BrowserTab) {
+  for (width, height) in window_sizes() {
+    tab.resize(width, height)
+    menu = tab.bounding_box(css("dialog"))
+    expect menu.x >= 0.0 and menu.x + menu.width <= F64(width)
+    expect not tab.overflows_horizontally(css("dialog, dialog button"))
+  }
+}
+
+test "a score isn't cut off in any window" {
+  set_time_limit(120s)
   tab = open_hot_creek()
   tab.set_frame_rate(10)
   ride_flat_out(tab)
-  tab.resize(320, 568)
-  expect not tab.overflows_horizontally(css("dialog"))
+  expect_the_menu_to_fit(tab)
+}
+
+test "neither the pause menu nor a crash's is cut off in any window" {
+  set_time_limit(120s)
+  has_crashed = each(false, true)
+  tab = open_creek()
+  hurry_to_the_end(tab)
+  if has_crashed { ride_flat_out(tab) } else { tab.press("p") }
+  expect_the_menu_to_fit(tab)
 }
 
 test "nothing that a person presses makes the page fail" {
