@@ -52,19 +52,21 @@ dd { margin: 0; font-size: 1.1rem; font-weight: 700; font-variant-numeric: tabul
   .deck { justify-content: space-between }
 }
 
-@media (width < 800px) {
-  .deck { flex-wrap: wrap; justify-content: space-between; gap: 0.5rem }
-  .pad { width: min(20.5vw, 6.6rem); height: 4.6rem }
-}
-
-@media (width < 800px) and (height >= 500px) {
-  .lever { order: -1; grid-template-columns: 3.2rem 1fr; width: 100% }
-}
-
-@media (height < 500px) {
+/* A low window has little room below the road, and less if the lever needs a row of its own. */
+@media (height < 500px), (width < 800px) and (height < 640px) {
   .pad { width: 4.6rem; height: 3.6rem; font-size: 0.72rem }
   .pad :global(svg) { width: 1.2rem; height: 1.2rem }
-  .lever { grid-template-columns: 2.6rem 9rem; padding-block: 0.2rem }
+  .lever { grid-template-columns: 2.6rem minmax(0, 9rem); padding-block: 0.2rem }
   dt { display: none }
   dd { font-size: 0.9rem }
+}
+
+@media (width < 800px) {
+  .deck { justify-content: space-between; gap: 0.5rem }
+}
+
+@media (width < 800px) and (height >= 500px), (width < 560px) {
+  .deck { flex-wrap: wrap }
+  .pad { width: min(20.5vw, 6.6rem); max-height: 4.6rem }
+  .lever { order: -1; grid-template-columns: 3.2rem 1fr; width: 100% }
 }

@@ -38,6 +38,11 @@ dd { margin: 0; font-size: 1.15rem; font-weight: 700; font-variant-numeric: tabu
 .choices button { min-height: 2.6rem }
 .choices .primary { grid-column: span 2 }
 
+@media (width < 360px) {
+  .menu { padding-inline: 0.8rem }
+  .choices button { padding-inline: 0.4rem }
+}
+
 /* On a phone that's on its side, the buttons go beside the words. */
 @media (height < 500px) and (width >= 600px) {
   .menu { grid-template-columns: 1fr 1fr; gap: 0.6rem 1.5rem; width: 42rem; padding: 1rem 1.3rem }
