@@ -88,6 +88,9 @@ pub fn Bike.hub(self, mount: Vector, road: Road, now: Int) -> Vector {
     if @footing(mount, road, now) is some(touch) { touch.hub } else { @place(mount) },
   )
 
+  // A wheel is never further up than its spring can take it.
+  claim not (result.y - @place(mount).y > 0.7)
+
   @footing(mount, road, now)?.hub else @place(mount)
 }
 
