@@ -81,17 +81,19 @@ pub fn Bike.footing(self, mount: Vector, road: Road, now: Int) -> Contact? {
   if touch.hub.y >= stretched.y { touch } else { none }
 }
 
-// Where the middle of a wheel is. On the ground, that's exactly where the road puts it.
+// Where the middle of a wheel is. On the ground, that's exactly where the road puts it, unless the
+// road is beyond the spring's travel, as the lip is for a wheel that meets the wall of a ravine.
 pub fn Bike.hub(self, mount: Vector, road: Road, now: Int) -> Vector {
-  claim identical(
-    result,
-    if @footing(mount, road, now) is some(touch) { touch.hub } else { @place(mount) },
-  )
+  spec lowest = @place(mount)
+  spec borne = @footing(mount, road, now)?.hub else lowest
+  claim identical(result, if borne.y - lowest.y > 0.7 { lowest } else { borne })
 
   // A wheel is never further up than its spring can take it.
-  claim not (result.y - @place(mount).y > 0.7)
+  claim not (result.y - lowest.y > 0.7)
 
-  @footing(mount, road, now)?.hub else @place(mount)
+  stretched = @place(mount)
+  touch = @footing(mount, road, now) else return stretched
+  if touch.hub.y - stretched.y > travel { stretched } else { touch.hub }
 }
 
 // Moves the bike on by a short time, unless it has crashed.
