@@ -55,6 +55,21 @@ test "a ride on a later course is scored, saved and shared as that course's" {
     == ["Play →", points.with_commas(), "Play →", "Play →", "Play →"]
 }
 
+// The tests above and in title.tests do the same for the first two.
+test "each of the last three courses saves its score as its own" {
+  set_time_limit(180s)
+  course = each(Course.mesa, Course.badlands, Course.leap)
+  tab = open_tab("/")
+  tab.set_frame_rate(10)
+  tab.click(course.title)
+  pave_like_the_foreman(tab, course)
+  ride_flat_out(tab)
+  var expected = List<Text>.filled(5, "Play →")
+  expected[Int(course)] = tab.texts(css(".total dd"))[0]
+  tab.reload()
+  expect tab.texts(css(".standing b")) == expected
+}
+
 test "a crash saves no score" {
   tab = open_creek()
   hurry_to_the_end(tab)
