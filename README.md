@@ -5,13 +5,22 @@ A game in a web page. You steer a paver's slow, floating plate out across the de
 It's written in Stet and drawn in HTML and SVG. Stet's pages are experimental, and this one has only been tried in Chromium.
 
     stet run --watch    # serves it at http://127.0.0.1:8080, and needs Node 22.15 or later
-    stet test           # runs the tests
+    stet test           # runs the tests. With --scripts it also listens to the page, which needs Python
     stet prove          # proves the claims
     stet release        # writes the site to site/dist
 
+## Questions for the owner
+
+The spec doesn't settle these. Each says what the game does today.
+
+- **Should a road be harder to lose?** N, C and a reload throw it away without asking, and C is next to the WASD keys. A second G, before the paver has moved, goes back a whole gap further, though its button still says "Redo this gap". The game could ask first, or offer an undo.
+- **Should a link's time be checked?** Anyone can edit it, to 0 seconds or to 49 days, and the friend is shown it as fact. Checking it would mean putting the whole ride in the link.
+- **Should a link outlast a change to the game?** It names no version. Retuning the plate fails a proof, but reshaping a course or retuning the bike would change an old link's ride without a word.
+- **Should a link leave the address once the player moves on?** It stays, so a reload from any course goes back to the friend's road. That's also the only way back to it.
+
 ## How to play
 
-Use the arrow keys, WASD or the pads on the screen.
+Use the arrow keys, WASD or the pads on the screen. A key that's held in a menu counts as held when the game goes on, but only a fresh press moves the lever.
 
 - **Paving.** ↑ and ↓ tilt the plate, ← levels it and → hurries the paver. The white dots show where the plate will go if you leave the lever alone. At a gap, stay low to the edge, climb while you go round, and come down along the blue ramp. That will be your takeoff.
 - **Riding.** ↑ is the throttle, ↓ is the brake, and ← and → lean. Cold asphalt is fast, hot asphalt is soft and slow, and so is a mat under two inches or bare dirt. Asphalt takes 24 seconds to set, so hurrying out leaves a softer road. You may wait on the start line, but the clock runs.
@@ -27,7 +36,7 @@ Once you're home, **Dare a friend** copies a link to your road and your time. Ri
 - Proved: this holds to the pound in every run, and the load is that course's own, even after a redo or from a link. None is laid in a gap. A redo keeps the earlier stretches as they were, and puts the rest back in the hopper. The dashboard's two amounts still add up once they're rounded to tenths of a ton.
 - Only tested: that the picture and the dashboard show those amounts, that each course's ground has the gaps that it lists, and where a redo begins.
 
-**The motorcycle rides the exact profile that was laid.**
+**The motorcycle rides the exact profile that was laid.** Only its wheels and the rider's head can hit the road.
 
 - Proved: the top of the asphalt is where the plate passed, the paver never touches it again, and neither riding nor riding again changes the road. The same moves always lay the same road at the same times, and a link's code reads back as the course, time and moves that were written. A code is either refused or gives a whole road.
 - Proved: each point of the road, every half yard, bears a wheel at the height that was laid, less the sinking, and the bike is always given its own run's road. The rider's head meets the top of the asphalt, which runs straight from one point to the next, and meets nothing in a gap. A bike can't carry on with a wheel driven past its spring's travel.
@@ -36,7 +45,7 @@ Once you're home, **Dare a friend** copies a link to your road and your time. Ri
 **Wheels sink according to how long each stretch has had to cool.**
 
 - Proved: each stretch cools from when the plate passed it, and the sinking falls steadily to nothing over 24 seconds. A wheel never sinks further than the asphalt is deep, and of two equally deep stretches, the older is never the softer. Whenever a run works out how far a wheel sinks, moving or parked, it uses the time on its own clock, and every step moves that clock on until the run is over.
-- Only tested: that the bike's body rides lower by that much and is slowed by it, that the drawn tires and the drawn heat go by the same clock, and that this clock keeps up with real time and stops for a pause.
+- Only tested: that the bike's body rides lower by that much and is slowed by it, that the drawn tires and the drawn heat go by the same clock, and that this clock keeps up with real time and stops for a pause. Below ten frames a second, the whole game slows down.
 
 It's also proved that:
 
@@ -49,7 +58,7 @@ It's also proved that:
 
 The proofs say nothing about a call that panics. That could come from overflowing a 64-bit number, from a course whose contour is malformed or whose start line is over a gap, which the tests rule out for all five, or from starting a ride on an unfinished road, which is checked on every call. The claims about which road and time the bike is given, and about which scores are kept, also rely on Stet's experimental model of a page.
 
-Everything else is only tested, including the controls, the menus, copying and opening a link, and that gold can be won on every course. The sound is only tested for raising no errors, and nobody has listened to it.
+Everything else is only tested, including the controls, the menus, copying and opening a link, and that gold can be won on every course. A script checks that the paver's engine can be heard, and stops for a pause or for M. The other sounds are only tested for raising no errors, and no person has listened to any of them.
 
 ## The code
 
