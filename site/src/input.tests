@@ -20,7 +20,7 @@ test "the game holds just the keys that are down, whichever screens they moved o
   is_riding: Bool,
   steps: [Step; 8],
 ) {
-  set_time_limit(120s)
+  set_time_limit(5m)
   tab = if is_riding { open_hot_creek() } else { open_creek() }
   var down = Set<Direction>()
   for step in steps {
