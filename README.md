@@ -9,15 +9,6 @@ It's written in Stet and drawn in HTML and SVG. Stet's pages are experimental, a
     stet prove          # proves the claims
     stet release        # writes the site to site/dist
 
-## Questions for the owner
-
-The spec doesn't settle these. Each says what the game does today.
-
-- **Should a road be harder to lose?** N, C and a reload throw it away without asking, and C is next to the WASD keys. A second G, before the paver has moved, goes back a whole gap further, though its button still says "Redo this gap". The game could ask first, or offer an undo.
-- **Should a link's time be checked?** Anyone can edit it, to 0 seconds or to 49 days, and the friend is shown it as fact. Checking it would mean putting the whole ride in the link.
-- **Should a link outlast a change to the game?** It names no version. Retuning the plate fails a proof, but reshaping a course or retuning the bike would change an old link's ride without a word.
-- **Should a link leave the address once the player moves on?** It stays, so a reload from any course goes back to the friend's road. That's also the only way back to it.
-
 ## How to play
 
 Use the arrow keys, WASD or the pads on the screen. A key that's held in a menu counts as held when the game goes on, but only a fresh press moves the lever.
@@ -25,9 +16,27 @@ Use the arrow keys, WASD or the pads on the screen. A key that's held in a menu 
 - **Paving.** ↑ and ↓ tilt the plate, ← levels it and → hurries the paver. The white dots show where the plate will go if you leave the lever alone. At a gap, stay low to the edge, climb while you go round, and come down along the blue ramp. That will be your takeoff.
 - **Riding.** ↑ is the throttle, ↓ is the brake, and ← and → lean. Cold asphalt is fast, hot asphalt is soft and slow, and so is a mat under two inches or bare dirt. Asphalt takes 24 seconds to set, so hurrying out leaves a softer road. You may wait on the start line, but the clock runs.
 - **Scoring.** You get 100 points for each second under 30, and 10 for each ton left in the hopper. A crash scores nothing. There are five courses, and your best on each is kept in the browser.
-- **Other keys.** R rides the same road again, as hot as it was the first time. G paves again from just before the latest gap, N paves from the start, C shows the courses, P or Escape pauses, and M turns the sound on.
+- **Other keys.** R rides the same road again, as hot as it was the first time. G paves again from just before the latest gap, N paves from the start, C shows the courses, U brings back the road that you last threw away, P or Escape pauses, and M turns the sound on.
 
-Once you're home, **Dare a friend** copies a link to your road and your time. Riding someone else's road sets no record, and nothing checks the time in a link.
+### Bringing a road back
+
+Nothing asks before it throws a road away, since starting again should be quick. There's an undo instead.
+
+- The game remembers one road, in the browser: your own that was last thrown away, by N, G, C, Next, U, a reload or closing the page. So U can be undone too.
+- A road on which the paver hasn't moved since it was begun, or since G cut it back, never replaces that one. Neither does a friend's road or the one behind the title.
+- U brings it back. So does **Bring back my road**, on the title, in the pause menu, on a result and beside "Start paving". The button names the course if that isn't the present one, and so always does on the title, where none has been chosen.
+- Neither is offered unless there's a different road to bring back. A road from a link always counts as different, even if the link is your own, since it can't set a record.
+- An unfinished road comes back with the paver waiting where it was, and the lever as it last paved. A finished one comes back with the bike on the line, waiting for you. Either is just as hot as when the plate stopped, and can set a record.
+- A saved road that can't be read is ignored, and the scores are kept.
+- A second G, before the paver has moved, goes back a gap further. Its button then says "Redo the gap before".
+
+### Links
+
+Once you're home, **Dare a friend** copies a link to your road and your time.
+
+- Riding a road from a link sets no record. Nothing checks the time in a link, as it's a dare between friends.
+- The road stays in the address until you leave it, so until then a reload offers it again. A damaged link is refused, and its road is taken out of the address at once.
+- Links have no version. **A link that's been shared must go on giving the same road, and the same ride for the same controls.** So the five courses, the paver, the cooling and the bike can't be retuned.
 
 ## The rules that it keeps
 
