@@ -38,7 +38,7 @@ fn key_down(event: KeyEvent) {
   if not event.repeat { game.press(:key(event.code), direction) }
 }
 
-task follow_link { links.open_challenge() }
+task follow_link { await links.follow() }
 
 view Page() {
   <main

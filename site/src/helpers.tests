@@ -9,9 +9,10 @@ pub fn open_creek() -> BrowserTab {
 }
 
 // Dry Creek, paved in a hurry and level but for a hump at the gap, with the bike on the line.
-pub fn open_hot_creek() -> BrowserTab {
-  open_tab("/?road=creek-9000-{"I".repeat(122)}{"Q".repeat(11)}{"D".repeat(16)}{"I".repeat(92)}")
-}
+pub const creek_link =
+  "/?road=creek-9000-{"I".repeat(122)}{"Q".repeat(11)}{"D".repeat(16)}{"I".repeat(92)}"
+
+pub fn open_hot_creek() -> BrowserTab { open_tab(creek_link) }
 
 pub fn hold(tab: BrowserTab, key: Str, time: Duration) {
   tab.key_down(key)

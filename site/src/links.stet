@@ -21,11 +21,21 @@ pub action copy_challenge() {
   }
 }
 
-pub fn open_challenge() {
+// The road stays in the address for just as long as the player stays on it.
+pub fn follow() {
   code = router.query("road") else return
   if Challenge.read(code) is some(challenge) {
     game.accept(challenge)
+    await until game.phase == :title or game.time_to_beat is none
   } else {
     toasts.show("That link’s road is damaged, so here are the courses instead.", kind: :warning)
   }
+
+  take_road_from_address()
+}
+
+fn take_road_from_address() {
+  address = URL(window.location.href)
+  address.search_params.delete("road")
+  window.history.replace_state(none, "", address)
 }

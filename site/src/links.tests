@@ -1,5 +1,7 @@
 import test_tabs { css, open_tab, wait }
-import ./helpers { drawn_asphalt, open_creek, pave_with_a_ramp, read, ride_flat_out }
+import ./helpers {
+  creek_link, drawn_asphalt, open_creek, open_hot_creek, pave_with_a_ramp, read, ride_flat_out,
+}
 
 with test_tabs
 
@@ -42,4 +44,48 @@ test "a link that was cut short leads to the title, with a word of why" {
   tab = open_tab("/?road=creek-9000-iiii")
   expect tab.is_visible("That link’s road is damaged, so here are the courses instead.")
   expect tab.count(css(".course")) == 5
+}
+
+test "the creek link is ridden flat out in 8.64 s, for 2,267 points" {
+  tab = open_hot_creek()
+  tab.set_frame_rate(10)
+  ride_flat_out(tab)
+  expect read(tab, "time") == "8.64 s" and tab.texts(css(".total dd")) == ["2,267"]
+}
+
+test "a reload offers a link's road again, even after it's been ridden" {
+  tab = open_hot_creek()
+  tab.set_frame_rate(10)
+  ride_flat_out(tab)
+  tab.click("Ride again")
+  expect tab.address() == creek_link
+  tab.reload()
+  expect tab.is_visible("Ride it") and tab.count(css(".dare")) == 1
+}
+
+test "however the player leaves a link's road, it leaves the address" {
+  way_out = each("Pave your own", "All courses", "Next: Pothole Flats")
+  tab = open_hot_creek()
+  tab.set_frame_rate(10)
+  ride_flat_out(tab)
+  tab.click(way_out)
+  expect tab.address() == "/"
+  tab.reload()
+  expect tab.count(css(".course")) == 5
+}
+
+test "a damaged link leaves the address at once" {
+  tab = open_tab(each("/?road=creek-9000-iiii", "/?road=", "/?road=creek|9000%"))
+  expect tab.address() == "/" and tab.count(css(".course")) == 5
+  tab.reload()
+  expect not tab.is_visible("That link’s road is damaged, so here are the courses instead.")
+}
+
+test "the rest of the address stays, and Back doesn't lead to the road" {
+  tab = open_tab("/?from=start")
+  tab.visit("{creek_link}&from=chat#top")
+  tab.press("n")
+  expect tab.address() == "/?from=chat#top"
+  tab.back()
+  expect tab.address() == "/?from=start"
 }
