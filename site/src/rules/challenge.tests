@@ -50,7 +50,7 @@ fn opened(link: Str) -> Run {
 
 fn fingerprint(lines: [Text]) -> u32 { fnv.hash_32(lines.join("\n").bytes) }
 
-type Rider = flat_out | braking | fidgeting | rearing | crawling
+type Rider = flat_out | braking | fidgeting | rearing | crawling | stalling
 
 // What a rider holds for the tick that begins at `ms` on the ride's clock.
 fn Rider.controls(self, ms: Int) -> Controls {
@@ -59,6 +59,8 @@ fn Rider.controls(self, ms: Int) -> Controls {
     :braking => Controls { throttle: true, brake: 5500 <= ms < 6500 }
     :rearing => Controls { throttle: true, lean: :back }
     :crawling => Controls { throttle: ms.floor_mod(1000) < 300 }
+    // On the creek link, this one brakes while rolling backward down the ramp.
+    :stalling => Controls { throttle: ms < 2100 or ms >= 9500, brake: 8300 <= ms < 9500 }
     :fidgeting => Controls {
       throttle: ms >= 500 and ms % 700 < 600,
       brake: 1500 <= ms < 2500,
@@ -124,6 +126,7 @@ test "the bike takes the path that it always has, however it's ridden" {
     (Rider.fidgeting, Outcome.home(Score { time: 11_585, leftover: 26_229 }), 2763121655),
     (Rider.rearing, Outcome.crashed(:flipped), 3277690917),
     (Rider.crawling, Outcome.crashed(:slammed), 1243348143),
+    (Rider.stalling, Outcome.crashed(:slammed), 4229174661),
   )
   var run = opened(creek_link)
   expect ride(edit run, rider) == path
