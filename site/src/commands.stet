@@ -21,7 +21,8 @@ fn available_now() -> List<Command<Request>> {
   }
 
   if can_back_up() {
-    list.push(Command { id: :back_up, label: "Redo this gap", keys: "g" })
+    label = if game.has_new_work { "Redo this gap" } else { "Redo the gap before" }
+    list.push(Command { id: :back_up, label, keys: "g" })
   }
 
   label = if game.time_to_beat is none { "Pave again" } else { "Pave your own" }

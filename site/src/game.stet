@@ -39,6 +39,12 @@ pub var time_to_beat: Int? = none
 
 pub live is_paving = @run.ride is none
 
+// How many stations were left if the road has been cut back, and otherwise 0.
+var cut_at = 0
+
+// Whether the paver has moved since the road was begun or cut back.
+pub live has_new_work = @run.paver.moves.size > @cut_at
+
 live is_moving = if @phase == :title {
   not @prefers_stillness
 } else {
@@ -67,6 +73,7 @@ pub fn show_title(course: Course) {
 
 pub fn begin(course: Course) {
   @run = Run(course)
+  @cut_at = 0
   @time_to_beat = none
   @tilt = 0
   cut_to(:ready)
@@ -84,6 +91,7 @@ pub fn accept(challenge: Challenge) {
 pub fn back_up() {
   station = @run.checkpoint() else return
   @run = @run.rewound(station)
+  @cut_at = @run.paver.moves.size
   @tilt = @run.paver.moves.last()?.tilt else 0
   cut_to(:ready)
 }

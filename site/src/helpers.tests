@@ -68,6 +68,14 @@ pub fn drawn_asphalt(tab: BrowserTab) -> List<Column> {
   columns
 }
 
+// Hurries on until the plate is at least this many yards from home.
+pub fn hurry_to(tab: BrowserTab, yards: Int) {
+  tab.set_frame_rate(10)
+  tab.key_down("right")
+  expect becomes_true(20s, () => position(tab, ".plate").x >= yards * 1000)
+  tab.key_up("right")
+}
+
 // Paves the rest of Dry Creek in a hurry, and returns as the countdown begins.
 pub fn hurry_to_the_end(tab: BrowserTab) {
   tab.set_frame_rate(10)

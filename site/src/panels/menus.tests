@@ -1,7 +1,7 @@
-import test_tabs { becomes_true, css, wait }
+import test_tabs { becomes_true, css, open_tab, wait }
 import ../helpers {
-  attribute, drawn_asphalt, hold, hurry_to_the_end, number, open_creek, pave_with_a_ramp, position,
-  read, ride_flat_out,
+  attribute, drawn_asphalt, hold, hurry_to, hurry_to_the_end, number, open_creek, pave_with_a_ramp,
+  position, read, ride_flat_out,
 }
 
 with test_tabs
@@ -134,6 +134,26 @@ test "redoing a gap puts the lever back as it was there" {
   wait(1s)
   tab.press("g")
   expect read(tab, "tilt") == "Down 4%" and position(tab, ".plate").x == 46_500
+}
+
+test "until the paver moves again, a redo is of the gap before, and says so" {
+  tab = open_tab("/")
+  tab.click("Pothole Flats")
+  hurry_to(tab, 125)
+  tab.click("Pause")
+  tab.click("Redo this gap")
+  expect position(tab, ".plate").x == 91_500 and read(tab, "hopper") == "34.0 tons"
+  tab.click("Pause")
+  expect tab.is_visible("Redo the gap before") and not tab.is_visible("Redo this gap")
+
+  tab.click("Go on")
+  hurry_to(tab, 92)
+  tab.click("Pause")
+  tab.click("Redo this gap")
+  expect position(tab, ".plate").x == 91_500
+  tab.click("Pause")
+  tab.click("Redo the gap before")
+  expect position(tab, ".plate").x == 31_500 and read(tab, "hopper") == "50.0 tons"
 }
 
 test "holding Escape leaves the game paused" {
