@@ -1,4 +1,5 @@
 // The courses, and the ground that each one has.
+import json { Json }
 import math { pi }
 import ./road { Ground, Road }
 import ./units { mils_per_yard, pounds_per_ton, station_x, stations_per_yard }
@@ -10,6 +11,7 @@ pub table Course | title: Str      | yards: Size | tons: Size | roughness: F64 {
   badlands       | "The Badlands"  | 200         | 70         | 0.075
   leap           | "Midnight Leap" | 220         | 70         | 0.06
 }
+pub Course is Json
 
 pub table pitch(course: Course) -> Str {
   :creek    => "Two hollows, one gap, and plenty of asphalt."

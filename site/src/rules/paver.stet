@@ -1,9 +1,11 @@
 // The paver, which tows the plate from one station to the next.
+import json { Json }
 import ./plate { Plate, Tilt }
 import ./road { Ground, Road }
 
 // What the player asks of the paver for one station.
 pub data Move { tilt: Tilt = 0, is_hurrying: Bool = false }
+pub Move is Json
 
 // The mat starts about four inches deep.
 const first_depth = 110

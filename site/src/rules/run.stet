@@ -55,6 +55,14 @@ pub fn Run.new(course: Course, moves: [Move] = []) -> Run {
   Run { course, now: paver.clock, paver, ride: none }
 }
 
+// A run that's taken up again after `moves`. If they finish the road, the bike is on the line.
+// Otherwise the plate is `to_go` ms short of the last station that they lay.
+pub fn Run.resumed(course: Course, moves: [Move], to_go: Size) -> Run {
+  var run = Run(course, moves)
+  if run.paver.road.is_complete() { run.start_ride() } else { run.now -= to_go }
+  run
+}
+
 // A link holds only the course and the moves, and those give the same road, just as hot.
 pub proof fn moves_lay_the_same_road(run: Run) {
   claim if Run(run.course, run.paver.moves) returns again { again.paver == run.paver }

@@ -1,0 +1,28 @@
+// A road that has been thrown away, in the form that the browser keeps.
+import json { Json }
+import ./course { Course }
+import ./paver { Move }
+import ./run { Run }
+
+// No station takes the paver longer than this many ms.
+type TimeToGo = Int where 0 <= it <= 200
+
+// Like a link, it holds the paver's moves, so no saved text can give a road that breaks the rules.
+// A station is laid as the plate sets out for it, and `to_go` is how soon it would have got there.
+pub data KeptRoad { course: Course, moves: List<Move>, to_go: TimeToGo }
+  where 0 < moves.size <= course.stations()
+
+pub KeptRoad is Json
+
+pub fn KeptRoad.of(run: Run) -> KeptRoad {
+  require not run.paver.moves.is_empty()
+
+  to_go = if run.paver.road.is_complete() { 0 } else { run.paver.clock - run.now }
+  KeptRoad { course: run.course, moves: run.paver.moves, to_go }
+}
+
+pub fn KeptRoad.is_road_of(self, run: Run) -> Bool {
+  @course == run.course and @moves == run.paver.moves
+}
+
+pub fn KeptRoad.brought_back(self) -> Run { Run.resumed(@course, @moves, @to_go) }
