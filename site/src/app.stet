@@ -28,12 +28,13 @@ claim never uses Records.enter except [game.keep_score]
 fn key_down(event: KeyEvent) {
   sound.wake()
   input.notice(event)
-  if event.ctrl or event.meta or event.alt or game.phase == :title { return }
+  if event.ctrl or event.meta or event.alt { return }
   direction = input.direction_of(event.code) else {
     commands.hear(event)
     return
   }
 
+  if game.phase == :title { return }
   event.prevent_default()
   if not event.repeat { game.press(:key(event.code), direction) }
 }

@@ -2,9 +2,10 @@
 // here.
 import widgets/shortcuts { Command }
 import ./game
+import ./rules/course { Course }
 import ./sound
 
-pub type Request = pause | ride_again | back_up | pave_again | courses | sound
+pub type Request = pause | ride_again | back_up | bring_back | pave_again | courses | sound
 
 pub live available = available_now()
 
@@ -12,6 +13,11 @@ var listener = shortcuts.Listener()
 
 fn available_now() -> List<Command<Request>> {
   var list = List<Command<Request>>()
+  if game.road_on_offer is some(road) {
+    list.push(Command { id: :bring_back, label: bring_back_label(road.course), keys: "u" })
+  }
+
+  if game.phase == :title { return list }
   if game.run.outcome() is none {
     list.push(Command { id: :pause, label: "Pause or go on", keys: "p" })
   }
@@ -37,6 +43,12 @@ fn available_now() -> List<Command<Request>> {
   list
 }
 
+// No course has been chosen at the title, whichever one is playing behind it.
+fn bring_back_label(course: Course) -> Text {
+  is_present = game.phase != :title and course == game.run.course
+  if is_present { "Bring back my road" } else { "Bring back my road on {course.title}" }
+}
+
 fn can_back_up() -> Bool {
   is_home = game.run.outcome() is some(:home(_))
   game.run.checkpoint() is not none and game.time_to_beat is none and not is_home
@@ -47,6 +59,7 @@ pub fn carry_out(request: Request) {
     :pause => if game.is_paused { game.resume() } else { game.pause() }
     :ride_again => game.ride_again()
     :back_up => game.back_up()
+    :bring_back => game.bring_back()
     :courses => game.show_title(game.run.course)
     :sound => sound.toggle()
     :pave_again => game.begin(game.run.course)

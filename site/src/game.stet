@@ -6,6 +6,7 @@ import ./rules/bike { Controls, Lean }
 import ./rules/challenge { Challenge }
 import ./rules/course { Course }
 import ./rules/foreman
+import ./rules/kept_road { KeptRoad }
 import ./rules/paver { Move }
 import ./rules/plate { Tilt, max_tilt }
 import ./rules/records { Records }
@@ -45,6 +46,17 @@ var cut_at = 0
 // Whether the paver has moved since the road was begun or cut back.
 pub live has_new_work = @run.paver.moves.size > @cut_at
 
+live is_own_road = @phase != :title and @time_to_beat is none
+
+// The player's own road that was last thrown away.
+live thrown_away = storage.slot<KeptRoad?>("road", none)
+
+// The same road, unless the player is on it already.
+pub live road_on_offer: KeptRoad? = match @thrown_away.value {
+  some(road) if not (@is_own_road and road.is_road_of(@run)) => road
+  else => none
+}
+
 live is_moving = if @phase == :title {
   not @prefers_stillness
 } else {
@@ -65,6 +77,7 @@ table lean_for(left: Bool, right: Bool) -> Lean {
 }
 
 pub fn show_title(course: Course) {
+  throw_away()
   input.release_pads()
   @demo = Demo(course)
   @run = @demo.opening(course)
@@ -72,6 +85,7 @@ pub fn show_title(course: Course) {
 }
 
 pub fn begin(course: Course) {
+  throw_away()
   @run = Run(course)
   @cut_at = 0
   @time_to_beat = none
@@ -90,11 +104,30 @@ pub fn accept(challenge: Challenge) {
 // The paver goes back to before the latest gap, and waits there with the lever as it was.
 pub fn back_up() {
   station = @run.checkpoint() else return
+  throw_away()
   @run = @run.rewound(station)
   @cut_at = @run.paver.moves.size
   @tilt = @run.paver.moves.last()?.tilt else 0
   cut_to(:ready)
 }
+
+// The remembered road changes places with this one, if this one is worth remembering.
+pub fn bring_back() {
+  road = copy @road_on_offer else return
+  throw_away()
+  @run = road.brought_back()
+  @cut_at = 0
+  @time_to_beat = none
+  @tilt = @run.paver.moves.last()?.tilt else 0
+  cut_to(:ready)
+}
+
+// Whatever takes the player off a road calls this first.
+fn throw_away() {
+  if @is_own_road and @has_new_work { remember(KeptRoad.of(@run)) }
+}
+
+fn remember(road: KeptRoad) { @thrown_away.set(road) }
 
 pub fn set_off() { @phase = :playing }
 

@@ -1,0 +1,148 @@
+import test_tabs { BrowserTab, css, open_tab, wait }
+import ./helpers {
+  Column, Spot, attribute, creek_link, drawn_asphalt, hurry_to, hurry_to_the_end, open_creek,
+  pave_with_a_ramp, position, read, ride_flat_out,
+}
+
+with test_tabs
+
+// All that the page shows of a road that's being paved.
+data Paving {
+  course: List<Text>,
+  asphalt: List<Column>,
+  heat: List<Text>,
+  hopper: Text,
+  plate: Spot,
+}
+
+fn paving(tab: BrowserTab) -> Paving {
+  Paving {
+    course: tab.texts(css("h1")),
+    asphalt: drawn_asphalt(tab),
+    heat: [":first-child", ":last-child"].map(stop => attribute(tab, "#heat > {stop}", "style")),
+    hopper: read(tab, "hopper"),
+    plate: position(tab, ".plate"),
+  }
+}
+
+test "U does nothing until a road has been thrown away" {
+  tab = open_tab("/")
+  tab.press("u")
+  expect tab.count(css(".course")) == 5
+  tab.click("Dry Creek")
+  tab.press("n")
+  tab.press("up")
+  tab.press("u")
+  expect drawn_asphalt(tab).is_empty() and read(tab, "tilt") == "Up 4%"
+}
+
+test "U undoes N, G or C, and leaves the paver waiting with the lever as it last paved" {
+  key = each("n", "g", "c")
+  tab = open_creek()
+  hurry_to(tab, 50)
+  tab.press("up")
+  hurry_to(tab, 55)
+  tab.type("Tilt lever", "-6")
+  before = paving(tab)
+  tab.press(key)
+  wait(2s)
+  tab.press("u")
+  wait(2s)
+  expect paving(tab) == before and read(tab, "tilt") == "Up 4%"
+  tab.click("Start paving")
+  wait(1s)
+  expect drawn_asphalt(tab)[..before.asphalt.size] == before.asphalt
+  expect 8 <= drawn_asphalt(tab).size - before.asphalt.size <= 10
+}
+
+test "U undoes two redos at once, since the paver didn't move between them" {
+  tab = open_tab("/")
+  tab.click("Pothole Flats")
+  hurry_to(tab, 125)
+  before = paving(tab)
+  tab.press("g")
+  expect position(tab, ".plate").x == 91_500 and read(tab, "hopper") == "34.0 tons"
+  tab.press("g")
+  expect position(tab, ".plate").x == 31_500 and read(tab, "hopper") == "50.0 tons"
+  tab.press("u")
+  wait(1s)
+  expect paving(tab) == before and tab.is_visible("Start paving")
+}
+
+test "U can be undone, again and again" {
+  tab = open_creek()
+  hurry_to(tab, 40)
+  long = paving(tab)
+  tab.press("n")
+  hurry_to(tab, 10)
+  short = paving(tab)
+  for _ in 0..2 {
+    tab.press("u")
+    expect paving(tab) == long
+    tab.press("u")
+    expect paving(tab) == short
+  }
+}
+
+test "a finished road outlasts the title, waits on the line and gives the same ride" {
+  set_time_limit(120s)
+  tab = open_creek()
+  pave_with_a_ramp(tab)
+  ride_flat_out(tab)
+  before = (drawn_asphalt(tab), read(tab, "time"), tab.texts(css(".total dd")))
+  tab.press("c")
+  wait(1m)
+  tab.click("Mesa Steps")
+  tab.press("u")
+  wait(5s)
+  expect tab.texts(css("h1")) == ["Dry Creek"] and tab.is_visible("Ride it")
+  expect (position(tab, ".bike").x - 118_000).abs() < 50 and read(tab, "time") == "0.00 s"
+  ride_flat_out(tab)
+  expect (drawn_asphalt(tab), read(tab, "time"), tab.texts(css(".total dd"))) == before
+}
+
+test "U undoes Next" {
+  tab = open_creek()
+  pave_with_a_ramp(tab)
+  ride_flat_out(tab)
+  before = drawn_asphalt(tab)
+  tab.click("Next: Pothole Flats")
+  tab.press("u")
+  expect drawn_asphalt(tab) == before and tab.is_visible("Ride it")
+}
+
+test "a road that's brought back from a friend's can set a record, and the friend's is gone" {
+  tab = open_creek()
+  pave_with_a_ramp(tab)
+  own = drawn_asphalt(tab)
+  tab.press("n")
+  tab.visit(creek_link)
+  tab.set_frame_rate(10)
+  for _ in 0..2 {
+    tab.press("u")
+    expect drawn_asphalt(tab) == own and tab.count(css(".dare")) == 0 and tab.address() == "/"
+  }
+
+  ride_flat_out(tab)
+  score = tab.texts(css(".total dd"))
+  tab.press("c")
+  expect tab.texts(css("#course-creek b")) == score
+}
+
+test "U is the only command at the title" {
+  tab = open_creek()
+  hurry_to(tab, 10)
+  tab.press("c")
+  for key in ["n", "g", "r", "p", "m", "c", "right"] { tab.press(key) }
+  expect tab.count(css(".course")) == 5 and tab.stored(:local, "sound") is none
+}
+
+test "a browser that can't save still brings a road back" {
+  tab = open_creek()
+  tab.set_storage_full(true)
+  hurry_to(tab, 10)
+  before = paving(tab)
+  tab.press("n")
+  tab.press("u")
+  expect paving(tab) == before
+}
