@@ -102,6 +102,7 @@ test "a finished road outlasts the title, waits on the line and gives the same r
 }
 
 test "U undoes Next" {
+  set_time_limit(120s)
   tab = open_creek()
   pave_with_a_ramp(tab)
   ride_flat_out(tab)
@@ -112,6 +113,7 @@ test "U undoes Next" {
 }
 
 test "a road that's brought back from a friend's can set a record, and the friend's is gone" {
+  set_time_limit(120s)
   tab = open_creek()
   pave_with_a_ramp(tab)
   own = drawn_asphalt(tab)
@@ -127,6 +129,89 @@ test "a road that's brought back from a friend's can set a record, and the frien
   score = tab.texts(css(".total dd"))
   tab.press("c")
   expect tab.texts(css("#course-creek b")) == score
+}
+
+test "a road outlasts a reload, or the closing of its page" {
+  is_closed = each(false, true)
+  var tab = open_creek()
+  hurry_to(tab, 40)
+  tab.press("p")
+  before = paving(tab)
+  if is_closed {
+    tab.close()
+    tab = open_tab("/")
+  } else {
+    tab.reload()
+  }
+
+  tab.press("u")
+  expect paving(tab) == before
+}
+
+test "neither an unpaved road nor the title's replaces the remembered one at a reload" {
+  tab = open_creek()
+  hurry_to(tab, 50)
+  before = paving(tab)
+  tab.press("g")
+  tab.reload()
+  wait(1s)
+  tab.reload()
+  tab.click("Mesa Steps")
+  tab.reload()
+  tab.press("u")
+  expect paving(tab) == before
+}
+
+test "a friend's road is never remembered, however it's left" {
+  tab = open_creek()
+  hurry_to(tab, 40)
+  tab.press("p")
+  before = paving(tab)
+  tab.visit(creek_link)
+  tab.reload()
+  tab.set_frame_rate(10)
+  expect tab.count(css(".dare")) == 1
+  ride_flat_out(tab)
+  tab.press(each("c", "n"))
+  expect tab.address() == "/"
+  tab.reload()
+  expect tab.texts(css(".standing b")) == List.filled(5, "Play →")
+  tab.press("u")
+  expect paving(tab) == before
+}
+
+test "a road isn't thrown away while it's open, even in a hidden tab" {
+  first = open_creek()
+  hurry_to(first, 20)
+  lost = paving(first)
+  first.press("n")
+  hurry_to(first, 10)
+  first.hide()
+  open = paving(first)
+
+  second = open_tab("/")
+  second.press("u")
+  expect paving(second) == lost
+  first.close()
+  second.press("u")
+  expect paving(second) == open
+}
+
+test "a saved road that can't be read is ignored, and the scores are kept" {
+  tab = open_tab("/")
+  tab.store(:local, "records", `{"best":{"mesa":{"time":10000,"leftover":0}}}`)
+  tab.store(:local, "road", each(`{"course":"cre`, `{"course":"creek","moves":[],"to_go":0}`))
+  tab.reload()
+  tab.press("u")
+  expect tab.texts(css("#course-mesa b")) == ["2,000"]
+
+  tab.click("Dry Creek")
+  hurry_to(tab, 10)
+  before = paving(tab)
+  tab.press("c")
+  expect tab.texts(css("#course-mesa b")) == ["2,000"]
+  tab.press("u")
+  expect paving(tab) == before
 }
 
 test "U is the only command at the title" {

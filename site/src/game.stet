@@ -235,3 +235,11 @@ task notice_leaving {
     if @phase == :playing { pause() }
   }
 }
+
+// A reload throws the road away too, as does closing the page or going to another.
+task notice_closing {
+  loop {
+    await Window.wait_for(["pagehide"])
+    throw_away()
+  }
+}
