@@ -1,4 +1,4 @@
-import test_tabs { BrowserTab, css, open_tab, wait }
+import test_tabs { BrowserTab, css, open_blank_tab, open_tab, wait }
 import ./helpers {
   Column, Spot, attribute, creek_link, drawn_asphalt, hurry_to, hurry_to_the_end, open_creek,
   pave_with_a_ramp, position, read, ride_flat_out,
@@ -195,6 +195,34 @@ test "a road isn't thrown away while it's open, even in a hidden tab" {
   first.close()
   second.press("u")
   expect paving(second) == open
+}
+
+// No test can make a browser drop a page, so a new tab is given what the dropped one had stored.
+test "a road outlasts a hidden page that the browser drops and reloads" {
+  tab = open_creek()
+  hurry_to(tab, 20)
+  tab.hide()
+  before = paving(tab)
+  reloaded = open_blank_tab(browser: "later")
+  reloaded.store(:session, "hidden-road", tab.stored(:session, "hidden-road"))
+  reloaded.visit("/")
+  reloaded.press("u")
+  expect paving(reloaded) == before
+}
+
+test "a tab that was once hidden doesn't bring up its old road at a later load" {
+  tab = open_creek()
+  hurry_to(tab, 20)
+  tab.hide()
+  tab.show()
+  expect tab.stored(:session, "hidden-road") == "null"
+  tab.press("n")
+  hurry_to(tab, 10)
+  before = paving(tab)
+  tab.press("n")
+  tab.reload()
+  tab.press("u")
+  expect paving(tab) == before
 }
 
 test "a saved road that can't be read is ignored, and the scores are kept" {

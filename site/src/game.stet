@@ -124,10 +124,12 @@ pub fn bring_back() {
 
 // Whatever takes the player off a road calls this first.
 fn throw_away() {
-  if @is_own_road and @has_new_work { remember(KeptRoad.of(@run)) }
+  if road_to_keep() is some(road) { @thrown_away.set(road) }
 }
 
-fn remember(road: KeptRoad) { @thrown_away.set(road) }
+fn road_to_keep() -> KeptRoad? {
+  if @is_own_road and @has_new_work { KeptRoad.of(@run) } else { none }
+}
 
 pub fn set_off() { @phase = :playing }
 
@@ -241,5 +243,22 @@ task notice_closing {
   loop {
     await Window.wait_for(["pagehide"])
     throw_away()
+    @hidden_road.set(none)
+  }
+}
+
+// A browser that's short of memory drops a hidden page without a word, and reloads it when the
+// player comes back. So until then, the tab has a copy of its road.
+live hidden_road =
+  storage.slot<KeptRoad?>("hidden-road", none, area: :session, shows_notice: false)
+
+task notice_hiding {
+  if @hidden_road.value is some(road) { @thrown_away.set(road) }
+  loop {
+    road = if Window.is_visible() { none } else { road_to_keep() }
+
+    // A page is hidden as it closes too, and by then its road has been remembered.
+    @hidden_road.set(if road == @thrown_away.value { none } else { road })
+    await Window.wait_for(["visibilitychange"])
   }
 }
