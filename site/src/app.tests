@@ -1,5 +1,5 @@
 import test_tabs { BrowserTab, css, open_tab, wait }
-import ./helpers { hurry_to_the_end, open_creek, open_hot_creek, ride_flat_out }
+import ./helpers { hurry_to, hurry_to_the_end, open_creek, open_hot_creek, ride_flat_out }
 
 with test_tabs
 
@@ -83,6 +83,35 @@ test "neither the pause menu nor a crash's is cut off in any window" {
   hurry_to_the_end(tab)
   if has_crashed { ride_flat_out(tab) } else { tab.press("p") }
   expect_the_menu_to_fit(tab)
+}
+
+test "the offer of a road is in reach in any window, and the longest labels fit the pause menu" {
+  set_time_limit(180s)
+  tab = open_tab("/")
+  tab.click("Midnight Leap")
+  hurry_to(tab, 102)
+  tab.press("g")
+  tab.press("p")
+  expect tab.is_visible("Redo the gap before")
+  expect_the_menu_to_fit(tab)
+
+  tab.press("c")
+  expect_the_offer_to_fit(tab)
+  tab.click("Dry Creek")
+  expect_the_offer_to_fit(tab)
+  tab.press("p")
+  expect_the_menu_to_fit(tab)
+}
+
+fn expect_the_offer_to_fit(tab: BrowserTab) {
+  for (width, height) in window_sizes() {
+    tab.resize(width, height)
+    offer = tab.bounding_box("Bring back my road on Midnight Leap")
+    expect offer.x >= 0.0 and offer.x + offer.width <= F64(width)
+    for box in tab.bounding_boxes(css(".course, .primary, .pad, .lever, .dashboard, .coach")) {
+      expect not box.overlaps(offer) and box.y + box.height <= F64(height)
+    }
+  }
 }
 
 test "nothing that a person presses makes the page fail" {

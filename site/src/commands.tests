@@ -25,15 +25,76 @@ fn paving(tab: BrowserTab) -> Paving {
   }
 }
 
-test "U does nothing until a road has been thrown away" {
+// The labels of the buttons that bring a road back, among those inside `place`.
+fn offers(tab: BrowserTab, place: Str = "main") -> List<Text> {
+  button = "{place} [aria-label^='Bring back']"
+  if tab.count(css(button)) == 0 { [] } else { [attribute(tab, button, "aria-label")] }
+}
+
+test "nothing is offered, and U does nothing, until a road has been thrown away" {
   tab = open_tab("/")
   tab.press("u")
-  expect tab.count(css(".course")) == 5
+  expect tab.count(css(".course")) == 5 and offers(tab).is_empty()
   tab.click("Dry Creek")
   tab.press("n")
   tab.press("up")
   tab.press("u")
-  expect drawn_asphalt(tab).is_empty() and read(tab, "tilt") == "Up 4%"
+  expect drawn_asphalt(tab).is_empty() and read(tab, "tilt") == "Up 4%" and offers(tab).is_empty()
+}
+
+test "the title, the start, the pause menu and a result each have a button for the road" {
+  set_time_limit(120s)
+  tab = open_creek()
+  hurry_to(tab, 40)
+  before = paving(tab)
+  tab.press("c")
+  tab.click("Bring back my road on Dry Creek")
+  expect paving(tab) == before
+
+  tab.press("n")
+  tab.click("Bring back my road")
+  expect paving(tab) == before
+
+  tab.press("c")
+  tab.click("Mesa Steps")
+  expect offers(tab) == ["Bring back my road on Dry Creek"]
+  hurry_to(tab, 5)
+  expect offers(tab).is_empty()
+  tab.click("Pause")
+  tab.click("Bring back my road on Dry Creek")
+  expect paving(tab) == before and tab.count(css("dialog")) == 0
+
+  hurry_to_the_end(tab)
+  ride_flat_out(tab)
+  tab.click("Bring back my road on Mesa Steps")
+  expect tab.texts(css("h1")) == ["Mesa Steps"] and tab.count(css("dialog")) == 0
+}
+
+test "the road that the player is on isn't offered, until the paver has changed it" {
+  tab = open_creek()
+  hurry_to(tab, 10)
+  tab.press("n")
+  tab.press("u")
+  tab.press("p")
+  tab.press("u")
+  expect offers(tab).is_empty() and tab.is_visible("Go on")
+  tab.press("p")
+  hurry_to(tab, 12)
+  tab.press("p")
+  expect offers(tab, "dialog") == ["Bring back my road"]
+}
+
+test "a player who opens their own link can get the road back as their own" {
+  set_time_limit(120s)
+  tab = open_creek()
+  pave_with_a_ramp(tab)
+  ride_flat_out(tab)
+  tab.click("Dare a friend")
+  tab.visit("/?{(tab.copied() else "").cut('?').1 else ""}")
+  expect tab.count(css(".dare")) == 1
+  tab.click("Pause")
+  tab.click("Bring back my road")
+  expect tab.count(css(".dare")) == 0 and tab.is_visible("Ride it")
 }
 
 test "U undoes N, G or C, and leaves the paver waiting with the lever as it last paved" {
@@ -144,6 +205,7 @@ test "a road outlasts a reload, or the closing of its page" {
     tab.reload()
   }
 
+  expect offers(tab) == ["Bring back my road on Dry Creek"]
   tab.press("u")
   expect paving(tab) == before
 }
@@ -231,7 +293,7 @@ test "a saved road that can't be read is ignored, and the scores are kept" {
   tab.store(:local, "road", each(`{"course":"cre`, `{"course":"creek","moves":[],"to_go":0}`))
   tab.reload()
   tab.press("u")
-  expect tab.texts(css("#course-mesa b")) == ["2,000"]
+  expect tab.texts(css("#course-mesa b")) == ["2,000"] and offers(tab).is_empty()
 
   tab.click("Dry Creek")
   hurry_to(tab, 10)

@@ -249,8 +249,7 @@ task notice_closing {
 
 // A browser that's short of memory drops a hidden page without a word, and reloads it when the
 // player comes back. So until then, the tab has a copy of its road.
-live hidden_road =
-  storage.slot<KeptRoad?>("hidden-road", none, area: :session, shows_notice: false)
+live hidden_road = storage.slot<KeptRoad?>("hidden-road", none, area: :session, shows_notice: false)
 
 task notice_hiding {
   if @hidden_road.value is some(road) { @thrown_away.set(road) }

@@ -35,8 +35,8 @@ dd { margin: 0; font-size: 1.15rem; font-weight: 700; font-variant-numeric: tabu
 .total dt { font-weight: 700 }
 .total dd { color: var(--yellow); font-size: 2.2rem; line-height: 1.1 }
 .choices { display: grid; grid-template-columns: 1fr 1fr; gap: 0.5rem }
-.choices button { min-height: 2.6rem }
-.choices .primary { grid-column: span 2 }
+.choices button { height: auto; min-height: 2.6rem; line-height: 1.1; white-space: normal }
+.choices .primary, .choices .wide { grid-column: span 2 }
 
 @media (width < 360px) {
   .menu { padding-inline: 0.8rem }

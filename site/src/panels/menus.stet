@@ -44,6 +44,7 @@ pub view PauseMenu() {
       <Choice request={:pave_again}/>
       <Choice request={:courses}/>
       <Choice request={:sound}/>
+      <Choice request={:bring_back}/>
     </div>
   </Dialog>
 }
@@ -71,6 +72,7 @@ pub view Result(outcome: Outcome) {
       if outcome is :home(_) {
         <button on.click={links.copy_challenge()}><Icon name={icons.link}/>"Dare a friend"</button>
       }
+      <Choice request={:bring_back}/>
     </div>
   </AlertDialog>
 }
@@ -123,10 +125,14 @@ fn against_friend(yours: Int, theirs: Int) -> Text {
 }
 
 // A button for a command, if that can be given now.
-view Choice(request: Request) {
+pub view Choice(request: Request) {
   command = commands.available.first_where(command => command.id == request) else return
 
-  <button aria-label={command.label} on.click={commands.carry_out(request)}>
+  <button
+    class.wide={request == :bring_back}
+    aria-label={command.label}
+    on.click={commands.carry_out(request)}
+  >
     {command.label}
     <shortcuts.KeyCaps keys={command.keys}/>
   </button>

@@ -1,6 +1,7 @@
 .callout { flex: 1; min-height: 0; padding-top: max(14vh - 3rem, 0rem); text-align: center }
 .dare { margin: 0 0 0.8rem; padding: 0.6rem 1rem; border-radius: 1rem; background: var(--panel) }
 .callout button { height: auto; padding: 0.8rem 1.6rem; border-radius: 1rem; font-size: 1.25rem }
+.callout :global(.wide) { margin: 0.4rem }
 
 .countdown {
   margin: 0;

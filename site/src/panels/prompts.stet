@@ -3,6 +3,7 @@ import icons { Icon }
 import ../game
 import ../rules/advice { advice }
 import ../rules/figures
+import ./menus { Choice }
 
 // This fills the sky between the dashboard and the deck.
 pub view Callout() {
@@ -14,6 +15,7 @@ pub view Callout() {
       <button class="primary" autofocus on.click={game.set_off()}>
         if game.is_paving { "Start paving" <Icon name={icons.arrow_right}/> } else { "Ride it" }
       </button>
+      if game.is_paving { <Choice request={:bring_back}/> }
     } else if not game.is_paving and game.run.ride_time() < 600 {
       beat = game.run.countdown()
       <p class="countdown" key={beat}>

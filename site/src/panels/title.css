@@ -26,6 +26,8 @@ p {
   line-height: 1.35;
 }
 
+header :global(button) { margin-top: 0.6rem }
+
 nav {
   display: grid;
   grid-auto-columns: minmax(10.5rem, 13.5rem);

@@ -2,6 +2,7 @@
 import ../game
 import ../rules/course { Course, pitch }
 import ../rules/medal { Medal }
+import ./menus { Choice }
 
 pub view Title() {
   <header>
@@ -10,6 +11,7 @@ pub view Title() {
       "Steer a paver’s slow, floating plate to fill the hollows and build your ramps. "
       "Then race a motorcycle home on exactly the road you left behind."
     </p>
+    <Choice request={:bring_back}/>
   </header>
   <nav aria-label="Courses">
     for course in Course.all { <CourseCard course={course}/> }

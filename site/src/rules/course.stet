@@ -11,6 +11,7 @@ pub table Course | title: Str      | yards: Size | tons: Size | roughness: F64 {
   badlands       | "The Badlands"  | 200         | 70         | 0.075
   leap           | "Midnight Leap" | 220         | 70         | 0.06
 }
+
 pub Course is Json
 
 pub table pitch(course: Course) -> Str {
