@@ -10,6 +10,7 @@ import ./panels/deck { Deck }
 import ./panels/menus { PauseMenu, Result }
 import ./panels/prompts { Callout, Coach }
 import ./panels/title { Title }
+import ./rules/kept_road { KeptRoad }
 import ./rules/records { Records }
 import ./scene/scene { Scene }
 import ./sound
@@ -24,6 +25,7 @@ claim before game.keep_score(course, score) {
 }
 
 claim never uses Records.enter except [game.keep_score]
+claim never uses KeptRoad.of except [game.road_to_keep]
 
 fn key_down(event: KeyEvent) {
   sound.wake()

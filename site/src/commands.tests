@@ -1,7 +1,8 @@
+import random
 import test_tabs { BrowserTab, css, open_blank_tab, open_tab, wait }
 import ./helpers {
-  Column, Spot, attribute, creek_link, drawn_asphalt, hurry_to, hurry_to_the_end, open_creek,
-  pave_with_a_ramp, position, read, ride_flat_out,
+  Column, Spot, attribute, creek_link, drawn_asphalt, hold, hurry_to, hurry_to_the_end, open_creek,
+  pave_with_a_ramp, position, read, ride_flat_out, spot,
 }
 
 with test_tabs
@@ -320,4 +321,86 @@ test "a browser that can't save still brings a road back" {
   tab.press("n")
   tab.press("u")
   expect paving(tab) == before
+}
+
+type Step = pave | pave_again | redo | courses | undo | reload | open_link
+
+// A road takes three steps to reach its second gap, so paving comes up most often.
+const likely_steps: List<Step> = Step.all + [Step.pave, Step.pave, Step.pave, Step.redo, Step.undo]
+
+// Where the player is. A road is Pothole Flats, level and hurried, so its length tells which it is.
+type Place = title | link | own(stations: Int, has_moved: Bool)
+
+// The ticket's rules, in its own terms.
+data Model { place: Place = :own(0, false), remembered: Int? = none }
+
+fn Model.go_to(edit self, place: Place) {
+  if @place is :own(stations, true) { @remembered = stations }
+  @place = place
+}
+
+fn Model.offer(self) -> Int? {
+  if @place is :own(stations, _) and @remembered == stations { none } else { @remembered }
+}
+
+fn take_step(tab: BrowserTab, edit model: Model, step: Step) {
+  match step {
+    :pave => {
+      if model.place == :title { tab.click("Pothole Flats") }
+      if model.place == :link or drawn_stations(tab) > 180 { return }
+      hold(tab, "right", 3200ms)
+      model.place = :own(drawn_stations(tab), true)
+    }
+    :pave_again => {
+      tab.press("n")
+      if model.place != :title { model.go_to(:own(0, false)) }
+    }
+    :redo => {
+      tab.press("g")
+      if model.place is :own(stations, _) and stations > 64 {
+        model.go_to(:own(if stations > 184 { 184 } else { 64 }, false))
+      }
+    }
+    :courses => {
+      tab.press("c")
+      model.go_to(:title)
+    }
+    :undo => {
+      tab.press("u")
+      if model.offer() is some(stations) { model.go_to(:own(stations, true)) }
+    }
+    :reload => {
+      tab.reload()
+      if model.place != :link { model.go_to(:title) }
+    }
+    :open_link => {
+      tab.visit("/?road=potholes-9000-{"i".repeat(321)}")
+      model.go_to(:link)
+    }
+  }
+}
+
+// The map marks the last station that was laid.
+fn drawn_stations(tab: BrowserTab) -> Int {
+  x = spot(attribute(tab, ".here", "d")[1..].cut(' ').0).x
+  if x == 0 { 0 } else { x / 500 + 1 }
+}
+
+test "whatever the player does, the road that comes back is the one that the rules name" {
+  set_time_limit(3m)
+  var rng = random.new(each(1, 2, 3, 4))
+  tab = open_tab("/")
+  tab.click("Pothole Flats")
+  var model = Model {}
+  for _ in 0..40 {
+    step = likely_steps[rng.below(likely_steps.size)]
+    tab.set_frame_rate(10)
+    take_step(tab, edit model, step)
+    expect tab.address().contains("road=") == (model.place == :link)
+    expect tab.is_visible("Mesa Steps") == (model.place == :title)
+    if model.place is :own(stations, _) { expect drawn_stations(tab) == stations }
+    if model.place == :title or tab.is_visible("Start paving") {
+      expect offers(tab).is_empty() == (model.offer() is none)
+    }
+  }
 }

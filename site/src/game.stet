@@ -128,6 +128,11 @@ fn throw_away() {
 }
 
 fn road_to_keep() -> KeptRoad? {
+  // A road that's brought back can set a record, so it's never a friend's or the foreman's.
+  claim if result is some(road) {
+    @phase != :title and @time_to_beat is none and road.is_road_of(@run)
+  }
+
   if @is_own_road and @has_new_work { KeptRoad.of(@run) } else { none }
 }
 

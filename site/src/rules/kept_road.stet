@@ -26,3 +26,21 @@ pub fn KeptRoad.is_road_of(self, run: Run) -> Bool {
 }
 
 pub fn KeptRoad.brought_back(self) -> Run { Run.resumed(@course, @moves, @to_go) }
+
+// A road that's brought back has the asphalt, the heat and the hopper that it was thrown away with.
+pub proof fn comes_back_as_it_was(run: Run) {
+  require not run.paver.moves.is_empty()
+  claim if KeptRoad.of(run) returns kept and kept.brought_back() returns back {
+    back.course == run.course
+      and back.paver == run.paver
+      and if run.paver.road.is_complete() {
+        back.now == run.paver.clock and back.ride is some(ride) and not ride.has_set_off
+      } else {
+        back.now == run.now and back.ride is none
+      }
+  }
+}
+
+pub proof fn reads_back(kept: KeptRoad) {
+  claim json.try_decode<KeptRoad>(json.encode(kept)) == kept
+}
