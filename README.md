@@ -27,6 +27,7 @@ Nothing asks before it throws a road away, since starting again should be quick.
 - U brings it back. So does **Bring back my road**, on the title, in the pause menu, on a result and beside "Start paving". The button names the course if that isn't the present one, and so always does on the title, where none has been chosen.
 - Neither is offered unless there's a different road to bring back. A road from a link always counts as different, even if the link is your own, since it can't set a record.
 - An unfinished road comes back with the paver waiting where it was, and the lever as it last paved. A finished one comes back with the bike on the line, waiting for you. Either is just as hot as when the plate stopped, and can set a record.
+- If the browser drops a hidden page and later reloads it, that counts as a reload. But a browser that's killed, or a phone that closes a sleeping tab, gives the page no warning, and then the road that was open isn't remembered.
 - A saved road that can't be read is ignored, and the scores are kept.
 - A second G, before the paver has moved, goes back a gap further. Its button then says "Redo the gap before".
 
@@ -56,6 +57,16 @@ Once you're home, **Dare a friend** copies a link to your road and your time.
 - Proved: each stretch cools from when the plate passed it, and the sinking falls steadily to nothing over 24 seconds. A wheel never sinks further than the asphalt is deep, and of two equally deep stretches, the older is never the softer. Whenever a run works out how far a wheel sinks, moving or parked, it uses the time on its own clock, and every step moves that clock on until the run is over.
 - Only tested: that the bike's body rides lower by that much and is slowed by it, that the drawn tires and the drawn heat go by the same clock, and that this clock keeps up with real time and stops for a pause. Below ten frames a second, the whole game slows down.
 
+**A road that's brought back is exactly the one that was thrown away.**
+
+- Proved: a road that's put in its saved form and taken out again has the same course, asphalt, heat and hopper, with the plate where it was or the bike waiting. The saved form reads back from its text. Only the road that's being played is put in that form, and never behind the title or while there's a friend's time to beat.
+- Only tested: when a road is remembered and offered, against a model of the rules above, and that U then shows that road, with its lever.
+
+**A link that's been shared goes on giving the same road and the same ride.**
+
+- Proved: the plate lays asphalt by today's numbers, and today's limits decide a crash. The claims write those numbers out again, so changing one fails a proof.
+- Only tested: the rest. site/src/rules/challenge.tests has fingerprints of every course's ground, of a road on each, and of eleven rides, tick by tick. If one fails, undo the change to the game, and leave the fingerprint alone.
+
 It's also proved that:
 
 - the plate's slope moves toward its tilt by about a sixth of the difference every half yard at most, and never passes it, and the plate never digs into the ground
@@ -65,9 +76,9 @@ It's also proved that:
 - entering a score replaces a course's best only if it's higher, and neither gives any other course a best nor changes one
 - the page offers a score to be kept only if it's the current ride's, under that ride's course, and never behind the title or while there's a friend's time to beat, though that it's then entered and saved is only tested
 
-The proofs say nothing about a call that panics. That could come from overflowing a 64-bit number, from a course whose contour is malformed or whose start line is over a gap, which the tests rule out for all five, or from starting a ride on an unfinished road, which is checked on every call. The claims about which road and time the bike is given, and about which scores are kept, also rely on Stet's experimental model of a page.
+The proofs say nothing about a call that panics. That could come from overflowing a 64-bit number, from a course whose contour is malformed or whose start line is over a gap, which the tests rule out for all five, or from starting a ride on an unfinished road or keeping a road whose plate is more than a station behind, which are checked on every call. The claims about which road and time the bike is given, and about which scores and roads are kept, also rely on Stet's experimental model of a page.
 
-Everything else is only tested, including the controls, the menus, copying and opening a link, and that gold can be won on every course. A script checks that the paver's engine can be heard, and stops for a pause or for M. The other sounds are only tested for raising no errors, and no person has listened to any of them.
+Everything else is only tested, including the controls, the menus, copying and opening a link, taking it out of the address, and that gold can be won on every course. A script checks that the paver's engine can be heard, and stops for a pause or for M. The other sounds are only tested for raising no errors, and no person has listened to any of them.
 
 ## The code
 
