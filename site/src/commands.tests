@@ -260,6 +260,31 @@ test "a road isn't thrown away while it's open, even in a hidden tab" {
   expect paving(second) == open
 }
 
+test "a redo doesn't stop a later, shorter road from being remembered" {
+  tab = open_creek()
+  hurry_to(tab, 50)
+  tab.press("g")
+  other = open_creek()
+  hurry_to(other, 10)
+  short = paving(other)
+  other.close()
+  tab.press("u")
+  expect paving(tab) == short
+
+  // Closing this one replaces the remembered road, so the short one now has to be saved afresh.
+  third = open_creek()
+  hurry_to(third, 50)
+  third.press("g")
+  third.press("n")
+  hurry_to(third, 20)
+  middling = paving(third)
+  third.close()
+  tab.press("u")
+  expect paving(tab) == middling
+  tab.press("u")
+  expect paving(tab) == short
+}
+
 // No test can make a browser drop a page, so a new tab is given what the dropped one had stored.
 test "a road outlasts a hidden page that the browser drops and reloads" {
   tab = open_creek()
