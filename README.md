@@ -64,7 +64,7 @@ Once you're home, **Dare a friend** copies a link to your road and your time.
 
 **A link that's been shared goes on giving the same road and the same ride.**
 
-- Proved: the plate lays asphalt by today's numbers, and today's limits decide a crash. The claims write those numbers out again, so changing one fails a proof.
+- Proved: today's numbers decide how deep the asphalt is laid on given ground, and how far a spring can close or the rider's head can drop before it's a crash. The claims write those numbers out again, so changing one fails a proof.
 - Only tested: the rest. site/src/rules/challenge.tests has fingerprints of every course's ground, of a road on each, and of eleven rides, tick by tick. If one fails, undo the change to the game, and leave the fingerprint alone.
 
 It's also proved that:

@@ -9,7 +9,7 @@ type TimeToGo = Int where 0 <= it <= 200
 
 // Like a link, it holds the paver's moves, so no saved text can give a road that breaks the rules.
 // A station is laid as the plate sets out for it, and `to_go` is how soon it would have got there.
-pub data KeptRoad { course: Course, moves: List<Move>, to_go: TimeToGo }
+pub type KeptRoad { pub readonly course: Course, moves: List<Move>, to_go: TimeToGo }
   where 0 < moves.size <= course.stations()
 
 pub KeptRoad is Json
