@@ -16,7 +16,22 @@ Use the arrow keys, WASD or the pads on the screen. A key that's held in a menu 
 - **Paving.** ↑ and ↓ tilt the plate, ← levels it and → hurries the paver. The white dots show where the plate will go if you leave the lever alone. At a gap, stay low to the edge, climb while you go round, and come down along the blue ramp. That will be your takeoff.
 - **Riding.** ↑ is the throttle, ↓ is the brake, and ← and → lean. Cold asphalt is fast, hot asphalt is soft and slow, and so is a mat under two inches or bare dirt. Asphalt takes 24 seconds to set, so hurrying out leaves a softer road. You may wait on the start line, but the clock runs.
 - **Scoring.** You get 100 points for each second under 30, and 10 for each ton left in the hopper. A crash scores nothing. There are five courses, and your best on each is kept in the browser.
-- **Other keys.** R rides the same road again, as hot as it was the first time. G paves again from just before the latest gap, N paves from the start, C shows the courses, U brings back the road that you last threw away, P or Escape pauses, and M turns the sound on.
+- **Other keys.** R rides the same road again, as hot as it was the first time. G paves again from just before the latest gap, N paves from the start, C shows the courses, U brings back the road that you last threw away, E switches between the race and the egg run, P or Escape pauses, and M turns the sound on.
+
+### The egg run
+
+Any road of your own can be ridden as a race, or as an egg run, where smoothness counts too.
+
+- E switches between them. So does a button on the title, in the pause menu, beside "Start paving" and on a result. The browser remembers the choice, which starts as the race. The ride behind the title is always a race.
+- Until the bike leaves the line, even while you pave or during the countdown, switching changes nothing else. During a ride it isn't offered. After one, it rides again, as R does.
+- A choice that's made in another tab doesn't change the road that's open in this one. It applies from the next road that's begun or brought back.
+- Each ride starts with a crate of 48 eggs, and each that's whole at home adds 50 points. An empty crate doesn't end the ride.
+- The jolt is the road's whole push on the bike during a 5 ms tick, in any direction, over the bike's weight. That's 1 g at rest, and 0 in the air.
+- A knock begins when the jolt reaches 2 g, and ends after 250 ms in a row below that. It breaks one egg on reaching 2 g, a second at 3 g, and so on, up to 12, or as many as are left. The tick in which the bike crashes breaks none.
+- A knock that breaks eggs leaves a splat where it began, on the road and on the map. If the bike's center was over a gap, the splat on the road is drawn at the nearer lip.
+- Splats stay through R, G, N and U, until the next ride leaves the line, the course is left or the race is chosen. Choosing the egg run again doesn't bring them back.
+- Once an egg run is home, G is offered as if the bike had crashed at the biggest splat, the first ridden of equals. So it isn't offered if nothing broke, or if that splat is too near home for any gap to be the cause.
+- Egg runs have their own bests and medals, and the title shows those of the chosen kind. Bests from before there were egg runs are race bests.
 
 ### Bringing a road back
 
@@ -36,8 +51,10 @@ Nothing asks before it throws a road away, since starting again should be quick.
 Once you're home, **Dare a friend** copies a link to your road and your time.
 
 - Riding a road from a link sets no record. Nothing checks the time in a link, as it's a dare between friends.
-- The road stays in the address until you leave it, so until then a reload offers it again. A damaged link is refused, and its road is taken out of the address at once.
-- Links have no version. **A link that's been shared must go on giving the same road, and the same ride for the same controls.** So the five courses, the paver, the cooling and the bike can't be retuned.
+- An egg run's link also has `&eggs=` and the whole eggs. It opens as an egg run, and compares scores instead of times. A link without `eggs` is a race. On a link's road you can't switch, and your own choice is left alone.
+- `eggs` must be a number from 0 to 48, written in digits alone, or the link is damaged. Without `road` it's ignored, and stays in the address.
+- The road and its eggs stay in the address until you leave that road, so until then a reload offers it again. A damaged link is refused, and they're taken out of the address at once.
+- Links have no version. **A link that's been shared must go on giving the same road, and the same ride for the same controls.** So the five courses, the paver, the cooling, the bike and what breaks an egg can't be retuned.
 
 ## The rules that it keeps
 
@@ -61,6 +78,12 @@ Once you're home, **Dare a friend** copies a link to your road and your time.
 
 - Proved: a road that's put in its saved form and taken out again has the same course, asphalt, heat and hopper, with the plate where it was or the bike waiting. The saved form reads back from its text. Only the road that's being played is put in that form, and never behind the title or while there's a friend's time to beat.
 - Only tested: when a road is remembered and offered, against a model of the rules above, and that U then shows that road, with its lever.
+
+**Whole eggs and the counts on this ride's splats always add up to 48, and no egg mends during a ride.**
+
+**Eggs never change the road or the ride.** The same controls give the same path and time, with or without them.
+
+**A best is only set by a ride of its own kind, from the line to the flag, on the player's own road.**
 
 **A link that's been shared goes on giving the same road and the same ride.**
 
