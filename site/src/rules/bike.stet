@@ -144,6 +144,12 @@ pub fn Bike.advance(edit self, controls: Controls, road: Road, now: Int, seconds
   none
 }
 
+// The road's whole push on the bike since it was `earlier`, over its weight. Only the road and
+// gravity change its velocity, so the push is whatever gravity doesn't account for.
+pub fn Bike.jolt_since(self, earlier: Bike, seconds: F64) -> F64 {
+  ((@velocity - earlier.velocity) / seconds + Vector { y: gravity }).length() / gravity
+}
+
 spec fn laid_height(road: Road, station: Int) -> F64 {
   F64(road.ground_at(station).height + (road.patches.get(station)?.depth else 0)) / 1000.0
 }

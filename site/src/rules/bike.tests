@@ -230,3 +230,22 @@ test "either wheel is wrecked by a wall of asphalt, and rolls up a low step" {
   bike.velocity.x = if is_backward { 20.0 } else { -20.0 }
   expect ride(edit bike, Controls {}, road, cold, 1) == crash
 }
+
+fn jolt_of_a_tick(bike: Bike, controls: Controls, road: Road) -> F64 {
+  var later = bike
+  expect later.advance(controls, road, cold, 0.005) is none
+  later.jolt_since(bike, 0.005)
+}
+
+test "the jolt is 1 g at rest and 0 in the air, and counts a push along the road too" {
+  road = paved(_ => 100)
+  moving = rolling(road, 150.0, cold)
+  resting = Bike { ..moving, velocity: Vector {} }
+  flying = Bike { ..moving, position: Vector { x: 150.0, y: 9.0 }, spin: 3.0 }
+  expect jolt_of_a_tick(resting, Controls {}, road).is_near(1.0, 0.001)
+  expect jolt_of_a_tick(flying, Controls { throttle: true, lean: :back }, road).is_near(0.0, 1e-9)
+
+  // The road bears a weight of 12, each brake pulls back by 8, and the drag is 0.48.
+  braking = jolt_of_a_tick(moving, Controls { brake: true }, road)
+  expect braking.is_near(F64(12).hypot(16.48) / 12.0, 0.001)
+}
