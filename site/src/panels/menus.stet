@@ -78,7 +78,7 @@ pub view Result(outcome: Outcome) {
 }
 
 view Receipt(score: Score) {
-  live medal = Medal.won(game.run.course, score.total())
+  live medal = Medal.won(game.run.course, score)
 
   <h2>"Home!" <span class="medal {@medal.name}">{@medal.title}</span></h2>
   <dl class="receipt">
@@ -108,8 +108,8 @@ fn standing(score: Score) -> Text {
     "Your best is {best.total().with_commas()}."
   }
 
-  next = Medal.won(course, score.total()).next() else return record
-  "{record} {next.title} is at {points_needed(course, next).with_commas()}."
+  next = Medal.won(course, score).next() else return record
+  "{record} {next.title} is at {points_needed(score.kind(), course, next).with_commas()}."
 }
 
 // The times are compared as the clock shows them, in hundredths.

@@ -35,7 +35,7 @@ view CourseCard(course: Course) {
     <span class="pitch">{pitch(course)}</span>
     <span class="standing">
       if game.records.value.best_on(course) is some(best) {
-        medal = Medal.won(course, best.total())
+        medal = Medal.won(course, best)
         <span class="medal {medal.name}">{medal.title}</span>
         <b>{best.total().with_commas()}</b>
       } else {

@@ -10,7 +10,7 @@ test "the foreman wins gold on every course" {
   var run = Run(course, moves(course.bare_road(), course.gaps()))
   finish(edit run)
   some(:home(score)) = run.outcome() else panic("he didn't get home")
-  expect Medal.won(course, score.total()) == :gold
+  expect Medal.won(course, score) == :gold
 }
 
 test "not even the foreman gets home on a road that was laid without touching the lever" {

@@ -1,4 +1,6 @@
 import ./course { Course }
+import ./kind { Kind }
+import ./score { Score }
 
 pub table Medal | title: Str {
   bronze        | "Bronze"
@@ -7,25 +9,33 @@ pub table Medal | title: Str {
 }
 
 // Getting home at all is worth bronze.
-pub table points_needed(course: Course, medal: Medal) -> Int {
-  _         | :bronze => 0
-  :creek    | :silver => 2200
-  :creek    | :gold   => 2400
-  :potholes | :silver => 1750
-  :potholes | :gold   => 2000
-  :mesa     | :silver => 1850
-  :mesa     | :gold   => 2100
-  :badlands | :silver => 1550
-  :badlands | :gold   => 1800
-  :leap     | :silver => 1600
-  :leap     | :gold   => 1850
+pub table points_needed(kind: Kind, course: Course, medal: Medal) -> Int {
+  _        | _         | :bronze => 0
+  :race    | :creek    | :silver => 2200
+  :race    | :creek    | :gold   => 2400
+  :race    | :potholes | :silver => 1750
+  :race    | :potholes | :gold   => 2000
+  :race    | :mesa     | :silver => 1850
+  :race    | :mesa     | :gold   => 2100
+  :race    | :badlands | :silver => 1550
+  :race    | :badlands | :gold   => 1800
+  :race    | :leap     | :silver => 1600
+  :race    | :leap     | :gold   => 1850
+  :egg_run | :creek    | :silver => 4450
+  :egg_run | :creek    | :gold   => 4650
+  :egg_run | :potholes | :silver => 3200
+  :egg_run | :potholes | :gold   => 3650
+  :egg_run | :mesa     | :silver => 2900
+  :egg_run | :mesa     | :gold   => 3500
+  :egg_run | :badlands | :silver => 2550
+  :egg_run | :badlands | :gold   => 2950
+  :egg_run | :leap     | :silver => 2600
+  :egg_run | :leap     | :gold   => 3150
 }
 
-pub fn Medal.won(course: Course, points: Int) -> Medal {
-  Medal.all.last_where(medal => points >= points_needed(course, medal)) else :bronze
+pub fn Medal.won(course: Course, score: Score) -> Medal {
+  Medal.all.last_where(medal => score.total() >= points_needed(score.kind(), course, medal))
+    else :bronze
 }
 
 pub fn Medal.next(self) -> Medal? { Medal.all.get(Int(self) + 1) }
-
-expect [0, 2199, 2200, 2399, 2400].map(points => Medal.won(:creek, points).title)
-  == ["Bronze", "Bronze", "Silver", "Silver", "Gold"]

@@ -2,6 +2,8 @@
 import ./bike { Bike, Controls, Crash }
 import ./cooling
 import ./course { Course }
+import ./crate { Crate }
+import ./kind { Kind }
 import ./paver { Move, Paver }
 import ./road { Road }
 import ./score { Score }
@@ -31,6 +33,9 @@ pub type Run {
 
   // This is none while the paver is still at work.
   pub readonly ride: Ride?,
+
+  // This is none in a race.
+  pub readonly crate: Crate?,
 }
   // However a run began, its asphalt adds up to its own course's load, on that course's ground.
   claim @paver.road.patches.sum(patch => patch.depth) + @paver.road.hopper == @course.tons * 2000
@@ -45,14 +50,14 @@ pub type Run {
   claim @ride is none or @paver.clock <= @now
   claim @ride is none or every patch in @paver.road.patches { patch.laid_at <= @now }
 
-// A run in which the paver has already made `moves`.
+// A race in which the paver has already made `moves`.
 pub fn Run.new(course: Course, moves: [Move] = []) -> Run {
   claim result.course == course and result.ride is none and result.now == result.paver.clock
   claim result.paver.moves == moves[..min(moves.size, course.stations())]
 
   var paver = Paver(course.bare_road())
   paver.follow(moves)
-  Run { course, now: paver.clock, paver, ride: none }
+  Run { course, now: paver.clock, paver, ride: none, crate: none }
 }
 
 // A run that's taken up again after `moves`. If they finish the road, the bike is on the line.
@@ -81,6 +86,19 @@ pub fn Run.countdown(self) -> Int {
 }
 
 pub fn Run.outcome(self) -> Outcome? { (try @ride).outcome }
+
+pub fn Run.has_set_off(self) -> Bool { @ride is some(ride) and ride.has_set_off }
+
+pub fn Run.kind(self) -> Kind {
+  if @crate is none { :race } else { :egg_run }
+}
+
+// A ride is of one kind from the line to the flag, so that's chosen before the bike leaves.
+pub fn Run.choose(edit self, kind: Kind) {
+  proved require not @has_set_off()
+
+  @crate = if kind == :egg_run { Crate() } else { none }
+}
 
 // `move` is for the paver and `controls` is for the bike, and only one of them is heeded.
 pub fn Run.tick(edit self, move: Move, controls: Controls) {
@@ -171,18 +189,26 @@ fn Run.pave(edit self, move: Move) {
 fn Run.steer(edit self, controls: Controls) {
   proved require @outcome() is none
 
-  time = @ride_time()
+  (time, seconds) = (@ride_time(), F64(tick_time) / 1000.0)
   edit ride = @ride else return
   ride.has_set_off = true
-  if ride.bike.advance(controls, @paver.road, @now, F64(tick_time) / 1000.0) is some(crash) {
+  earlier = copy ride.bike
+  if ride.bike.advance(controls, @paver.road, @now, seconds) is some(crash) {
     ride.outcome = :crashed(crash)
-  } else if ride.bike.position.x <= 0.0 {
-    ride.outcome = :home(Score { time, leftover: @paver.road.hopper })
+    return
+  }
+
+  if edit @crate is some(crate) {
+    crate.bear(ride.bike.jolt_since(earlier, seconds), earlier.position.x, tick_time)
+  }
+
+  if ride.bike.position.x <= 0.0 {
+    ride.outcome = :home(Score { time, leftover: @paver.road.hopper, eggs: @crate?.whole })
   }
 }
 
-// Puts the bike on the start line. The clock goes back to when the paver finished, so that a second
-// try finds the road just as hot as the first did.
+// Puts the bike on the start line, with a full crate if it has one. The clock goes back to when the
+// paver finished, so that a second try finds the road just as hot as the first did.
 pub fn Run.start_ride(edit self) {
   require @paver.road.is_complete()
   claim identical(@paver, old @paver) and @now == @paver.clock
@@ -193,6 +219,7 @@ pub fn Run.start_ride(edit self) {
 
   @now = @paver.clock
   @ride = @start_line()
+  @choose(@kind())
 }
 
 fn Run.start_line(self) -> Ride {
@@ -222,5 +249,7 @@ pub fn Run.rewound(self, stations: Size) -> Run {
   claim result.paver.road.hopper
     == @paver.road.hopper + @paver.road.patches[kept..].sum(patch => patch.depth)
 
-  Run(@course, @paver.moves[..min(stations, @paver.moves.size)])
+  var run = Run(@course, @paver.moves[..min(stations, @paver.moves.size)])
+  run.choose(@kind())
+  run
 }

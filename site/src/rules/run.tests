@@ -1,3 +1,4 @@
+import ./foreman
 import ./plate { Tilt }
 
 const throttle = Controls { throttle: true }
@@ -146,4 +147,106 @@ test "Dry Creek forgives a beginner who tilts early or late, and never leans" {
   var run = humped_creek(up: each(124, 127), down: each(133, 140, 146), descent: each(-4, -8))
   play(edit run, 20_000, controls: throttle)
   expect run.outcome() is some(:home(_))
+}
+
+fn egg_run(course: Course, moves: [Move]) -> Run {
+  var run = Run(course, moves)
+  run.choose(:egg_run)
+  run.start_ride()
+  run
+}
+
+// This is the road in the creek link.
+fn hot_creek() -> Run {
+  egg_run(:creek, humped_creek().paver.moves.map(move => Move { ..move, is_hurrying: true }))
+}
+
+fn foremans_road(course: Course) -> Run {
+  egg_run(course, foreman.moves(course.bare_road(), course.gaps()))
+}
+
+// A knock's peak in g, to one decimal place, where it began, in yards, and the eggs that it broke.
+data Knock { peak: Text, at: Int, eggs: Int }
+
+// Rides to the end on the throttle, except for holding `other` from `from` to `to` ms.
+fn carry(edit run: Run, other: Controls = throttle, from: Int = 0, to: Int = 0) -> List<Knock> {
+  var peaks = List<F64>()
+  while run.outcome() is none {
+    earlier = run.ride?.bike else panic("the ride has gone")
+    run.tick(Move {}, if from <= run.ride_time() < to { other } else { throttle })
+    if (run.crate?.splats.size else 0) > peaks.size { peaks.push(0.0) }
+    jolt = (run.ride?.bike else earlier).jolt_since(earlier, 0.005)
+    if not peaks.is_empty() { peaks[peaks.size - 1] = max(peaks[peaks.size - 1], jolt) }
+  }
+
+  splats = run.crate?.splats else []
+  List.filled_by(splats.size, i => Knock {
+    peak: peaks[i].to_fixed(1),
+    at: splats[i].x.round().to_int_clamped(),
+    eggs: splats[i].eggs,
+  })
+}
+
+// The time in hundredths, the whole eggs and the points.
+fn receipt(run: Run) -> (Int, Int?, Int) {
+  some(:home(score)) = run.outcome() else panic("the bike didn't get home")
+  (score.time / 10, score.eggs.map(eggs => Int(eggs)), score.total())
+}
+
+// Links are scored by these knocks, so if one of the next five tests fails, undo the change.
+test "flat out, the creek link's one knock breaks 4 eggs" {
+  var run = hot_creek()
+  expect carry(edit run) == [Knock { peak: "5.4", at: 62, eggs: 4 }]
+  expect receipt(run) == (864, some(44), 4467)
+}
+
+test "leaning forward in the air softens that knock" {
+  var run = hot_creek()
+  knocks = carry(edit run, other: Controls { throttle: true, lean: :forward }, from: 4700, to: 5000)
+  expect knocks.map(knock => (knock.peak, knock.eggs)) == [("3.9", 2)]
+  expect receipt(run) == (870, some(46), 4561)
+}
+
+test "coming up short breaks 21 eggs in three knocks, and the next ride has a full crate" {
+  var run = hot_creek()
+  knocks = carry(edit run, other: Controls {}, from: 4000, to: 4500)
+  expect knocks.map(knock => (knock.peak, knock.eggs)) == [("34.0", 12), ("8.2", 7), ("3.5", 2)]
+  expect receipt(run) == (1043, some(27), 3438)
+  run.start_ride()
+  expect run == hot_creek() and run.crate?.whole == 48
+}
+
+test "the foreman's Dry Creek takes as long with eggs as without, and breaks 7" {
+  var with_eggs = foremans_road(:creek), race = foremans_road(:creek)
+  race.choose(:race)
+  expect carry(edit race).is_empty() and receipt(race) == (794, none, 2485)
+  expect carry(edit with_eggs).map(knock => (knock.peak, knock.eggs)) == [("2.9", 1), ("7.1", 6)]
+  expect receipt(with_eggs) == (794, some(41), 4535)
+}
+
+test "the foreman's Badlands has ten knocks, and a stumble there empties the crate" {
+  var flat_out = foremans_road(:badlands), stumbling = foremans_road(:badlands)
+  knocks = carry(edit flat_out)
+  expect knocks.map(knock => knock.eggs) == [1, 11, 1, 1, 11, 1, 1, 2, 8, 2] and knocks[1].at == 154
+  expect receipt(flat_out) == (1289, some(9), 2403)
+
+  last = carry(edit stumbling, other: Controls {}, from: 3500, to: 3800).last()
+  expect last == Knock { peak: "3.5", at: 21, eggs: 1 }
+  expect receipt(stumbling) == (1497, some(0), 1745)
+}
+
+test "choosing the other kind on the line, and then the first again, changes nothing" {
+  var run = hot_creek()
+  play(edit run, each(0, 1000, 5000))
+  before = copy run
+  run.choose(:race)
+  expect run.kind() == :race and run.now == before.now and run.ride == before.ride
+  run.choose(:egg_run)
+  expect run == before
+}
+
+test "a redo is of the same kind, with a full crate" {
+  var run = hot_creek()
+  _ = carry(edit run)
+  expect run.rewound(94).crate == Crate() and humped_creek().rewound(94).crate is none
 }
