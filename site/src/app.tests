@@ -46,8 +46,9 @@ fn window_sizes() -> List<(Int, Int)> {
 
 test "the controls fit any window, and leave the plate or the bike in view" {
   set_time_limit(120s)
-  is_riding = each(false, true)
+  (is_riding, has_eggs) = each((false, false), (true, false), (false, true))
   tab = if is_riding { open_hot_creek() } else { open_creek() }
+  if has_eggs { tab.press("e") }
   for (width, height) in window_sizes() {
     tab.resize(width, height)
     wait(100ms)
@@ -56,6 +57,8 @@ test "the controls fit any window, and leave the plate or the bike in view" {
       expect box.x >= 0.0 and box.x + box.width <= F64(width) and box.y + box.height <= F64(height)
       expect not box.overlaps(subject)
     }
+
+    expect not tab.overflows_horizontally(css(".dashboard"))
   }
 }
 
@@ -106,10 +109,13 @@ test "the offer of a road is in reach in any window, and the longest labels fit 
 fn expect_the_offer_to_fit(tab: BrowserTab) {
   for (width, height) in window_sizes() {
     tab.resize(width, height)
-    offer = tab.bounding_box("Bring back my road on Midnight Leap")
-    expect offer.x >= 0.0 and offer.x + offer.width <= F64(width)
-    for box in tab.bounding_boxes(css(".course, .primary, .pad, .lever, .dashboard, .coach")) {
-      expect not box.overlaps(offer) and box.y + box.height <= F64(height)
+    others = tab.bounding_boxes(css(".course, .primary, .pad, .lever, .dashboard, .coach"))
+    for label in ["Bring back my road on Midnight Leap", "Switch to egg run"] {
+      offer = tab.bounding_box(label)
+      expect offer.x >= 0.0 and offer.x + offer.width <= F64(width)
+      for box in others {
+        expect not box.overlaps(offer) and box.y + box.height <= F64(height)
+      }
     }
   }
 }

@@ -3,9 +3,18 @@
 import widgets/shortcuts { Command }
 import ./game
 import ./rules/course { Course }
+import ./rules/kind { other_than }
 import ./sound
 
-pub type Request = pause | ride_again | back_up | bring_back | pave_again | courses | sound
+pub type Request =
+  | pause
+  | ride_again
+  | back_up
+  | bring_back
+  | switch_kind
+  | pave_again
+  | courses
+  | sound
 
 pub live available = available_now()
 
@@ -15,6 +24,11 @@ fn available_now() -> List<Command<Request>> {
   var list = List<Command<Request>>()
   if game.road_on_offer is some(road) {
     list.push(Command { id: :bring_back, label: bring_back_label(road.course), keys: "u" })
+  }
+
+  if game.can_switch_kind {
+    label = "Switch to {other_than(game.kind).title}"
+    list.push(Command { id: :switch_kind, label, keys: "e" })
   }
 
   if game.phase == :title { return list }
@@ -60,6 +74,7 @@ pub fn carry_out(request: Request) {
     :ride_again => game.ride_again()
     :back_up => game.back_up()
     :bring_back => game.bring_back()
+    :switch_kind => game.switch_kind()
     :courses => game.show_title(game.run.course)
     :sound => sound.toggle()
     :pave_again => game.begin(game.run.course)

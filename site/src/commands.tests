@@ -330,7 +330,7 @@ test "a saved road that can't be read is ignored, and the scores are kept" {
   expect paving(tab) == before
 }
 
-test "U is the only command at the title" {
+test "U and E are the only commands at the title" {
   tab = open_creek()
   hurry_to(tab, 10)
   tab.press("c")

@@ -7,6 +7,7 @@ import ./rules/challenge { Challenge }
 import ./rules/course { Course }
 import ./rules/foreman
 import ./rules/kept_road { KeptRoad }
+import ./rules/kind { Kind, other_than }
 import ./rules/paver { Move }
 import ./rules/plate { Tilt, max_tilt }
 import ./rules/records { Records }
@@ -32,8 +33,18 @@ pub var staging = Staging.of(@run)
 
 var prefers_stillness = Window.matches_media("(prefers-reduced-motion: reduce)")
 
-pub live records = storage.slot("records", Records {})
+// A tab from before there were egg runs would drop their bests if they shared the races' slot.
+live race_records = storage.slot("records", Records {})
+live egg_records = storage.slot("egg-records", Records {})
 pub var is_new_best = false
+
+// Another tab can change this at any time, so a run takes its kind from here only as it's opened.
+live choice = storage.slot("kind", Kind.race)
+
+// The kind that's being played, or will be once a course is chosen.
+pub live kind = if @phase == :title { @choice.value } else { @run.kind() }
+
+pub live records = if @kind == :race { @race_records.value } else { @egg_records.value }
 
 // This is set while the road is one that someone else paved. Such a ride sets no record.
 pub var time_to_beat: Int? = none
@@ -47,6 +58,10 @@ var cut_at = 0
 pub live has_new_work = @run.paver.moves.size > @cut_at
 
 live is_own_road = @phase != :title and @time_to_beat is none
+
+live is_under_way = @run.has_set_off() and @run.outcome() is none
+
+pub live can_switch_kind = @phase == :title or (@is_own_road and not @is_under_way)
 
 // The player's own road that was last thrown away.
 live thrown_away = storage.slot<KeptRoad?>("road", none)
@@ -87,6 +102,7 @@ pub fn show_title(course: Course) {
 pub fn begin(course: Course) {
   throw_away()
   @run = Run(course)
+  @run.choose(@choice.value)
   @cut_at = 0
   @time_to_beat = none
   @tilt = 0
@@ -116,6 +132,7 @@ pub fn bring_back() {
   road = copy @road_on_offer else return
   throw_away()
   @run = road.brought_back()
+  @run.choose(@choice.value)
   @cut_at = 0
   @time_to_beat = none
   @tilt = @run.paver.moves.last()?.tilt else 0
@@ -142,6 +159,15 @@ pub fn ride_again() {
   if @is_paving { return }
   @run.start_ride()
   cut_to(:playing)
+}
+
+pub fn switch_kind() {
+  if not @can_switch_kind { return }
+  other = other_than(@kind)
+  @choice.set(other)
+  if @phase == :title { return }
+  if @run.has_set_off() { ride_again() }
+  @run.choose(other)
 }
 
 fn cut_to(next: Phase) {
@@ -209,7 +235,10 @@ fn tick() {
 }
 
 fn keep_score(course: Course, score: Score) {
-  @is_new_best = @records.change(it => it.enter(course, score))
+  @is_new_best = match score.kind() {
+    :race => @race_records.change(it => it.enter(course, score))
+    :egg_run => @egg_records.change(it => it.enter(course, score))
+  }
 }
 
 fn controls() -> Controls {

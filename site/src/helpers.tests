@@ -1,5 +1,7 @@
 // What the page's tests share: ways to play, and ways to read the picture back.
 import test_tabs { BrowserTab, becomes_true, css, open_tab, wait }
+import ./rules/course { Course }
+import ./rules/foreman
 
 // Dry Creek, with the paver waiting at home.
 pub fn open_creek() -> BrowserTab {
@@ -13,6 +15,23 @@ pub const creek_link =
   "/?road=creek-9000-{"I".repeat(122)}{"Q".repeat(11)}{"D".repeat(16)}{"I".repeat(92)}"
 
 pub fn open_hot_creek() -> BrowserTab { open_tab(creek_link) }
+
+// The foreman's road, as the browser would have saved it for a player who had paved it.
+pub fn foremans_road(course: Course) -> Text {
+  moves = foreman.moves(course.bare_road(), course.gaps()).map(move => {
+    "\{\"tilt\":{move.tilt},\"is_hurrying\":false}"
+  })
+
+  "\{\"course\":\"{course.name}\",\"moves\":[{moves.join(",")}],\"to_go\":0}"
+}
+
+// The title, in a browser that remembers that road.
+pub fn open_with_a_road(course: Course) -> BrowserTab {
+  tab = open_tab("/")
+  tab.set_frame_rate(10)
+  tab.store(:local, "road", foremans_road(course))
+  tab
+}
 
 pub fn hold(tab: BrowserTab, key: Str, time: Duration) {
   tab.key_down(key)

@@ -8,8 +8,9 @@
   background: var(--panel);
 }
 
+.with-eggs { grid-template-columns: 8.5rem minmax(0, 1fr) 3.8rem 6.5rem auto }
 .gauge { display: grid; align-content: space-between; font-variant-numeric: tabular-nums }
-.clock { text-align: end }
+.clock, .eggs { text-align: end }
 small { color: var(--dim); font-size: 0.78rem; font-weight: 500; white-space: nowrap }
 strong { font-size: 1.6rem; line-height: 1.15 }
 .level { height: 5px; margin-block: 2px; border-radius: 3px; background: #ffffff26 }
@@ -24,11 +25,16 @@ h1 { margin: 0; font-size: 0.85rem; text-align: center }
   .dashboard { grid-template-columns: 1fr 1fr auto; gap: 0.2rem 1rem }
   .buttons { grid-area: 1 / 3 / span 2 }
   .route { grid-area: 2 / span 2 }
+  .with-eggs { grid-template-columns: 1fr auto 1fr auto; column-gap: 0.6rem }
+  .with-eggs .buttons { grid-column: 4 }
+  .with-eggs .route { grid-column: span 3 }
+  .eggs { align-content: start }
+  #broken { display: none }
 }
 
 @media (height < 500px) {
   .dashboard { padding-block: 0.25rem }
   .buttons { grid-auto-flow: column }
   strong { font-size: 1.1rem }
-  #laid, #speed { display: none }
+  #laid, #broken, #speed { display: none }
 }

@@ -1,4 +1,5 @@
 // The strip along the top: the hopper, a map of the whole course, and the ride's clock.
+import ../rules/crate { full_crate }
 import ../rules/figures
 import ../rules/road { Road }
 import ../rules/run { Run }
@@ -6,12 +7,19 @@ import ./route_map { RouteMap }
 
 // `children` are the buttons at its end.
 pub view Dashboard(run: Run, children: view()) {
-  <header class="dashboard">
+  <header class="dashboard" class.with-eggs={run.crate is not none}>
     <Hopper road={run.paver.road}/>
     <div class="route">
       <h1>{run.course.title}</h1>
       <RouteMap run={run}/>
     </div>
+    if run.crate is some(crate) {
+      <div class="gauge eggs">
+        <small>"Eggs"</small>
+        <strong id="eggs">"{crate.whole}"</strong>
+        <small id="broken">"{full_crate - crate.whole} broken"</small>
+      </div>
+    }
     <div class="gauge clock">
       <small>"Ride time"</small>
       <strong id="time">{figures.seconds(run.ride_time())}<small>" s"</small></strong>

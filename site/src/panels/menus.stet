@@ -44,6 +44,7 @@ pub view PauseMenu() {
       <Choice request={:pave_again}/>
       <Choice request={:courses}/>
       <Choice request={:sound}/>
+      <Choice request={:switch_kind}/>
       <Choice request={:bring_back}/>
     </div>
   </Dialog>
@@ -72,6 +73,7 @@ pub view Result(outcome: Outcome) {
       if outcome is :home(_) {
         <button on.click={links.copy_challenge()}><Icon name={icons.link}/>"Dare a friend"</button>
       }
+      <Choice request={:switch_kind}/>
       <Choice request={:bring_back}/>
     </div>
   </AlertDialog>
@@ -92,6 +94,12 @@ view Receipt(score: Score) {
       <dt>"Kept {figures.tons(score.leftover)} tons" <small>"10 points a ton"</small></dt>
       <dd>{score.asphalt_points().with_commas()}</dd>
     </div>
+    if score.eggs is some(eggs) {
+      <div>
+        <dt>"Brought {figures.whole_eggs(eggs)}" <small>"50 points an egg"</small></dt>
+        <dd>{score.egg_points().with_commas()}</dd>
+      </div>
+    }
     <div class="total"><dt>"Score"</dt><dd>{score.total().with_commas()}</dd></div>
   </dl>
   <p id="standing">{standing(score)}</p>
@@ -101,7 +109,7 @@ view Receipt(score: Score) {
 fn standing(score: Score) -> Text {
   if game.time_to_beat is some(theirs) { return against_friend(score.time, theirs) }
   course = game.run.course
-  best = game.records.value.best_on(course) else score
+  best = game.records.best_on(course) else score
   record = if game.is_new_best {
     "That’s your best yet."
   } else {
@@ -129,7 +137,7 @@ pub view Choice(request: Request) {
   command = commands.available.first_where(command => command.id == request) else return
 
   <button
-    class.wide={request == :bring_back}
+    class.wide={request is :bring_back | :switch_kind}
     aria-label={command.label}
     on.click={commands.carry_out(request)}
   >

@@ -31,6 +31,12 @@
   .coach { padding-block: 0.25rem; font-size: 0.82rem }
 }
 
+/* On a small phone, three buttons only just fit between the dashboard and the foreman. */
+@media (width < 600px) and (height < 640px) {
+  .callout { padding-top: 0 }
+  .callout :global(.wide) { margin-block: 0.2rem }
+}
+
 @media (prefers-reduced-motion: no-preference) {
   .countdown { animation: land 0.25s ease-out }
 }

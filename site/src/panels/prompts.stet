@@ -15,7 +15,9 @@ pub view Callout() {
       <button class="primary" autofocus on.click={game.set_off()}>
         if game.is_paving { "Start paving" <Icon name={icons.arrow_right}/> } else { "Ride it" }
       </button>
-      if game.is_paving { <Choice request={:bring_back}/> }
+      if game.is_paving {
+        <Choice request={:switch_kind}/><Choice request={:bring_back}/>
+      }
     } else if not game.is_paving and game.run.ride_time() < 600 {
       beat = game.run.countdown()
       <p class="countdown" key={beat}>

@@ -26,7 +26,7 @@ p {
   line-height: 1.35;
 }
 
-header :global(button) { margin-top: 0.6rem }
+header :global(button) { margin: 0.6rem 0.2rem 0 }
 
 nav {
   display: grid;

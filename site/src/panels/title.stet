@@ -9,8 +9,12 @@ pub view Title() {
     <h1><span>"Pave out,"</span> " " <span>"ride back"</span></h1>
     <p>
       "Steer a paver’s slow, floating plate to fill the hollows and build your ramps. "
-      "Then race a motorcycle home on exactly the road you left behind."
+      match game.kind {
+        :race => "Then race a motorcycle home on exactly the road you left behind."
+        :egg_run => "Then carry 48 eggs home on exactly the road you left behind."
+      }
     </p>
+    <Choice request={:switch_kind}/>
     <Choice request={:bring_back}/>
   </header>
   <nav aria-label="Courses">
@@ -19,22 +23,24 @@ pub view Title() {
 }
 
 view CourseCard(course: Course) {
-  live is_next =
-    Course.all.first_where(other => game.records.value.best_on(other) is none) == course
+  live is_next = Course.all.first_where(other => game.records.best_on(other) is none) == course
+
+  // Switching the kind changes which course is next, and that mustn't move the focus.
+  var was_next = @is_next
 
   <button
     class="plain course"
     class.next={@is_next}
     id="course-{course.name}"
     aria-label={course.title}
-    autofocus={@is_next}
+    autofocus={@was_next}
     on.click={game.begin(course)}
   >
     <strong>{course.title}</strong>
     <small>"{course.yards} yards · {course.tons} tons"</small>
     <span class="pitch">{pitch(course)}</span>
     <span class="standing">
-      if game.records.value.best_on(course) is some(best) {
+      if game.records.best_on(course) is some(best) {
         medal = Medal.won(course, best)
         <span class="medal {medal.name}">{medal.title}</span>
         <b>{best.total().with_commas()}</b>

@@ -28,6 +28,8 @@ pub fn seconds(ms: Int) -> Text {
   "{hundredths / 100}.{(hundredths % 100).zero_pad(2)}"
 }
 
+pub fn whole_eggs(count: Int) -> Text { count.with_noun("whole egg", "whole eggs") }
+
 pub fn inches(mils: Size) -> Int { (mils * 36 + 500) / 1000 }
 
 pub fn miles_per_hour(yards_per_second: F64) -> Int {
@@ -41,5 +43,9 @@ pub fn grade(percent: Int) -> Text {
 expect [0, 199, 200, 54_943].map(pounds => tons(pounds)) == ["0.0", "0.0", "0.1", "27.4"]
 expect [-500, 7905, 12_039].map(ms => seconds(ms)) == ["0.00", "7.90", "12.03"]
 expect [0, 110, 1000].map(mils => inches(mils)) == [0, 4, 36]
+
+expect [0, 1, 48].map(count => whole_eggs(count))
+  == ["0 whole eggs", "1 whole egg", "48 whole eggs"]
+
 expect miles_per_hour(22.0) == 45
 expect [8, 0, -32].map(percent => grade(percent)) == ["Up 8%", "Level", "Down 32%"]

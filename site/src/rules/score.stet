@@ -9,7 +9,7 @@ pub const time_allowed = 30_000
 // That makes a ton worth 10 points, or a tenth of a second.
 const pounds_per_point = 200
 
-pub const points_per_egg = 50
+const points_per_egg = 50
 
 // `eggs` is none for a race, and so for every score that was saved before there were egg runs.
 pub data Score { time: Size, leftover: Size, eggs: Eggs? = none }
