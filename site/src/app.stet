@@ -21,7 +21,7 @@ claim before game.keep_score(course, score) {
   course == game.run.course
     and game.run.outcome() == :home(score)
     and game.phase == :playing
-    and game.time_to_beat is none
+    and game.score_to_beat is none
 }
 
 claim never uses Records.enter except [game.keep_score]

@@ -1,5 +1,7 @@
 import test_tabs { BrowserTab, css, open_tab, wait }
-import ./helpers { hurry_to, hurry_to_the_end, open_creek, open_hot_creek, ride_flat_out }
+import ./helpers {
+  creek_link, hurry_to, hurry_to_the_end, open_creek, open_hot_creek, ride_flat_out,
+}
 
 with test_tabs
 
@@ -73,7 +75,7 @@ fn expect_the_menu_to_fit(tab: BrowserTab) {
 
 test "a score isn't cut off in any window" {
   set_time_limit(120s)
-  tab = open_hot_creek()
+  tab = open_tab(each(creek_link, "{creek_link}&eggs=0"))
   tab.set_frame_rate(10)
   ride_flat_out(tab)
   expect_the_menu_to_fit(tab)

@@ -45,7 +45,7 @@ fn available_now() -> List<Command<Request>> {
     list.push(Command { id: :back_up, label, keys: "g" })
   }
 
-  label = if game.time_to_beat is none { "Pave again" } else { "Pave your own" }
+  label = if game.score_to_beat is none { "Pave again" } else { "Pave your own" }
   list.push(Command { id: :pave_again, label, keys: "n" })
   list.push(Command { id: :courses, label: "All courses", keys: "c" })
   list.push(Command {
@@ -65,7 +65,7 @@ fn bring_back_label(course: Course) -> Text {
 
 fn can_back_up() -> Bool {
   is_home = game.run.outcome() is some(:home(_))
-  game.run.checkpoint() is not none and game.time_to_beat is none and not is_home
+  game.run.checkpoint() is not none and game.score_to_beat is none and not is_home
 }
 
 pub fn carry_out(request: Request) {

@@ -1,8 +1,8 @@
 // The egg run, as it's played through the page.
 import test_tabs { BrowserTab, becomes_true, css, open_tab, wait }
 import ./helpers {
-  attribute, drawn_asphalt, hold, hurry_to, hurry_to_the_end, open_creek, open_hot_creek,
-  open_with_a_road, position, read, ride_flat_out, ride_time,
+  attribute, creek_link, drawn_asphalt, hold, hurry_to, hurry_to_the_end, open_creek,
+  open_hot_creek, open_with_a_road, position, read, ride_flat_out, ride_time,
 }
 
 with test_tabs
@@ -149,4 +149,64 @@ test "a link without eggs is a race, and leaves the player's choice alone" {
   tab.press("c")
   tab.click("Switch to race")
   expect tab.is_visible("Switch to egg run")
+}
+
+test "a link with eggs is an egg run, which compares scores and changes nothing of the player's" {
+  tab = open_tab("{creek_link}&eggs=44")
+  tab.set_frame_rate(10)
+  expect tab.is_visible("A friend paved this road, and rode it home in 9.00 s with 44 whole eggs.")
+  tab.press("e")
+  ride_flat_out(tab)
+  expect read(tab, "time") == "8.64 s" and read(tab, "eggs") == "44"
+  expect tab.texts(css(".receipt dd")) == ["2,136", "131", "2,200", "4,467"]
+  expect tab.texts(css("dialog .medal")) == ["Silver"] and not tab.is_visible("Switch to race")
+  expect read(tab, "standing") == "You beat your friend’s 4,431 by 36 points."
+  expect tab.address() == "{creek_link}&eggs=44"
+
+  tab.press("c")
+  expect tab.address() == "/" and best_on_creek(tab) == "Play →"
+  tab.click("Switch to egg run")
+  expect best_on_creek(tab) == "Play →"
+}
+
+test "a slower ride beats a friend who broke more eggs" {
+  tab = open_tab("{creek_link.replace("-9000-", "-8000-")}&eggs=0")
+  tab.set_frame_rate(10)
+  ride_flat_out(tab)
+  expect read(tab, "standing") == "You beat your friend’s 2,331 by 2,136 points."
+}
+
+test "an egg run's dare has its eggs, and the same ride ties with it" {
+  tab = open_with_a_road(:creek)
+  tab.press("e")
+  tab.press("u")
+  ride_flat_out(tab)
+  tab.click("Dare a friend")
+  expect tab.is_visible("Link copied. Whoever opens it gets this road, and your score to beat.")
+  link = tab.copied() else panic("nothing was copied")
+  expect link.contains("?road=creek-794") and link.ends_with("&eggs=41")
+
+  friend = open_tab("/?{link.cut('?').1 else ""}", browser: "friend")
+  friend.set_frame_rate(10)
+  ride_flat_out(friend)
+  expect read(friend, "standing") == "A tie with your friend’s 4,535."
+}
+
+test "a link with a bad count of eggs is damaged, and one without a road is no link" {
+  tab = open_tab("{creek_link}&eggs{each("=49", "=-1", "=4.5", "=", "")}&from=chat")
+  expect tab.is_visible("That link’s road is damaged, so here are the courses instead.")
+  expect tab.address() == "/?from=chat" and tab.count(css(".course")) == 5
+
+  tab.visit("/?eggs=49")
+  expect not tab.is_visible("That link’s road is damaged, so here are the courses instead.")
+  expect tab.address() == "/?eggs=49" and tab.is_visible("Switch to egg run")
+}
+
+test "a road of the player's own that follows a link's is of the player's own kind" {
+  (has_chosen_eggs, link) = each((true, creek_link), (false, "{creek_link}&eggs=44"))
+  tab = open_with_a_road(:mesa)
+  if has_chosen_eggs { tab.press("e") }
+  tab.visit(link)
+  tab.press(each("n", "u"))
+  expect (tab.count(css("#eggs")) == 1) == has_chosen_eggs and tab.address() == "/"
 }

@@ -47,7 +47,7 @@ pub live kind = if @phase == :title { @choice.value } else { @run.kind() }
 pub live records = if @kind == :race { @race_records.value } else { @egg_records.value }
 
 // This is set while the road is one that someone else paved. Such a ride sets no record.
-pub var time_to_beat: Int? = none
+pub var score_to_beat: Score? = none
 
 pub live is_paving = @run.ride is none
 
@@ -57,7 +57,7 @@ var cut_at = 0
 // Whether the paver has moved since the road was begun or cut back.
 pub live has_new_work = @run.paver.moves.size > @cut_at
 
-live is_own_road = @phase != :title and @time_to_beat is none
+live is_own_road = @phase != :title and @score_to_beat is none
 
 live is_under_way = @run.has_set_off() and @run.outcome() is none
 
@@ -104,16 +104,18 @@ pub fn begin(course: Course) {
   @run = Run(course)
   @run.choose(@choice.value)
   @cut_at = 0
-  @time_to_beat = none
+  @score_to_beat = none
   @tilt = 0
   cut_to(:ready)
 }
 
 pub fn accept(challenge: Challenge) {
   @run = Run(challenge.course, challenge.moves)
+  theirs = Score { time: challenge.time, leftover: @run.paver.road.hopper, eggs: challenge.eggs }
+  @run.choose(theirs.kind())
   @run.start_ride()
   @tilt = 0
-  @time_to_beat = challenge.time
+  @score_to_beat = theirs
   cut_to(:ready)
 }
 
@@ -134,7 +136,7 @@ pub fn bring_back() {
   @run = road.brought_back()
   @run.choose(@choice.value)
   @cut_at = 0
-  @time_to_beat = none
+  @score_to_beat = none
   @tilt = @run.paver.moves.last()?.tilt else 0
   cut_to(:ready)
 }
@@ -147,7 +149,7 @@ fn throw_away() {
 fn road_to_keep() -> KeptRoad? {
   // A road that's brought back can set a record, so it's never a friend's or the foreman's.
   claim if result is some(road) {
-    @phase != :title and @time_to_beat is none and road.is_road_of(@run)
+    @phase != :title and @score_to_beat is none and road.is_road_of(@run)
   }
 
   if @is_own_road and @has_new_work { KeptRoad.of(@run) } else { none }
@@ -227,7 +229,7 @@ fn tick() {
   if @phase == :title { @tilt = @demo.next_move(@run).tilt }
   @run.tick(Move { tilt: @tilt, is_hurrying: @phase != :title and is_held(:right) }, controls())
   outcome = @run.outcome() else return
-  if outcome is :home(score) and @phase == :playing and @time_to_beat is none {
+  if outcome is :home(score) and @phase == :playing and @score_to_beat is none {
     keep_score(@run.course, score)
   }
 

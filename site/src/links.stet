@@ -10,10 +10,11 @@ pub action copy_challenge() {
 
   some(:home(score)) = game.run.outcome() else return
   time = u32.of(score.time) else return
-  code = Challenge { course: game.run.course, time, moves: game.run.paver.moves }.code()
-  if await Clipboard.write("{window.location.origin}{window.location.pathname}?road={code}") {
+  dare = Challenge { course: game.run.course, time, moves: game.run.paver.moves, eggs: score.eggs }
+  target = if score.kind() == :race { "time" } else { "score" }
+  if await Clipboard.write("{window.location.origin}{window.location.pathname}?{dare.query()}") {
     toasts.show(
-      "Link copied. Whoever opens it gets this road, and your time to beat.",
+      "Link copied. Whoever opens it gets this road, and your {target} to beat.",
       kind: :success,
     )
   } else {
@@ -24,9 +25,9 @@ pub action copy_challenge() {
 // The road stays in the address for just as long as the player stays on it.
 pub fn follow() {
   code = router.query("road") else return
-  if Challenge.read(code) is some(challenge) {
+  if Challenge.read(code, egg_count: router.query("eggs")) is some(challenge) {
     game.accept(challenge)
-    await until game.phase == :title or game.time_to_beat is none
+    await until game.phase == :title or game.score_to_beat is none
   } else {
     toasts.show("That link’s road is damaged, so here are the courses instead.", kind: :warning)
   }
@@ -37,5 +38,6 @@ pub fn follow() {
 fn take_road_from_address() {
   address = URL(window.location.href)
   address.search_params.delete("road")
+  address.search_params.delete("eggs")
   window.history.replace_state(none, "", address)
 }

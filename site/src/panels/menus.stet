@@ -107,7 +107,13 @@ view Receipt(score: Score) {
 
 // How a score compares with the friend's, or with the player's best and the next medal.
 fn standing(score: Score) -> Text {
-  if game.time_to_beat is some(theirs) { return against_friend(score.time, theirs) }
+  if game.score_to_beat is some(theirs) {
+    return match score.kind() {
+      :race => against_friend(score.time, theirs.time)
+      :egg_run => against_friends_score(score.total(), theirs.total())
+    }
+  }
+
   course = game.run.course
   best = game.records.best_on(course) else score
   record = if game.is_new_best {
@@ -129,6 +135,17 @@ fn against_friend(yours: Int, theirs: Int) -> Text {
     "You beat your friend by {margin} s."
   } else {
     "Your friend was {margin} s faster."
+  }
+}
+
+fn against_friends_score(yours: Int, theirs: Int) -> Text {
+  if yours == theirs { return "A tie with your friend’s {theirs.with_commas()}." }
+  lead = (yours - theirs).abs()
+  margin = "{lead.with_commas()} {if lead == 1 { "point" } else { "points" }}"
+  if yours > theirs {
+    "You beat your friend’s {theirs.with_commas()} by {margin}."
+  } else {
+    "Your friend’s {theirs.with_commas()} beat you by {margin}."
   }
 }
 

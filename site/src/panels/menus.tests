@@ -8,6 +8,8 @@ with test_tabs
 
 expect against_friend(8000, 8255) == "You beat your friend by 0.25 s."
 expect against_friend(9500, 8255) == "Your friend was 1.25 s faster."
+expect against_friends_score(4432, 4431) == "You beat your friend’s 4,431 by 1 point."
+expect against_friends_score(3200, 4431) == "Your friend’s 4,431 beat you by 1,231 points."
 
 test "a road with a ramp gets the bike home, and the score is its time and its hopper" {
   tab = open_creek()

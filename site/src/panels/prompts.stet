@@ -3,15 +3,20 @@ import icons { Icon }
 import ../game
 import ../rules/advice { advice }
 import ../rules/figures
+import ../rules/score { Score }
 import ./menus { Choice }
+
+fn dare(theirs: Score) -> Text {
+  ride = "A friend paved this road, and rode it home in {figures.seconds(theirs.time)} s"
+  eggs = theirs.eggs else return "{ride}."
+  "{ride} with {figures.whole_eggs(eggs)}."
+}
 
 // This fills the sky between the dashboard and the deck.
 pub view Callout() {
   <div class="callout">
     if game.phase == :ready {
-      if game.time_to_beat is some(ms) {
-        <p class="dare">"A friend paved this road, and rode it home in {figures.seconds(ms)} s."</p>
-      }
+      if game.score_to_beat is some(theirs) { <p class="dare">{dare(theirs)}</p> }
       <button class="primary" autofocus on.click={game.set_off()}>
         if game.is_paving { "Start paving" <Icon name={icons.arrow_right}/> } else { "Ride it" }
       </button>

@@ -1,11 +1,13 @@
-// A road and a time to beat on it, written short enough to go in a link.
+// A road and a ride to beat on it, written short enough to go in a link.
 import ./course { Course }
+import ./crate { Eggs }
 import ./paver { Move }
 import ./plate { Tilt, max_tilt }
 import ./run { Run }
 
 // It holds the paver's moves and not the road, so no link can give a road that breaks the rules.
-pub data Challenge { course: Course, time: u32, moves: List<Move> }
+// `eggs` is none for a race.
+pub data Challenge { course: Course, time: u32, moves: List<Move>, eggs: Eggs? = none }
 
 // A move is a letter from a to q, by its tilt, and it's a capital if the paver was hurrying.
 fn letter(move: Move) -> u8 {
@@ -36,11 +38,26 @@ pub fn Challenge.code(self) -> Text {
   code
 }
 
+// The eggs go beside the code and not in it, so a race's link is just as it always was.
+pub fn Challenge.query(self) -> Text {
+  if @eggs is some(eggs) { "road={@code()}&eggs={eggs}" } else { "road={@code()}" }
+}
+
+spec fn spells_eggs(count: Str?, challenge: Challenge) -> Bool {
+  if challenge.eggs is some(eggs) {
+    count is some(text) and text == "{eggs}"
+  } else {
+    count is none
+  }
+}
+
 // It's none unless the code has a move for every station, since links often get cut short.
-pub fn Challenge.read(code: Str) -> Challenge? {
+pub fn Challenge.read(code: Str, egg_count: Str? = none) -> Challenge? {
   claim if result is some(challenge) { is_whole(challenge) }
   claim every sent: Challenge {
-    if is_whole(sent) and code.bytes == spelled(sent) { result == sent }
+    if is_whole(sent) and code.bytes == spelled(sent) and spells_eggs(egg_count, sent) {
+      result == sent
+    }
   }
 
   [name, time, letters] = code.split('-').list() else return none
@@ -53,17 +70,19 @@ pub fn Challenge.read(code: Str) -> Challenge? {
   }
 
   if moves.size != course.stations() { return none }
-  Challenge { course, time: try u32.of(try time.to_int()), moves }
+  var eggs: Eggs? = none
+  if egg_count is some(count) { eggs = try Eggs.of(try count.bytes.parse_digits(10)) }
+  Challenge { course, time: try u32.of(try time.to_int()), moves, eggs }
 }
 
 // Whatever is in a link, it's either refused or gives a road that's paved from end to end.
-pub proof fn a_link_gives_a_whole_road(code: Str) {
-  claim if Challenge.read(code) is some(challenge) {
+pub proof fn a_link_gives_a_whole_road(code: Str, egg_count: Str?) {
+  claim if Challenge.read(code, egg_count: egg_count) is some(challenge) {
     if Run(challenge.course, challenge.moves) returns run { run.paver.road.is_complete() }
   }
 }
 
-pub proof fn reads_back(challenge: Challenge) {
-  require is_whole(challenge)
-  claim Challenge.read(challenge.code()) == challenge
+pub proof fn reads_back(challenge: Challenge, egg_count: Str?) {
+  require is_whole(challenge) and spells_eggs(egg_count, challenge)
+  claim Challenge.read(challenge.code(), egg_count: egg_count) == challenge
 }

@@ -30,6 +30,22 @@ test "a damaged code is refused" {
   expect Challenge.read(code) is none
 }
 
+test "an egg run's link adds its whole eggs, even if there are none" {
+  race = Challenge { course: :mesa, time: 9870, moves: [Move {}] }
+  expect race.query() == "road=mesa-9870-i"
+  expect Challenge { ..race, eggs: 0 }.query() == "road=mesa-9870-i&eggs=0"
+}
+
+test "a link has any whole number of eggs from 0 to 48" {
+  eggs = each(0..=48)
+  expect Challenge.read(creek_link, egg_count: "{eggs}")?.eggs == eggs
+}
+
+test "any other count of eggs is refused" {
+  count = each("49", "-1", "-0", "+4", "4.5", "4.0", "1e1", "", " 4", "4 ", "four", "9".repeat(30))
+  expect Challenge.read(creek_link, egg_count: count) is none
+}
+
 // A link has no version, so the tests from here on record what the links that are already shared
 // give. If one fails, undo the change to the game. Don't bring its numbers up to date.
 
