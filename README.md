@@ -28,7 +28,7 @@ Any road of your own can be ridden as a race, or as an egg run, where smoothness
 - Each ride starts with a crate of 48 eggs, and each that's whole at home adds 50 points. An empty crate doesn't end the ride.
 - The jolt is the road's whole push on the bike during a 5 ms tick, in any direction, over the bike's weight. That's 1 g at rest, and 0 in the air.
 - A knock begins when the jolt reaches 2 g, and ends after 250 ms in a row below that. It breaks one egg on reaching 2 g, a second at 3 g, and so on, up to 12, or as many as are left. The tick in which the bike crashes breaks none.
-- A knock that breaks eggs leaves a splat where it began, on the road and on the map. If the bike's center was over a gap, the splat on the road is drawn at the nearer lip.
+- A knock that breaks eggs leaves a splat where it began, on the road and on the map. If the bike's center was over a gap, it's drawn at the nearer lip.
 - Splats stay through R, G, N and U, until the next ride leaves the line, the course is left or the race is chosen. Choosing the egg run again doesn't bring them back.
 - Once an egg run is home, G is offered as if the bike had crashed at the biggest splat, the first ridden of equals. So it isn't offered if nothing broke, or if that splat is too near home for any gap to be the cause.
 - Egg runs have their own bests and medals, and the title shows those of the chosen kind. Bests from before there were egg runs are race bests.

@@ -51,7 +51,7 @@ view Page() {
     on.pointerup={sound.wake()}
     on.keyup={input.release(:key(event.code))}
   >
-    <Scene run={game.run} staging={game.staging} tilt={game.tilt}/>
+    <Scene run={game.run} staging={game.staging} tilt={game.tilt} splats={game.trail.splats}/>
     <div class="overlay">
       if game.phase == :title { <Title/> } else { <Instruments/> }
     </div>
@@ -62,7 +62,7 @@ view Page() {
 }
 
 view Instruments() {
-  <Dashboard run={game.run}>
+  <Dashboard run={game.run} splats={game.trail.splats}>
     <button class="ghost icon" aria-label="Pause" on.click={game.pause()}>
       <Icon name={icons.pause}/>
     </button>

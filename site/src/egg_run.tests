@@ -2,8 +2,9 @@
 import test_tabs { BrowserTab, becomes_true, css, open_tab, wait }
 import ./helpers {
   attribute, creek_link, drawn_asphalt, hold, hurry_to, hurry_to_the_end, open_creek,
-  open_hot_creek, open_with_a_road, position, read, ride_flat_out, ride_time,
+  open_hot_creek, open_with_a_road, position, read, ride_flat_out, ride_time, spot,
 }
+import ./rules/course { Course }
 
 with test_tabs
 
@@ -11,6 +12,15 @@ with test_tabs
 fn bests(tab: BrowserTab) -> List<Text> { tab.texts(css(".standing b")) }
 
 fn best_on_creek(tab: BrowserTab) -> Text { bests(tab)[0] }
+
+// The foreman's road, just after it's been ridden flat out with eggs.
+fn after_an_egg_run(course: Course) -> BrowserTab {
+  tab = open_with_a_road(course)
+  tab.press("e")
+  tab.press("u")
+  ride_flat_out(tab)
+  tab
+}
 
 test "the race is chosen at first, and each button switches to the other kind" {
   tab = open_tab("/")
@@ -134,6 +144,7 @@ test "switching at the title leaves the foreman's ride alone, and it sets no bes
   expect becomes_true(30s, () => tab.count(css(".bike")) == 1 and position(tab, ".bike").x < 90_000)
   tab.press("e")
   expect tab.is_visible("Switch to race") and position(tab, ".bike").x < 90_000
+  expect tab.count(css(".crate")) == 0
   expect becomes_true(15s, () => tab.count(css(".ravine")) == 2)
   expect tab.stored_keys(:local) == ["kind"]
 }
@@ -177,10 +188,7 @@ test "a slower ride beats a friend who broke more eggs" {
 }
 
 test "an egg run's dare has its eggs, and the same ride ties with it" {
-  tab = open_with_a_road(:creek)
-  tab.press("e")
-  tab.press("u")
-  ride_flat_out(tab)
+  tab = after_an_egg_run(:creek)
   tab.click("Dare a friend")
   expect tab.is_visible("Link copied. Whoever opens it gets this road, and your score to beat.")
   link = tab.copied() else panic("nothing was copied")
@@ -209,4 +217,80 @@ test "a road of the player's own that follows a link's is of the player's own ki
   tab.visit(link)
   tab.press(each("n", "u"))
   expect (tab.count(css("#eggs")) == 1) == has_chosen_eggs and tab.address() == "/"
+}
+
+// The counts on the road's splats. The map has to have one for each of them, in the same place.
+fn splats(tab: BrowserTab) -> List<Text> {
+  counts = tab.texts(css(".world .splat"))
+  expect tab.count(css(".map .splat")) == counts.size
+  for i in 1..=counts.size {
+    dot = attribute(tab, ".map > :nth-child({i} of .splat) .yolk", "d")
+    expect spot(dot[1..].cut(' ').0) == position(tab, ".world > :nth-child({i} of .splat)")
+  }
+
+  counts
+}
+
+test "a knock leaves a splat on the asphalt, and the count and the crate follow every break" {
+  tab = open_tab("{creek_link}&eggs=44")
+  tab.set_frame_rate(10)
+  tab.key_down("up")
+  expect tab.count(css(".bike .crate .egg")) == 4 and splats(tab).is_empty()
+  expect becomes_true(10s, () => ride_time(tab) >= 4000)
+  tab.key_up("up")
+  expect becomes_true(1s, () => ride_time(tab) >= 4500)
+  tab.key_down("up")
+  while tab.count(css("dialog")) == 0 {
+    broken = tab.texts(css(".world .splat")).sum(count => count.to_int() else 0)
+    expect read(tab, "eggs") == "{48 - broken}"
+    wait(100ms)
+  }
+
+  expect splats(tab) == ["12", "7", "2"] and tab.count(css(".bike .crate .egg")) == 3
+  expect read(tab, "time") == "10.43 s" and tab.texts(css(".total dd")) == ["3,438"]
+  last = position(tab, ".world > :nth-child(3 of .splat)")
+  expect drawn_asphalt(tab).any(it => (it.x - last.x).abs() <= 250 and (it.top - last.y).abs() < 9)
+
+  tab.key_up("up")
+  tab.press("r")
+  wait(4s)
+  expect read(tab, "eggs") == "48" and splats(tab) == ["12", "7", "2"]
+  hold(tab, "up", 200ms)
+  expect splats(tab).is_empty()
+}
+
+test "splats stay while the course is paved again, until the next ride leaves the line" {
+  set_time_limit(120s)
+  tab = after_an_egg_run(:creek)
+  tab.press("n")
+  hurry_to_the_end(tab)
+  wait(3s)
+  expect splats(tab) == ["1", "6"] and read(tab, "eggs") == "48"
+  tab.press("u")
+  expect splats(tab) == ["1", "6"]
+  hold(tab, "up", 2600ms)
+  expect splats(tab).is_empty()
+}
+
+test "splats go for good once the course is left or the race is chosen" {
+  set_time_limit(120s)
+  steps = each(["All courses", "u"], ["Next: Pothole Flats", "u"], ["Pave again", "e"], ["e"])
+  tab = after_an_egg_run(:creek)
+  expect splats(tab) == ["1", "6"]
+  for step in steps {
+    if step.size == 1 { tab.press(step) } else { tab.click(step) }
+  }
+
+  expect tab.count(css(".splat")) == 0
+  if tab.count(css("#eggs")) == 0 { tab.press("e") }
+  expect tab.texts(css("h1")) == ["Dry Creek"] and read(tab, "eggs") == "48"
+  expect tab.count(css(".splat")) == 0
+}
+
+test "a crash scores nothing, and leaves its splats" {
+  tab = open_tab("/?road=badlands-9000-{"i".repeat(401)}&eggs=0")
+  tab.set_frame_rate(10)
+  ride_flat_out(tab)
+  expect tab.is_visible("Hit too hard") and tab.count(css(".receipt")) == 0
+  expect splats(tab) == ["1", "1", "1"] and tab.count(css(".bike .crate")) == 1
 }

@@ -13,6 +13,7 @@ import ./rules/plate { Tilt, max_tilt }
 import ./rules/records { Records }
 import ./rules/run { Run, tick_time }
 import ./rules/score { Score }
+import ./rules/trail { Trail }
 import ./scene/staging { Staging }
 
 // In the phase `ready`, the game waits for the player to set off. In `over`, the result is up.
@@ -30,6 +31,7 @@ var demo = Demo(:creek)
 pub var run = @demo.opening(:creek)
 pub var tilt: Tilt = 0
 pub var staging = Staging.of(@run)
+pub var trail = Trail.of(@run)
 
 var prefers_stillness = Window.matches_media("(prefers-reduced-motion: reduce)")
 
@@ -170,6 +172,7 @@ pub fn switch_kind() {
   if @phase == :title { return }
   if @run.has_set_off() { ride_again() }
   @run.choose(other)
+  @trail.follow(@run)
 }
 
 fn cut_to(next: Phase) {
@@ -177,6 +180,7 @@ fn cut_to(next: Phase) {
   @phase = next
   @is_paused = false
   @staging = Staging.of(@run)
+  @trail.follow(@run)
 }
 
 pub fn pause() {
@@ -228,6 +232,7 @@ fn tick() {
   if @run.outcome() is not none { return }
   if @phase == :title { @tilt = @demo.next_move(@run).tilt }
   @run.tick(Move { tilt: @tilt, is_hurrying: @phase != :title and is_held(:right) }, controls())
+  @trail.follow(@run)
   outcome = @run.outcome() else return
   if outcome is :home(score) and @phase == :playing and @score_to_beat is none {
     keep_score(@run.course, score)

@@ -1,17 +1,17 @@
 // The strip along the top: the hopper, a map of the whole course, and the ride's clock.
-import ../rules/crate { full_crate }
+import ../rules/crate { Splat, full_crate }
 import ../rules/figures
 import ../rules/road { Road }
 import ../rules/run { Run }
 import ./route_map { RouteMap }
 
 // `children` are the buttons at its end.
-pub view Dashboard(run: Run, children: view()) {
+pub view Dashboard(run: Run, splats: [Splat], children: view()) {
   <header class="dashboard" class.with-eggs={run.crate is not none}>
     <Hopper road={run.paver.road}/>
     <div class="route">
       <h1>{run.course.title}</h1>
-      <RouteMap run={run}/>
+      <RouteMap run={run} splats={splats}/>
     </div>
     if run.crate is some(crate) {
       <div class="gauge eggs">

@@ -1,11 +1,13 @@
 // The whole course in small, with its heights stretched to fill the map.
+import ../rules/crate { Splat }
 import ../rules/plate { max_depth }
 import ../rules/road { Road }
 import ../rules/run { Run }
 import ../rules/units { station_x, yards }
 import ../rules/vector { Vector }
 import ../scene/asphalt
-import ../scene/picture { ground_point, length, points, solid_spans }
+import ../scene/picture { ground_point, length, point, points, solid_spans }
+import ../scene/splats { resting_place }
 
 // The heights that the map runs between, in yards.
 fn extent(road: Road) -> (F64, F64) {
@@ -20,7 +22,7 @@ fn land(road: Road, bottom: F64) -> List<Text> {
   })
 }
 
-pub view RouteMap(run: Run) {
+pub view RouteMap(run: Run, splats: [Splat]) {
   live course = run.course
   live road = run.paver.road
   live bare_road = @course.bare_road()
@@ -37,6 +39,13 @@ pub view RouteMap(run: Run) {
   >
     for i, outline in land(@bare_road, @bottom) key i { <polygon class="land" points={outline}/> }
     for i, outline in asphalt.outlines(@road) key i { <polygon class="laid" points={outline}/> }
+    for i, splat in splats key i {
+      dot = "M{point(resting_place(splat, @course, @road))} h0"
+      <g class="splat" style.--eggs="{splat.eggs}">
+        <path class="white" d={dot}/>
+        <path class="yolk" d={dot}/>
+      </g>
+    }
     <path class="here" d="M{length(@x)},{length(-@top)} V{length(-@bottom)}"/>
   </svg>
 }

@@ -21,3 +21,6 @@ path { fill: none; stroke-linecap: round; stroke-linejoin: round }
 .scarf { stroke: #ffc531; stroke-width: 8 }
 .helmet { fill: #fffaf0; stroke: #1d1922; stroke-width: 4 }
 .visor { stroke: #1d1922; stroke-width: 10 }
+.egg { fill: #fffaf0; stroke: #1d1922; stroke-width: 2.5 }
+.box { fill: #d9a05b; stroke: #1d1922; stroke-width: 4 }
+.slats { stroke: #8a5a2b; stroke-width: 3 }

@@ -1,5 +1,6 @@
 // The motorcycle and its rider. They face left, with the bike's center at the origin.
 import ../rules/bike { Bike, front_mount, rear_mount }
+import ../rules/crate { Eggs }
 import ../rules/road { Road }
 import ../rules/vector { Vector }
 import ../rules/wheel
@@ -8,19 +9,25 @@ import ./picture { placed, point }
 const steering_head = Vector { x: -0.5, y: 0.3 }
 const swingarm_pivot = Vector { x: 0.14, y: -0.3 }
 
-// The wheels are drawn where the rules put them.
-pub view RiddenBike(bike: Bike, road: Road, now: Int, posture: F64) {
+// Each egg that shows in the crate stands for up to this many.
+const eggs_per_drawn_egg = 12
+
+// The wheels are drawn where the rules put them. `eggs` is none if there's no crate.
+pub view RiddenBike(bike: Bike, road: Road, now: Int, posture: F64, eggs: Eggs?) {
   <Machine
     bike={bike}
     front={bike.hub(front_mount, road, now)}
     rear={bike.hub(rear_mount, road, now)}
   >
+    <EggCrate eggs={eggs}/>
     <Rider posture={posture}/>
   </Machine>
 }
 
-pub view WreckedBike(bike: Bike, rider: Bike) {
-  <Machine bike={bike} front={bike.place(front_mount)} rear={bike.place(rear_mount)}></Machine>
+pub view WreckedBike(bike: Bike, rider: Bike, eggs: Eggs?) {
+  <Machine bike={bike} front={bike.place(front_mount)} rear={bike.place(rear_mount)}>
+    <EggCrate eggs={eggs}/>
+  </Machine>
   <g class="thrown" transform="{placed(rider.position, rider.angle)} translate(0,35)">
     <Rider posture={1.0}/>
   </g>
@@ -55,6 +62,18 @@ view Wheel() {
   <circle class="rim" r="26"/>
   <path class="spokes" d="M-26,0 H26 M-13,-22 L13,22 M-13,22 L13,-22"/>
   <circle class="hub" r="7"/>
+}
+
+view EggCrate(eggs: Eggs?) {
+  whole = eggs else return
+
+  <g class="crate" transform="translate(62,-30) rotate(-10)">
+    for i in 0..whole.ceil_div(eggs_per_drawn_egg) {
+      <ellipse class="egg" cx={10 + 15 * i} cy="-36" rx="8" ry="12"/>
+    }
+    <rect class="box" y="-32" width="65" height="32" rx="3"/>
+    <path class="slats" d="M6,-21 h53 M6,-11 h53"/>
+  </g>
 }
 
 // `posture` goes from -1, leaning back, to 1, leaning over the bars.

@@ -1,4 +1,5 @@
 // The whole picture, from back to front.
+import ../rules/crate { Splat }
 import ../rules/plate { Tilt }
 import ../rules/run { Run }
 import ../rules/vector { Vector }
@@ -11,6 +12,7 @@ import ./haze { Puffs, Steam }
 import ./land { Land, Ravines }
 import ./landmarks { Landmarks }
 import ./paver_art { PaverArt, plate_position }
+import ./splats { Splats }
 import ./staging { Staging }
 
 var frame = window_frame()
@@ -35,9 +37,10 @@ fn paver_position(run: Run) -> Vector {
   edge + Vector { x: 4.0 * seconds + seconds * seconds, y: min(seconds, 0.4) }
 }
 
-pub view Scene(run: Run, staging: Staging, tilt: Tilt) {
+pub view Scene(run: Run, staging: Staging, tilt: Tilt, splats: [Splat]) {
   live course = run.course
   live is_paving = run.ride is none
+  live eggs = run.crate?.whole
 
   // What stands still is drawn from this, so that it isn't drawn again as the asphalt goes down.
   live bare_road = @course.bare_road()
@@ -53,14 +56,15 @@ pub view Scene(run: Run, staging: Staging, tilt: Tilt) {
       // The road is drawn over the bike, so that it hides as much of a tire as has sunk in.
       if staging.bike is some(bike) {
         if staging.thrown_rider is some(rider) {
-          <WreckedBike bike={bike} rider={rider}/>
+          <WreckedBike bike={bike} rider={rider} eggs={@eggs}/>
         } else {
-          <RiddenBike bike={bike} road={run.paver.road} now={run.now} posture={staging.posture}/>
+          <RiddenBike bike={bike} road={run.paver.road} now={run.now} posture={staging.posture} eggs={@eggs}/>
         }
       }
       <Land road={@bare_road}/>
       <HeatGradient road={run.paver.road} now={run.now}/>
       <Asphalt road={run.paver.road}/>
+      <Splats splats={splats} course={@course} road={run.paver.road}/>
       if run.ride_time() < 2000 {
         <PaverArt paver={run.paver} edge={paver_position(run)} tilt={tilt}/>
       }
