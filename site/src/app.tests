@@ -1,6 +1,7 @@
 import test_tabs { BrowserTab, css, open_tab, wait }
 import ./helpers {
-  creek_link, hurry_to, hurry_to_the_end, open_creek, open_hot_creek, ride_flat_out,
+  foremans_road, hurry_to, hurry_to_the_end, open_creek, open_hot_creek, open_with_a_road,
+  ride_flat_out,
 }
 
 with test_tabs
@@ -36,7 +37,9 @@ test "Escape doesn't leave the player without a result to choose from" {
 // Windows from the smallest phone's, either way up, and on both sides of each of the styles'
 // breaks.
 fn window_sizes() -> List<(Int, Int)> {
-  var sizes: List<(Int, Int)> = [(360, 700), (740, 360), (375, 553), (320, 568), (560, 320)]
+  var sizes: List<(Int, Int)> = [
+    (360, 700), (740, 360), (375, 553), (320, 568), (560, 320), (1280, 700),
+  ]
   for width in [320, 360, 568, 599, 600, 799, 800, 1280] {
     for height in [320, 499, 500, 639, 640, 800] {
       if width >= 568 or height > 320 { sizes.push((width, height)) }
@@ -69,15 +72,27 @@ fn expect_the_menu_to_fit(tab: BrowserTab) {
     tab.resize(width, height)
     menu = tab.bounding_box(css("dialog"))
     expect menu.x >= 0.0 and menu.x + menu.width <= F64(width)
+    expect menu.y >= 0.0 and menu.y + menu.height <= F64(height)
     expect not tab.overflows_horizontally(css("dialog, dialog button"))
   }
 }
 
 test "a score isn't cut off in any window" {
   set_time_limit(120s)
-  tab = open_tab(each(creek_link, "{creek_link}&eggs=0"))
+  tab = open_hot_creek()
   tab.set_frame_rate(10)
   ride_flat_out(tab)
+  expect_the_menu_to_fit(tab)
+}
+
+test "nor is an egg run's, with every button that a result can have" {
+  set_time_limit(120s)
+  tab = open_with_a_road(:creek)
+  tab.press("e")
+  tab.press("u")
+  tab.store(:local, "road", foremans_road(:leap))
+  ride_flat_out(tab)
+  expect tab.count(css("dialog button")) == 8
   expect_the_menu_to_fit(tab)
 }
 

@@ -172,6 +172,7 @@ test "a link with eggs is an egg run, which compares scores and changes nothing 
   expect tab.texts(css(".receipt dd")) == ["2,136", "131", "2,200", "4,467"]
   expect tab.texts(css("dialog .medal")) == ["Silver"] and not tab.is_visible("Switch to race")
   expect read(tab, "standing") == "You beat your friend’s 4,431 by 36 points."
+  expect not tab.is_visible("Redo this gap")
   expect tab.address() == "{creek_link}&eggs=44"
 
   tab.press("c")
@@ -293,4 +294,18 @@ test "a crash scores nothing, and leaves its splats" {
   ride_flat_out(tab)
   expect tab.is_visible("Hit too hard") and tab.count(css(".receipt")) == 0
   expect splats(tab) == ["1", "1", "1"] and tab.count(css(".bike .crate")) == 1
+}
+
+test "once an egg run is home, G goes back to the biggest splat, and U undoes that" {
+  set_time_limit(120s)
+  tab = after_an_egg_run(:badlands)
+  ten: List<Text> = ["1", "11", "1", "1", "11", "1", "1", "2", "8", "2"]
+  finished = drawn_asphalt(tab)
+  expect splats(tab) == ten and tab.texts(css(".total dd, dialog .medal")) == ["Bronze", "2,403"]
+  expect position(tab, ".world > :nth-child(2 of .splat)").x == 153_564
+
+  tab.click("Redo this gap")
+  expect position(tab, ".plate").x == 137_500 and splats(tab) == ten and read(tab, "eggs") == "48"
+  tab.press("u")
+  expect drawn_asphalt(tab) == finished and tab.is_visible("Ride it") and splats(tab) == ten
 }

@@ -10,7 +10,7 @@
 
 /* Where there is room, it stays clear of the road, so that the player can see what went wrong. */
 @media (height >= 700px) {
-  .menu { margin-top: 8rem }
+  .menu { max-height: calc(100dvh - 8.5rem); margin-top: 8rem }
 }
 
 .menu::backdrop { background: #1d192255; backdrop-filter: none }

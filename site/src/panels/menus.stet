@@ -154,7 +154,7 @@ pub view Choice(request: Request) {
   command = commands.available.first_where(command => command.id == request) else return
 
   <button
-    class.wide={request is :bring_back | :switch_kind}
+    class.wide={request == :bring_back}
     aria-label={command.label}
     on.click={commands.carry_out(request)}
   >

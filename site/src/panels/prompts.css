@@ -1,7 +1,7 @@
 .callout { flex: 1; min-height: 0; padding-top: max(14vh - 3rem, 0rem); text-align: center }
 .dare { margin: 0 0 0.8rem; padding: 0.6rem 1rem; border-radius: 1rem; background: var(--panel) }
 .callout button { height: auto; padding: 0.8rem 1.6rem; border-radius: 1rem; font-size: 1.25rem }
-.callout :global(.wide) { margin: 0.4rem }
+.callout :global(button + button) { margin: 0.4rem }
 
 .countdown {
   margin: 0;
@@ -34,7 +34,7 @@
 /* On a small phone, three buttons only just fit between the dashboard and the foreman. */
 @media (width < 600px) and (height < 640px) {
   .callout { padding-top: 0 }
-  .callout :global(.wide) { margin-block: 0.2rem }
+  .callout :global(button + button) { margin-block: 0.2rem }
 }
 
 @media (prefers-reduced-motion: no-preference) {

@@ -227,12 +227,18 @@ fn Run.start_line(self) -> Ride {
   Ride { bike: Bike.parked(@paver.road, x, @now) }
 }
 
-// The latest station that it would help to pave again from, if there is one but the start.
+// The latest station that it would help to pave again from, if there is one but the start. Once
+// the bike is home, the only trouble left to mend is the biggest splat.
 pub fn Run.checkpoint(self) -> Size? {
   trouble = match @ride {
     none => @paver.road.patches.size - 1
-    // A bad landing can end in a crash well past the gap.
-    some(ride) => station_before(ride.bike.position.x + 10.0)
+    some(ride) => {
+      is_home = ride.outcome is some(:home(_))
+      x = if is_home { (try (try @crate).worst_splat()).x } else { ride.bike.position.x }
+
+      // A bad landing can end in a crash, or break eggs, well past the gap.
+      station_before(x + 10.0)
+    }
   }
 
   stations =

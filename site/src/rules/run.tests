@@ -250,3 +250,32 @@ test "a redo is of the same kind, with a full crate" {
   _ = carry(edit run)
   expect run.rewound(94).crate == Crate() and humped_creek().rewound(94).crate is none
 }
+
+test "at home, the checkpoint is as for a crash at the biggest splat, if there is one" {
+  // Each knock is a place and a jolt. The checkpoints are at 24, 82 and 138 yards.
+  (knocks, station) = each<(List<(F64, F64)>, Int?)>(
+    ([], none),
+    ([(153.6, 12.0), (92.6, 12.9), (30.9, 9.0)], some(276)),
+    ([(153.6, 12.0), (92.6, 13.0)], some(164)),
+    ([(128.0, 3.0)], some(276)),
+    ([(127.9, 3.0)], some(164)),
+    ([(153.6, 2.0), (13.9, 3.0)], none),
+  )
+  var run = foremans_road(:badlands), crate = Crate()
+  _ = carry(edit run)
+  for (x, jolt) in knocks {
+    crate.bear(jolt, x, 5)
+    crate.bear(0.0, x, 250)
+  }
+
+  run.crate = crate
+  expect run.checkpoint().map(it => Int(it)) == station
+}
+
+test "after a crash, the checkpoint goes by the crash and not by the splats" {
+  var run = foremans_road(:badlands)
+  _ = carry(edit run, other: Controls { throttle: true, lean: :back }, from: 9500, to: 20_000)
+  expect run.outcome() is some(:crashed(_)) and (run.ride?.bike.position.x else 200.0) < 72.0
+  expect (run.crate?.worst_splat()?.x else 0.0) > 150.0
+  expect run.checkpoint() == 48
+}
