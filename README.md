@@ -31,6 +31,7 @@ Any road of your own can be ridden as a race, or as an egg run, where smoothness
 - A knock that breaks eggs leaves a splat where it began, on the road and on the map. If the bike's center was over a gap, it's drawn at the nearer lip.
 - Splats stay through R, G, N and U, until the next ride leaves the line, the course is left or the race is chosen. Choosing the egg run again doesn't bring them back.
 - Once an egg run is home, G is offered as if the bike had crashed at the biggest splat, the first ridden of equals. So it isn't offered if nothing broke, or if that splat is too near home for any gap to be the cause.
+- While you build a ramp for an egg run, the foreman says that a lower one lands softer. Before any jump, of either kind, he says to lean forward for a moment in the air, since holding the lean flips the bike.
 - Egg runs have their own bests and medals, and the title shows those of the chosen kind. Bests from before there were egg runs are race bests.
 
 ### Bringing a road back

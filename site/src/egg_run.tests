@@ -309,3 +309,15 @@ test "once an egg run is home, G goes back to the biggest splat, and U undoes th
   tab.press("u")
   expect drawn_asphalt(tab) == finished and tab.is_visible("Ride it") and splats(tab) == ten
 }
+
+test "the foreman advises a lower ramp only for eggs, and leaning forward before any jump" {
+  has_eggs = each(false, true)
+  tab = open_creek()
+  if has_eggs { tab.press("e") }
+  hurry_to(tab, 63)
+  expect tab.has_text(css(".coach"), "lower than the blue line lands softer") == has_eggs
+  hurry_to_the_end(tab)
+  tab.key_down("up")
+  expect becomes_true(10s, () => position(tab, ".bike").x < 95_000)
+  expect tab.has_text(css(".coach"), "lean forward")
+}

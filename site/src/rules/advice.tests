@@ -2,13 +2,20 @@ import ./bike { Controls }
 import ./paver { Move }
 import ./plate { Tilt }
 
-fn after(stations: Size, tilt: Tilt) -> Advice {
-  advice(Run(:creek, List.filled(stations, Move { tilt })))
+fn after(stations: Size, tilt: Tilt, kind: Kind = :race) -> Advice {
+  var trip = Run(:creek, List.filled(stations, Move { tilt }))
+  trip.choose(kind)
+  advice(trip)
 }
 
 test "he talks the player through the gap from 63 to 70 yards" {
   expect [0, 20, 100, 128, 134, 148, 170].map(stations => after(stations, 0))
     == [:steady, :steady, :gap, :climb, :descend, :level, :steady]
+}
+
+test "on an egg run, he says that a lower ramp lands softer, while it can still be made lower" {
+  expect [0, 20, 100, 128, 134, 148, 170].map(stations => after(stations, 0, kind: :egg_run))
+    == [:steady, :steady, :gap, :climb_gently, :descend_gently, :level, :steady]
 }
 
 test "he notices a mat that's too thin or too deep, and an empty hopper" {
