@@ -52,6 +52,9 @@ main {
 .course-leap {
   --zenith: #0c1233; --horizon: #6577b4; --mesa: #48548f; --earth: #4a4b7d; --sand: #c3c7ea;
   --cactus: #263457; --sun: #eef1ff; --sun-place: 560px -680px; --cloud: #6473b0; --starlight: 0.9;
+
+  /* A dark ravine would look like more asphalt at night, so this one has moonlit mist in it. */
+  --mist: #93a0d6;
 }
 
 .medal {

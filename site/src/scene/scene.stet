@@ -58,7 +58,13 @@ pub view Scene(run: Run, staging: Staging, tilt: Tilt, splats: [Splat]) {
         if staging.thrown_rider is some(rider) {
           <WreckedBike bike={bike} rider={rider} eggs={@eggs}/>
         } else {
-          <RiddenBike bike={bike} road={run.paver.road} now={run.now} posture={staging.posture} eggs={@eggs}/>
+          <RiddenBike
+            bike={bike}
+            road={run.paver.road}
+            now={run.now}
+            posture={staging.posture}
+            eggs={@eggs}
+          />
         }
       }
       <Land road={@bare_road}/>

@@ -253,3 +253,23 @@ test "the clock stops as the drawn bike passes the drawn flag" {
   wait(2s)
   expect tab.count(css(".receipt")) == 1 and 0 <= ride_time(tab) - crossing <= 10
 }
+
+const page_styles: [u8] = embed "../../style.css"
+
+// How bright the first color of this name is in `styles`, from 0 to 1.
+fn luminance(styles: [u8], name: Str) -> F64 {
+  hex = styles.cut_bytes("--{name}: #").1 else panic("there is no {name}")
+  var total = 0.0
+  for i, weight in [0.2126, 0.7152, 0.0722] {
+    level = hex[i * 2..i * 2 + 2].parse_digits(16) else panic("{name} isn't a color")
+    total += weight * (F64(level) / 255.0).pow(2.2)
+  }
+
+  total
+}
+
+test "at midnight, the top of a ravine is far brighter than the asphalt" {
+  midnight = page_styles.cut_bytes(".course-leap \{").1?.cut('}').0 else panic("it has no style")
+  contrast = (luminance(midnight, "mist") + 0.05) / (luminance(page_styles, "cold-asphalt") + 0.05)
+  expect contrast > 4.5
+}
