@@ -24,7 +24,12 @@ claim before game.keep_score(course, score) {
     and game.score_to_beat is none
 }
 
+// It goes among the bests of that ride's own kind.
+claim before game.enter_race(_, score) { game.run.kind() == :race and score.eggs is none }
+claim before game.enter_egg_run(_, score) { game.run.kind() == :egg_run and score.eggs is not none }
+
 claim never uses Records.enter except [game.keep_score]
+claim never uses Records.enter except [game.enter_race, game.enter_egg_run]
 claim never uses KeptRoad.of except [game.road_to_keep]
 
 fn key_down(event: KeyEvent) {

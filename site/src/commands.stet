@@ -63,7 +63,9 @@ fn bring_back_label(course: Course) -> Text {
   if is_present { "Bring back my road" } else { "Bring back my road on {course.title}" }
 }
 
-fn can_back_up() -> Bool { game.run.checkpoint() is not none and game.score_to_beat is none }
+fn can_back_up() -> Bool {
+  game.run.checkpoint() is not none and game.score_to_beat is none
+}
 
 pub fn carry_out(request: Request) {
   match request {

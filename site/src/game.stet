@@ -170,9 +170,10 @@ pub fn switch_kind() {
   other = other_than(@kind)
   @choice.set(other)
   if @phase == :title { return }
-  if @run.has_set_off() { ride_again() }
+  has_ridden = @run.has_set_off()
+  if has_ridden { @run.start_ride() }
   @run.choose(other)
-  @trail.follow(@run)
+  if has_ridden { cut_to(:playing) } else { @trail.follow(@run) }
 }
 
 fn cut_to(next: Phase) {
@@ -243,9 +244,17 @@ fn tick() {
 
 fn keep_score(course: Course, score: Score) {
   @is_new_best = match score.kind() {
-    :race => @race_records.change(it => it.enter(course, score))
-    :egg_run => @egg_records.change(it => it.enter(course, score))
+    :race => enter_race(course, score)
+    :egg_run => enter_egg_run(course, score)
   }
+}
+
+fn enter_race(course: Course, score: Score) -> Bool {
+  @race_records.change(it => it.enter(course, score))
+}
+
+fn enter_egg_run(course: Course, score: Score) -> Bool {
+  @egg_records.change(it => it.enter(course, score))
 }
 
 fn controls() -> Controls {

@@ -18,9 +18,8 @@ pub fn open_hot_creek() -> BrowserTab { open_tab(creek_link) }
 
 // The foreman's road, as the browser would have saved it for a player who had paved it.
 pub fn foremans_road(course: Course) -> Text {
-  moves = foreman.moves(course.bare_road(), course.gaps()).map(move => {
-    "\{\"tilt\":{move.tilt},\"is_hurrying\":false}"
-  })
+  moves = foreman.moves(course.bare_road(), course.gaps())
+    .map(move => { "\{\"tilt\":{move.tilt},\"is_hurrying\":false}" })
 
   "\{\"course\":\"{course.name}\",\"moves\":[{moves.join(",")}],\"to_go\":0}"
 }

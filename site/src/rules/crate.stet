@@ -32,6 +32,26 @@ pub fn Crate.new() -> Crate { Crate { whole: full_crate, splats: [], unsettled: 
 
 // The crate bears a jolt of this many g for `ms`, at `x` yards from home.
 pub fn Crate.bear(edit self, jolt: F64, x: F64, ms: Size) {
+  // No egg mends, and none breaks below 2 g.
+  claim @whole <= old @whole
+  claim if not (jolt >= 2.0) { @whole == old @whole and identical(@splats, old @splats) }
+
+  // A knock goes on until there have been 250 ms in a row below 2 g.
+  spec is_knock = jolt >= 2.0 and old @whole > 0
+  claim @unsettled == if is_knock { 250 } else { max(old @unsettled - ms, 0) }
+
+  // It has one splat, where it began, which counts what its hardest jolt breaks.
+  spec so_far = if old @unsettled > 0 { old @splats.last()?.eggs else 0 } else { 0 }
+  claim if is_knock {
+    @whole == max(old @whole + so_far - max(toll(jolt), so_far), 0)
+  }
+
+  claim @splats.size == old @splats.size + if is_knock and old @unsettled == 0 { 1 } else { 0 }
+  claim if @splats.size > old @splats.size { identical(@splats[old @splats.size].x, x) }
+  claim every i, splat in old @splats {
+    identical(@splats[i].x, splat.x) and (@splats[i].eggs == splat.eggs or i == @splats.size - 1)
+  }
+
   wanted = toll(jolt)
   if wanted == 0 or @whole == 0 {
     @unsettled = max(@unsettled - ms, 0)
@@ -48,6 +68,8 @@ pub fn Crate.bear(edit self, jolt: F64, x: F64, ms: Size) {
 
 // How many eggs a knock has broken by the time that it reaches this jolt, if there are enough.
 fn toll(jolt: F64) -> Int {
+  claim 0 <= result <= 12 and every eggs in 1..=12 { (result >= eggs) == (jolt >= F64(eggs + 1)) }
+
   (jolt.floor() - F64(knocking_jolt - 1)).to_int_clamped(0, most_in_a_knock)
 }
 

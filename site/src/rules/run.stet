@@ -46,6 +46,10 @@ pub type Run {
   claim if @ride is some(ride) and ride.outcome is some(:home(score)) {
     ride.bike.position.x <= 0.0 and score.leftover == @paver.road.hopper
   }
+  // Every ride leaves the line with a full crate, if any, and is scored by what's left in it.
+  claim if @crate is some(crate) and not @has_set_off() { identical(crate, Crate()) }
+  claim if @outcome() is some(:home(score)) { score.eggs == @crate?.whole }
+  claim if @has_set_off() { @ride_time() > 0 } else { @outcome() is none }
   // No wheel meets asphalt whose cooling has yet to begin.
   claim @ride is none or @paver.clock <= @now
   claim @ride is none or every patch in @paver.road.patches { patch.laid_at <= @now }
@@ -96,6 +100,9 @@ pub fn Run.kind(self) -> Kind {
 // A ride is of one kind from the line to the flag, so that's chosen before the bike leaves.
 pub fn Run.choose(edit self, kind: Kind) {
   proved require not @has_set_off()
+  claim @kind() == kind
+  claim @course == old @course and identical(@paver, old @paver)
+  claim @now == old @now and identical(@ride, old @ride)
 
   @crate = if kind == :egg_run { Crate() } else { none }
 }
@@ -150,6 +157,21 @@ pub fn Run.tick(edit self, move: Move, controls: Controls) {
     score.time == @ride_time() and score.leftover == @paver.road.hopper
   }
 
+  // A ride keeps its kind, can't get back to the line to change it, and mends no egg.
+  claim @kind() == old @kind() and (@has_set_off() or not old @has_set_off())
+  claim (@crate?.whole else 0) <= (old @crate?.whole else 0)
+
+  // The crate bears the jolt of every step that the bike takes, and no other.
+  claim if old @crate is some(earlier) and @crate is some(later) {
+    if old @outcome() is none and @has_set_off() and @outcome() is not some(:crashed(_)) {
+      old @ride is some(from)
+        and @ride is some(to)
+        and has_borne(earlier, later, from.bike, to.bike)
+    } else {
+      identical(later, earlier)
+    }
+  }
+
   if @outcome() is not none { return }
   @now += tick_time
   ride = @ride else {
@@ -160,7 +182,7 @@ pub fn Run.tick(edit self, move: Move, controls: Controls) {
   if @ride_time() > 0 and (ride.has_set_off or controls.throttle) {
     @steer(controls)
   } else {
-    @ride = @start_line()
+    @ride = start_line(@course, @paver.road, @now)
   }
 }
 
@@ -181,13 +203,52 @@ spec fn has_moved_on(from: Bike, ride: Ride, controls: Controls, road: Road, now
   identical(ride.bike, bike) and ride.has_set_off and ends_rightly
 }
 
+spec fn has_borne(earlier: Crate, later: Crate, from: Bike, to: Bike) -> Bool {
+  var crate = earlier
+  crate.bear(to.jolt_since(from, 0.005), from.position.x, 5)
+  identical(later, crate)
+}
+
+// Two runs that differ only in their eggs still do after a tick with the same controls, and so
+// after any number of ticks.
+pub proof fn eggs_never_change_the_ride(one: Run, other: Run, move: Move, controls: Controls) {
+  require is_alike_but_for_eggs(one, other)
+  claim if ticked(one, move, controls) returns a and ticked(other, move, controls) returns b {
+    is_alike_but_for_eggs(a, b)
+  }
+}
+
+fn ticked(run: Run, move: Move, controls: Controls) -> Run {
+  var later = run
+  later.tick(move, controls)
+  later
+}
+
+spec fn is_alike_but_for_eggs(one: Run, other: Run) -> Bool {
+  one.course == other.course
+    and identical(one.paver, other.paver)
+    and one.now == other.now
+    and identical(one.ride?.bike, other.ride?.bike)
+    and one.has_set_off() == other.has_set_off()
+    and match (one.outcome(), other.outcome()) {
+      (some(:home(a)), some(:home(b))) => a.time == b.time and a.leftover == b.leftover
+      (a, b) => a == b
+    }
+}
+
 fn Run.pave(edit self, move: Move) {
+  proved require @ride is none
+
   if @now < @paver.clock { return }
-  if @paver.road.is_complete() { @ride = @start_line() } else { @paver.advance(move) }
+  if @paver.road.is_complete() {
+    @ride = start_line(@course, @paver.road, @now)
+  } else {
+    @paver.advance(move)
+  }
 }
 
 fn Run.steer(edit self, controls: Controls) {
-  proved require @outcome() is none
+  proved require @outcome() is none and @ride_time() > 0
 
   (time, seconds) = (@ride_time(), F64(tick_time) / 1000.0)
   edit ride = @ride else return
@@ -212,19 +273,18 @@ fn Run.steer(edit self, controls: Controls) {
 pub fn Run.start_ride(edit self) {
   require @paver.road.is_complete()
   claim identical(@paver, old @paver) and @now == @paver.clock
-  claim is_on_the_line(self)
+  claim is_on_the_line(self) and @kind() == old @kind()
   claim before cooling.bearing_at(road, _, time) {
     identical(road, old @paver.road) and time == old @paver.clock
   }
 
   @now = @paver.clock
-  @ride = @start_line()
-  @choose(@kind())
+  @ride = start_line(@course, @paver.road, @now)
+  if @crate is not none { @crate = Crate() }
 }
 
-fn Run.start_line(self) -> Ride {
-  x = F64(@course.yards) - start_margin
-  Ride { bike: Bike.parked(@paver.road, x, @now) }
+fn start_line(course: Course, road: Road, now: Int) -> Ride {
+  Ride { bike: Bike.parked(road, F64(course.yards) - start_margin, now) }
 }
 
 // The latest station that it would help to pave again from, if there is one but the start. Once
@@ -250,7 +310,7 @@ pub fn Run.checkpoint(self) -> Size? {
 pub fn Run.rewound(self, stations: Size) -> Run {
   spec kept = min(stations, @paver.moves.size)
   claim result.course == @course and result.ride is none and result.now == result.paver.clock
-  claim result.paver.moves == @paver.moves[..kept]
+  claim result.kind() == @kind() and result.paver.moves == @paver.moves[..kept]
   claim result.paver.road.patches == @paver.road.patches[..kept]
   claim result.paver.road.hopper
     == @paver.road.hopper + @paver.road.patches[kept..].sum(patch => patch.depth)

@@ -5,7 +5,9 @@ import ./run { Run }
 
 pub type Trail { course: Course, pub readonly splats: List<Splat> }
 
-pub fn Trail.of(run: Run) -> Trail { Trail { course: run.course, splats: run.crate?.splats else [] } }
+pub fn Trail.of(run: Run) -> Trail {
+  Trail { course: run.course, splats: run.crate?.splats else [] }
+}
 
 // Catches up with a run that has moved on, changed its kind or taken another's place.
 pub fn Trail.follow(edit self, run: Run) {
