@@ -76,6 +76,14 @@ test "until the bike leaves the line, switching changes nothing else" {
   expect_only_the_kind_to_change(tab)
 }
 
+test "holding E switches only once" {
+  tab = open_creek()
+  if each(false, true) { tab.press("p") }
+  tab.key_down("e")
+  tab.key_repeat("e")
+  expect read(tab, "eggs") == "48"
+}
+
 test "a road is raced and then ridden with eggs, and each kind keeps its own best" {
   set_time_limit(120s)
   tab = open_with_a_road(:creek)

@@ -12,7 +12,7 @@ fn lit_pads(tab: BrowserTab) -> List<Direction> {
 }
 
 // The keys that can lead from one screen to another.
-type Command = p | escape | r | g | n | c | enter
+type Command = p | escape | r | g | n | c | e | enter
 type Step = flip(Direction) | give(Command)
 
 // `flip` presses a direction's key if it's up, and lets it go if it's down.
