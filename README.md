@@ -15,7 +15,7 @@ Use the arrow keys, WASD or the pads on the screen. A key that's held in a menu 
 
 - **Paving.** ↑ and ↓ tilt the plate, ← levels it and → hurries the paver. The white dots show where the plate will go if you leave the lever alone. At a gap, stay low to the edge, climb while you go round, and come down along the blue ramp. That will be your takeoff.
 - **Riding.** ↑ is the throttle, ↓ is the brake, and ← and → lean. Cold asphalt is fast, hot asphalt is soft and slow, and so is a mat under two inches or bare dirt. Asphalt takes 24 seconds to set, so hurrying out leaves a softer road. You may wait on the start line, but the clock runs.
-- **Scoring.** You get 100 points for each second under 30, and 10 for each ton left in the hopper. A crash scores nothing. There are five courses, and your best on each is kept in the browser.
+- **Scoring.** You get 100 points for each second under 30, and 10 for each ton left in the hopper. An egg run adds 50 for each whole egg. A crash scores nothing. There are five courses, and your best on each is kept in the browser.
 - **Other keys.** R rides the same road again, as hot as it was the first time. G paves again from just before the latest gap, N paves from the start, C shows the courses, U brings back the road that you last threw away, E switches between the race and the egg run, P or Escape pauses, and M turns the sound on.
 
 ### The egg run
@@ -49,9 +49,9 @@ Nothing asks before it throws a road away, since starting again should be quick.
 
 ### Links
 
-Once you're home, **Dare a friend** copies a link to your road and your time.
+Once you're home, **Dare a friend** copies a link to your road and your time, and after an egg run your eggs.
 
-- Riding a road from a link sets no record. Nothing checks the time in a link, as it's a dare between friends.
+- Riding a road from a link sets no record. Nothing checks the time or the eggs in a link, as it's a dare between friends.
 - An egg run's link also has `&eggs=` and the whole eggs. It opens as an egg run, and compares scores instead of times. A link without `eggs` is a race. On a link's road you can't switch, and your own choice is left alone.
 - `eggs` must be a number from 0 to 48, written in digits alone, or the link is damaged. Without `road` it's ignored, and stays in the address.
 - The road and its eggs stay in the address until you leave that road, so until then a reload offers it again. A damaged link is refused, and they're taken out of the address at once.
@@ -66,7 +66,7 @@ Once you're home, **Dare a friend** copies a link to your road and your time.
 
 **The motorcycle rides the exact profile that was laid.** Only its wheels and the rider's head can hit the road.
 
-- Proved: the top of the asphalt is where the plate passed, the paver never touches it again, and neither riding nor riding again changes the road. The same moves always lay the same road at the same times, and a link's code reads back as the course, time and moves that were written. A code is either refused or gives a whole road.
+- Proved: the top of the asphalt is where the plate passed, the paver never touches it again, and neither riding nor riding again changes the road. The same moves always lay the same road at the same times, and a link's code and its count of eggs read back as the course, time, moves and eggs that were written. A code is either refused or gives a whole road.
 - Proved: each point of the road, every half yard, bears a wheel at the height that was laid, less the sinking, and the bike is always given its own run's road. The rider's head meets the top of the asphalt, which runs straight from one point to the next, and meets nothing in a gap. A bike can't carry on with a wheel driven past its spring's travel.
 - Only tested: resting a round wheel on those points, against a slow model. So are parking the bike and its motion, since no claim says what the springs, the engine or the brake do. So is the picture: the asphalt and land of every course, and both tires along the asphalt of Dry Creek.
 
@@ -77,32 +77,40 @@ Once you're home, **Dare a friend** copies a link to your road and your time.
 
 **A road that's brought back is exactly the one that was thrown away.**
 
-- Proved: a road that's put in its saved form and taken out again has the same course, asphalt, heat and hopper, with the plate where it was or the bike waiting. The saved form reads back from its text. Only the road that's being played is put in that form, and never behind the title or while there's a friend's time to beat.
+- Proved: a road that's put in its saved form and taken out again has the same course, asphalt, heat and hopper, with the plate where it was or the bike waiting. The saved form reads back from its text. Only the road that's being played is put in that form, and never behind the title or while there's a friend's score to beat.
 - Only tested: when a road is remembered and offered, against a model of the rules above, and that U then shows that road, with its lever.
 
 **Whole eggs and the counts on this ride's splats always add up to 48, and no egg mends during a ride.**
 
+- Proved: both hold in every egg run, and every ride leaves the line with 48. The crate bears one jolt for each step that the bike takes, and knocks begin, end and break eggs by the numbers above. A score has just the eggs that reached home, at 50 points each.
+- Only tested: that the jolt is the road's push, that the dashboard, the road and the map show those counts, how long splats stay after their ride, and where G goes back to.
+
 **Eggs never change the road or the ride.** The same controls give the same path and time, with or without them.
+
+- Proved: two runs that differ only in their eggs still do after any tick with the same controls, with the same road, bike, clock and ending. Choosing a kind changes none of those.
+- Only tested: that switching on the page changes nothing else, and when it's offered.
 
 **A best is only set by a ride of its own kind, from the line to the flag, on the player's own road.**
 
+- Proved: a run's kind can be chosen only before its bike has left the line, and no tick changes it. The page offers a score to be kept only if it's the current ride's, under that ride's course and kind, and never behind the title or while there's a friend's score to beat.
+- Only tested: that it's then saved among that kind's bests, that the title shows the chosen kind's, and that bests from before there were egg runs still open.
+
 **A link that's been shared goes on giving the same road and the same ride.**
 
-- Proved: today's numbers decide how deep the asphalt is laid on given ground, and how far a spring can close or the rider's head can drop before it's a crash. The claims write those numbers out again, so changing one fails a proof.
-- Only tested: the rest. site/src/rules/challenge.tests has fingerprints of every course's ground, of a road on each, and of eleven rides, tick by tick. If one fails, undo the change to the game, and leave the fingerprint alone.
+- Proved: today's numbers decide how deep the asphalt is laid on given ground, how far a spring can close or the rider's head can drop before it's a crash, and how many eggs a jolt breaks. The claims write those numbers out again, so changing one fails a proof.
+- Only tested: the rest. site/src/rules/challenge.tests has fingerprints of every course's ground, of a road on each, and of eleven rides, tick by tick. run.tests, beside it, has the knocks of six egg runs. If one fails, undo the change to the game, and leave its numbers alone.
 
 It's also proved that:
 
 - the plate's slope moves toward its tilt by about a sixth of the difference every half yard at most, and never passes it, and the plate never digs into the ground
 - the bike stays on the start line until the ride's clock is running and the throttle is opened, and then moves one 5 ms step for each 5 ms on that clock
 - a ride ends when the bike crashes or its center reaches home, and never otherwise, though that the flag is drawn there is only tested
-- a score is made from that ride's clock and that road's hopper, and a faster ride or a fuller hopper never scores less
+- a score is made from that ride's clock and that road's hopper, and a faster ride, a fuller hopper or more whole eggs never scores less
 - entering a score replaces a course's best only if it's higher, and neither gives any other course a best nor changes one
-- the page offers a score to be kept only if it's the current ride's, under that ride's course, and never behind the title or while there's a friend's time to beat, though that it's then entered and saved is only tested
 
 The proofs say nothing about a call that panics. That could come from overflowing a 64-bit number, from a course whose contour is malformed or whose start line is over a gap, which the tests rule out for all five, or from starting a ride on an unfinished road or keeping a road whose plate is more than a station behind, which are checked on every call. The claims about which road and time the bike is given, and about which scores and roads are kept, also rely on Stet's experimental model of a page.
 
-Everything else is only tested, including the controls, the menus, copying and opening a link, taking it out of the address, and that gold can be won on every course. A script checks that the paver's engine can be heard, and stops for a pause or for M. The other sounds are only tested for raising no errors, and no person has listened to any of them.
+Everything else is only tested, including the controls, the menus, copying and opening a link, taking it out of the address, and that gold of either kind can be won on every course. A script checks that the paver's engine can be heard, and stops for a pause or for M. The other sounds are only tested for raising no errors, and no person has listened to any of them.
 
 ## The code
 
@@ -112,7 +120,7 @@ Everything else is only tested, including the controls, the menus, copying and o
 
 The page uses Stet's look, icons, dialogs, toasts and shortcuts. It leaves out these parts:
 
-- extra/data_table, since the score is a three-line receipt with nothing to sort or filter
-- widgets/tabs, since a course's card starts a game and doesn't switch a panel
+- extra/data_table, since the score is a short receipt with nothing to sort or filter
+- widgets/tabs, since a course's card starts a game and doesn't switch a panel, and the kind of ride is a command that the menus have too
 - widgets/tooltips, since every control has its name on it, apart from the usual icons for pause and sound
 - widgets/shortcuts for the four steering keys, since it hears presses and these are held

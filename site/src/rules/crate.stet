@@ -28,7 +28,11 @@ pub type Crate {
   claim every splat in @splats { 1 <= splat.eggs <= 12 }
   claim @unsettled == 0 or not @splats.is_empty()
 
-pub fn Crate.new() -> Crate { Crate { whole: full_crate, splats: [], unsettled: 0 } }
+pub fn Crate.new() -> Crate {
+  claim result.whole == 48 and result.splats.is_empty()
+
+  Crate { whole: full_crate, splats: [], unsettled: 0 }
+}
 
 // The crate bears a jolt of this many g for `ms`, at `x` yards from home.
 pub fn Crate.bear(edit self, jolt: F64, x: F64, ms: Size) {
