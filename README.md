@@ -20,7 +20,7 @@ Use the arrow keys, WASD or the pads on the screen. A key that's held in a menu 
 
 ### The egg run
 
-Any road of your own can be ridden as a race, or as an egg run, where smoothness counts too.
+Outside a dare, any road can be ridden as a race, or as an egg run, where smoothness counts too.
 
 - E switches between them. So does a button on the title, in the pause menu, beside "Start paving" and on a result. The browser remembers the choice, which starts as the race. The ride behind the title is always a race.
 - Until the bike leaves the line, even while you pave or during the countdown, switching changes nothing else. During a ride it isn't offered. After one, it rides again, as R does.
@@ -38,11 +38,11 @@ Any road of your own can be ridden as a race, or as an egg run, where smoothness
 
 Nothing asks before it throws a road away, since starting again should be quick. There's an undo instead.
 
-- The game remembers one road, in the browser: your own that was last thrown away, by N, G, C, Next, U, a reload or closing the page. So U can be undone too.
-- A road on which the paver hasn't moved since it was begun, or since G cut it back, never replaces that one. Neither does a friend's road or the one behind the title.
+- The game remembers one road, in the browser: the last that you paved or changed and then threw away, by N, G, C, Next, U, a reload or closing the page. So U can be undone too.
+- A road on which the paver hasn't moved since it was begun, or since G cut it back, never replaces that one. Neither does a friend's road as it came, or the one behind the title.
 - U brings it back. So does **Bring back my road**, on the title, in the pause menu, on a result and beside "Start paving". The button names the course if that isn't the present one, and so always does on the title, where none has been chosen.
-- Neither is offered unless there's a different road to bring back. A road from a link always counts as different, even if the link is your own, since it can't set a record.
-- An unfinished road comes back with the paver waiting where it was, and the lever as it last paved. A finished one comes back with the bike on the line, waiting for you. Either is just as hot as when the plate stopped, and can set a record.
+- Neither is offered unless there's a different road to bring back. A road from a link always differs from one of your own, even if the link is yours, since it can't set a record. During a dare, any remembered road is offered.
+- An unfinished road comes back with the paver waiting where it was, and the lever as it last paved. A finished one comes back with the bike on the line, waiting for you. Either is just as hot as when the plate stopped, and can set a record unless it began as a link's.
 - If the browser drops a hidden page and later reloads it, that counts as a reload. But a browser that's killed, or a phone that closes a sleeping tab, gives the page no warning, and then the road that was open isn't remembered.
 - A saved road that can't be read is ignored, and the scores are kept.
 - A second G, before the paver has moved, goes back a gap further. Its button then says "Redo the gap before".
@@ -52,10 +52,21 @@ Nothing asks before it throws a road away, since starting again should be quick.
 Once you're home, **Dare a friend** copies a link to your road and your time, and after an egg run your eggs.
 
 - Riding a road from a link sets no record. Nothing checks the time or the eggs in a link, as it's a dare between friends.
-- An egg run's link also has `&eggs=` and the whole eggs. It opens as an egg run, and compares scores instead of times. A link without `eggs` is a race. On a link's road you can't switch, and your own choice is left alone.
+- An egg run's link also has `&eggs=` and the whole eggs. It opens as an egg run, and compares scores instead of times. A link without `eggs` is a race. During a dare you can't switch, and your own choice is left alone.
 - `eggs` must be a number from 0 to 48, written in digits alone, or the link is damaged. Without `road` it's ignored, and stays in the address.
-- The road and its eggs stay in the address until you leave that road, so until then a reload offers it again. A damaged link is refused, and they're taken out of the address at once.
+- The road and its eggs stay in the address until N, C, Next or U ends the dare, so until then a reload offers the friend's road as it came. A damaged link is refused, and they're taken out of the address at once.
 - Links have no version. **A link that's been shared must go on giving the same road, and the same ride for the same controls.** So the five courses, the paver, the cooling, the bike and what breaks an egg can't be retuned.
+
+### Changing a friend's road
+
+You can answer a dare with a better ramp.
+
+- On a link's road, G is offered wherever it is on your own, and as a button beside "Ride it". It goes back to the same place, with the lever as your friend had it and the rest of the asphalt back in the hopper.
+- The dare goes on, in the link's kind. After a G the result compares scores, even in a race, since the hoppers may differ. That's so even if you pave just what your friend did. A race on a road that's only been ridden compares times.
+- The score to beat is your friend's, on the road as it came, however often you redo it.
+- **Dare a friend** copies the changed road, with your time and any eggs.
+- Once the paver has moved, a changed road is remembered like any other that's thrown away. U brings it back without the dare, in your chosen kind, and E works on it.
+- A changed road never sets a best, even once it's been brought back or redone again, and its result says so. G never goes back to the start, so part of it is always your friend's work, and a best needs a road of your own.
 
 ## The rules that it keeps
 
