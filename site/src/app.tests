@@ -1,7 +1,7 @@
 import test_tabs { BrowserTab, css, open_tab, wait }
 import ./helpers {
-  foremans_road, hurry_to, hurry_to_the_end, open_creek, open_hot_creek, open_with_a_road,
-  ride_flat_out,
+  creek_link, foremans_road, hurry_to, hurry_to_the_end, open_creek, open_hot_creek,
+  open_with_a_road, ride_flat_out,
 }
 
 with test_tabs
@@ -123,11 +123,24 @@ test "the offer of a road is in reach in any window, and the longest labels fit 
   expect_the_menu_to_fit(tab)
 }
 
+test "a dare's buttons are in reach in any window, before a redo and after it" {
+  set_time_limit(120s)
+  tab = open_with_a_road(:leap)
+  tab.visit("{creek_link}&eggs=44")
+  expect_buttons_to_fit(tab, ["Redo this gap"])
+  tab.press("g")
+  expect_buttons_to_fit(tab, ["Bring back my road on Midnight Leap"])
+}
+
 fn expect_the_offer_to_fit(tab: BrowserTab) {
+  expect_buttons_to_fit(tab, ["Bring back my road on Midnight Leap", "Switch to egg run"])
+}
+
+fn expect_buttons_to_fit(tab: BrowserTab, labels: [Str]) {
   for (width, height) in window_sizes() {
     tab.resize(width, height)
     others = tab.bounding_boxes(css(".course, .primary, .pad, .lever, .dashboard, .coach"))
-    for label in ["Bring back my road on Midnight Leap", "Switch to egg run"] {
+    for label in labels {
       offer = tab.bounding_box(label)
       expect offer.x >= 0.0 and offer.x + offer.width <= F64(width)
       for box in others {

@@ -40,7 +40,7 @@ fn available_now() -> List<Command<Request>> {
     list.push(Command { id: :ride_again, label: "Ride again", keys: "r" })
   }
 
-  if can_back_up() {
+  if game.run.checkpoint() is not none {
     label = if game.has_new_work { "Redo this gap" } else { "Redo the gap before" }
     list.push(Command { id: :back_up, label, keys: "g" })
   }
@@ -61,10 +61,6 @@ fn available_now() -> List<Command<Request>> {
 fn bring_back_label(course: Course) -> Text {
   is_present = game.phase != :title and course == game.run.course
   if is_present { "Bring back my road" } else { "Bring back my road on {course.title}" }
-}
-
-fn can_back_up() -> Bool {
-  game.run.checkpoint() is not none and game.score_to_beat is none
 }
 
 pub fn carry_out(request: Request) {

@@ -180,7 +180,7 @@ test "a link with eggs is an egg run, which compares scores and changes nothing 
   expect tab.texts(css(".receipt dd")) == ["2,136", "131", "2,200", "4,467"]
   expect tab.texts(css("dialog .medal")) == ["Silver"] and not tab.is_visible("Switch to race")
   expect read(tab, "standing") == "You beat your friend’s 4,431 by 36 points."
-  expect not tab.is_visible("Redo this gap")
+  expect tab.is_visible("Redo this gap")
   expect tab.address() == "{creek_link}&eggs=44"
 
   tab.press("c")

@@ -24,11 +24,11 @@ test "a friend who opens the link rides the same road, and sets no record by it"
   expect friend.count(css(".course")) == 5 and friend.count(css(".medal")) == 0
 }
 
-test "a friend's road can't be patched, but the course can be paved afresh" {
+test "a friend's road can be patched, or the course can be paved afresh" {
   tab = open_tab("/?road=creek-9000-{"i".repeat(241)}")
   tab.set_frame_rate(10)
   ride_flat_out(tab)
-  expect not tab.is_visible("Redo this gap")
+  expect tab.is_visible("Redo this gap")
   tab.click("Pave your own")
   expect drawn_asphalt(tab).is_empty() and tab.count(css(".dare")) == 0
 }

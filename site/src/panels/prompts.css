@@ -31,9 +31,10 @@
   .coach { padding-block: 0.25rem; font-size: 0.82rem }
 }
 
-/* On a small phone, three buttons only just fit between the dashboard and the foreman. */
+/* On a small phone, three buttons, or two and a dare, only just fit above the foreman. */
 @media (width < 600px) and (height < 640px) {
   .callout { padding-top: 0 }
+  .dare { margin-bottom: 0.4rem; padding-block: 0.3rem }
   .callout :global(button + button) { margin-block: 0.2rem }
 }
 

@@ -22,6 +22,8 @@ pub view Callout() {
       </button>
       if game.is_paving {
         <Choice request={:switch_kind}/><Choice request={:bring_back}/>
+      } else if game.score_to_beat is not none {
+        <Choice request={:back_up}/>
       }
     } else if not game.is_paving and game.run.ride_time() < 600 {
       beat = game.run.countdown()
