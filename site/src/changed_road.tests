@@ -1,8 +1,8 @@
 // Redoing part of a friend's road, as it's played through the page.
 import test_tabs { BrowserTab, css, open_tab, wait }
 import ./helpers {
-  creek_link, drawn_asphalt, hurry_to, open_hot_creek, open_with_a_road, position, read,
-  ride_flat_out,
+  creek_link, drawn_asphalt, drawn_stations, hurry_to, hurry_to_the_end, open_hot_creek,
+  open_with_a_road, position, read, ride_flat_out,
 }
 
 with test_tabs
@@ -63,4 +63,90 @@ test "each G goes back a gap further, and none of them replaces the remembered r
 
   tab.press("c")
   expect tab.is_visible("Bring back my road on Dry Creek")
+}
+
+// The letters of the creek link, with this many stations of climbing in place of its 11.
+fn creek_letters(climb: Int) -> Text {
+  "I".repeat(122) + "Q".repeat(climb) + "D".repeat(16) + "I".repeat(103 - climb)
+}
+
+// Hurries on to the end, with the lever as `letters` have it. No frame is long enough to lay two
+// stations.
+fn pave_on(tab: BrowserTab, letters: Str) {
+  tab.set_frame_rate(25)
+  tab.key_down("right")
+  while tab.count(css(".bike")) == 0 {
+    if letters.bytes.get(drawn_stations(tab)) is some(letter) {
+      notch = "{Int(letter) - Int('I')}"
+      if tab.value("Tilt lever") != notch { tab.type("Tilt lever", notch) }
+    }
+
+    wait(40ms)
+  }
+
+  tab.key_up("right")
+  tab.set_frame_rate(10)
+}
+
+fn dare_a_friend(tab: BrowserTab) -> Text {
+  tab.click("Dare a friend")
+  (tab.copied() else "").cut('?').1 else ""
+}
+
+test "a lower ramp beats the friend on points, even in a slower ride, and is passed on" {
+  set_time_limit(120s)
+  (time, standing) = each(
+    ("9000", "You beat your friend’s 2,231 by 179 points."),
+    ("8640", "You beat your friend’s 2,267 by 143 points."),
+  )
+  tab = open_tab("/?road=creek-{time}-{creek_letters(11)}")
+  tab.click("Redo this gap")
+  pave_on(tab, creek_letters(9))
+  ride_flat_out(tab)
+  expect read(tab, "time") == "8.68 s" and read(tab, "hopper") == "27.8 tons"
+  expect tab.texts(css(".receipt dd")) == ["2,132", "278", "2,410"]
+  expect read(tab, "standing") == standing and tab.stored_keys(:local).is_empty()
+  expect dare_a_friend(tab) == "road=creek-8685-{creek_letters(9)}"
+}
+
+test "after two redos the score to beat is the same, and even the friend's own letters go by it" {
+  set_time_limit(120s)
+  tab = open_hot_creek()
+  tab.click("Redo this gap")
+  hurry_to_the_end(tab)
+  ride_flat_out(tab)
+  expect tab.is_visible("Hit too hard")
+  tab.press("g")
+  expect plate_and_hopper(tab) == (46_500, "35.6 tons")
+  pave_on(tab, creek_letters(11))
+  for _ in 0..2 {
+    ride_flat_out(tab)
+    expect read(tab, "time") == "8.64 s" and tab.texts(css(".total dd")) == ["2,267"]
+    expect read(tab, "standing") == "You beat your friend’s 2,231 by 36 points."
+    tab.press("r")
+  }
+
+  tab.reload()
+  tab.set_frame_rate(10)
+  ride_flat_out(tab)
+  expect read(tab, "standing") == "You beat your friend by 0.36 s."
+}
+
+test "a friend's egg run is redone from its splat, and stays an egg run" {
+  set_time_limit(120s)
+  tab = open_tab("{creek_link}&eggs=44")
+  tab.set_frame_rate(10)
+  ride_flat_out(tab)
+  tab.click("Redo this gap")
+  expect position(tab, ".plate").x == 46_500 and tab.texts(css(".world .splat")) == ["4"]
+  expect (position(tab, ".world .splat").x - 62_000).abs() < 500
+
+  pave_on(tab, creek_letters(10))
+  ride_flat_out(tab)
+  expect read(tab, "time") == "8.43 s" and read(tab, "eggs") == "44"
+  expect tab.texts(css(".total dd")) == ["4,572"]
+  expect read(tab, "standing") == "You beat your friend’s 4,431 by 141 points."
+  link = dare_a_friend(tab)
+  expect link.starts_with("road=creek-843") and link.ends_with("-{creek_letters(10)}&eggs=44")
+  expect tab.address() == "{creek_link}&eggs=44"
 }

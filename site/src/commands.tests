@@ -1,8 +1,8 @@
 import random
 import test_tabs { BrowserTab, css, open_blank_tab, open_tab, wait }
 import ./helpers {
-  Column, Spot, attribute, creek_link, drawn_asphalt, hold, hurry_to, hurry_to_the_end, open_creek,
-  pave_with_a_ramp, position, read, ride_flat_out, spot,
+  Column, Spot, attribute, creek_link, drawn_asphalt, drawn_stations, hold, hurry_to, hurry_to_the_end, open_creek,
+  pave_with_a_ramp, position, read, ride_flat_out,
 }
 
 with test_tabs
@@ -403,12 +403,6 @@ fn take_step(tab: BrowserTab, edit model: Model, step: Step) {
       model.go_to(:link)
     }
   }
-}
-
-// The map marks the last station that was laid.
-fn drawn_stations(tab: BrowserTab) -> Int {
-  x = spot(attribute(tab, ".here", "d")[1..].cut(' ').0).x
-  if x == 0 { 0 } else { x / 500 + 1 }
 }
 
 test "whatever the player does, the road that comes back is the one that the rules name" {

@@ -56,6 +56,8 @@ pub live is_paving = @run.ride is none
 // How many stations were left if the road has been cut back, and otherwise 0.
 var cut_at = 0
 
+pub live is_redone = @cut_at > 0
+
 // Whether the paver has moved since the road was begun or cut back.
 pub live has_new_work = @run.paver.moves.size > @cut_at
 
@@ -116,6 +118,7 @@ pub fn accept(challenge: Challenge) {
   theirs = Score { time: challenge.time, leftover: @run.paver.road.hopper, eggs: challenge.eggs }
   @run.choose(theirs.kind())
   @run.start_ride()
+  @cut_at = 0
   @tilt = 0
   @score_to_beat = theirs
   cut_to(:ready)

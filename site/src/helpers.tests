@@ -86,6 +86,12 @@ pub fn drawn_asphalt(tab: BrowserTab) -> List<Column> {
   columns
 }
 
+// The map marks the last station that was laid.
+pub fn drawn_stations(tab: BrowserTab) -> Int {
+  x = spot(attribute(tab, ".here", "d")[1..].cut(' ').0).x
+  if x == 0 { 0 } else { x / 500 + 1 }
+}
+
 // Hurries on until the plate is at least this many yards from home.
 pub fn hurry_to(tab: BrowserTab, yards: Int) {
   tab.set_frame_rate(10)

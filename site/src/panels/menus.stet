@@ -108,10 +108,9 @@ view Receipt(score: Score) {
 // How a score compares with the friend's, or with the player's best and the next medal.
 fn standing(score: Score) -> Text {
   if game.score_to_beat is some(theirs) {
-    return match score.kind() {
-      :race => against_friend(score.time, theirs.time)
-      :egg_run => against_friends_score(score.total(), theirs.total())
-    }
+    // Time alone decides only if there are no eggs, and the two hoppers have to be the same.
+    if score.kind() == :race and not game.is_redone { return against_friend(score.time, theirs.time) }
+    return against_friends_score(score.total(), theirs.total())
   }
 
   course = game.run.course
