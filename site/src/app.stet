@@ -16,12 +16,13 @@ import ./scene/scene { Scene }
 import ./sound
 
 // A score is entered only for a ride that has just got home, under its own course, and never for
-// the foreman's ride or on a friend's road.
+// the foreman's ride or on a road that began as a friend's.
 claim before game.keep_score(course, score) {
   course == game.run.course
     and game.run.outcome() == :home(score)
     and game.phase == :playing
     and game.score_to_beat is none
+    and not game.run.is_borrowed
 }
 
 // It goes among the bests of that ride's own kind.

@@ -1,5 +1,5 @@
 // Redoing part of a friend's road, as it's played through the page.
-import test_tabs { BrowserTab, css, open_tab, wait }
+import test_tabs { BrowserTab, css, open_blank_tab, open_tab, wait }
 import ./helpers {
   creek_link, drawn_asphalt, drawn_stations, hurry_to, hurry_to_the_end, open_hot_creek,
   open_with_a_road, position, read, ride_flat_out,
@@ -149,4 +149,86 @@ test "a friend's egg run is redone from its splat, and stays an egg run" {
   link = dare_a_friend(tab)
   expect link.starts_with("road=creek-843") and link.ends_with("-{creek_letters(10)}&eggs=44")
   expect tab.address() == "{creek_link}&eggs=44"
+}
+
+// The creek link, cut back and paved on for a few yards, in a pause.
+fn open_changed_creek(query: Str = "") -> BrowserTab {
+  tab = open_tab("{creek_link}{query}")
+  tab.click("Redo this gap")
+  tab.press("up")
+  hurry_to(tab, 52)
+  tab.press("p")
+  tab
+}
+
+test "a changed road comes back without the dare, and E works on it" {
+  tab = open_changed_creek()
+  before = (plate_and_hopper(tab), drawn_asphalt(tab))
+  tab.press("c")
+  expect tab.address() == "/" and tab.is_visible("Bring back my road on Dry Creek")
+  tab.press("u")
+  expect (plate_and_hopper(tab), drawn_asphalt(tab)) == before and read(tab, "tilt") == "Up 4%"
+  expect not tab.screen().contains("friend") and tab.count(css("#eggs")) == 0
+  tab.press("e")
+  expect read(tab, "eggs") == "48"
+}
+
+test "U undoes N or G on a changed road, and gives the player's kind in place of the link's" {
+  tab = open_changed_creek(query: "&eggs=44")
+  before = (plate_and_hopper(tab), drawn_asphalt(tab))
+  tab.press(each("n", "g"))
+  tab.press("u")
+  expect (plate_and_hopper(tab), drawn_asphalt(tab)) == before
+  expect tab.address() == "/" and tab.count(css("#eggs, .dare")) == 0
+  expect not tab.is_visible("Bring back my road")
+}
+
+test "a reload offers the friend's road as it came, and U then gives the changed one" {
+  tab = open_changed_creek()
+  before = (plate_and_hopper(tab), drawn_asphalt(tab))
+  for _ in 0..each(1, 2) { tab.reload() }
+  expect drawn_asphalt(tab).size > 220 and read(tab, "hopper") == "13.1 tons"
+  expect tab.is_visible("Ride it") and (position(tab, ".bike").x - 118_000).abs() < 50
+  expect tab.address() == creek_link
+  tab.press("u")
+  expect (plate_and_hopper(tab), drawn_asphalt(tab)) == before and tab.address() == "/"
+}
+
+test "a changed road outlasts a hidden page that the browser drops and reloads" {
+  tab = open_changed_creek()
+  tab.hide()
+  reloaded = open_blank_tab(browser: "later")
+  reloaded.store(:session, "hidden-road", tab.stored(:session, "hidden-road"))
+  reloaded.visit(creek_link)
+  reloaded.press("u")
+  expect drawn_asphalt(reloaded) == drawn_asphalt(tab)
+}
+
+test "a changed road sets no best of either kind, even once it's brought back and redone" {
+  set_time_limit(180s)
+  tab = open_hot_creek()
+  tab.press("g")
+  pave_on(tab, creek_letters(9))
+  tab.reload()
+  tab.set_frame_rate(10)
+  tab.press("u")
+  ride_flat_out(tab)
+  expect tab.texts(css(".total dd")) == ["2,410"]
+  expect read(tab, "standing") == "Part of this road came from a link, so it sets no best."
+
+  tab.press("e")
+  tab.press("g")
+  pave_on(tab, creek_letters(10))
+  ride_flat_out(tab)
+  expect tab.texts(css(".total dd")) == ["4,572"]
+  expect read(tab, "standing")
+    == "Part of this road came from a link, so it sets no best. Gold is at 4,650."
+  expect tab.stored(:local, "records") is none and tab.stored(:local, "egg-records") is none
+
+  // The same road is the player's own if it's paved from the start.
+  tab.click("Pave again")
+  pave_on(tab, creek_letters(10))
+  ride_flat_out(tab)
+  tab.press("c")
+  expect tab.texts(css("#course-creek b")) == ["4,572"]
 }

@@ -1,8 +1,8 @@
 import random
 import test_tabs { BrowserTab, css, open_blank_tab, open_tab, wait }
 import ./helpers {
-  Column, Spot, attribute, creek_link, drawn_asphalt, drawn_stations, hold, hurry_to, hurry_to_the_end, open_creek,
-  pave_with_a_ramp, position, read, ride_flat_out,
+  Column, Spot, attribute, creek_link, drawn_asphalt, drawn_stations, hold, hurry_to,
+  hurry_to_the_end, open_creek, pave_with_a_ramp, position, read, ride_flat_out,
 }
 
 with test_tabs
@@ -225,7 +225,7 @@ test "neither an unpaved road nor the title's replaces the remembered one at a r
   expect paving(tab) == before
 }
 
-test "a friend's road is never remembered, however it's left" {
+test "a friend's road that's only ridden is never remembered, however it's left" {
   tab = open_creek()
   hurry_to(tab, 40)
   tab.press("p")
@@ -353,37 +353,57 @@ type Step = pave | pave_again | redo | courses | undo | reload | open_link
 // A road takes three steps to reach its second gap, so paving comes up most often.
 const likely_steps: List<Step> = Step.all + [Step.pave, Step.pave, Step.pave, Step.redo, Step.undo]
 
-// Where the player is. A road is Pothole Flats, level and hurried, so its length tells which it is.
-type Place = title | link | own(stations: Int, has_moved: Bool)
+// A road is Pothole Flats, and level. The friend strolled and the player hurries, so two lengths
+// tell which it is: its own, and that of the friend's part.
+data Laid { stations: Int = 0, friends: Int = 0 }
 
-// The ticket's rules, in its own terms.
-data Model { place: Place = :own(0, false), remembered: Int? = none }
+// Where the player is. `link` is the friend's road as it came.
+type Place = title | link | paving(road: Laid, has_moved: Bool)
 
-fn Model.go_to(edit self, place: Place) {
-  if @place is :own(stations, true) { @remembered = stations }
-  @place = place
+// The tickets' rules, in their own terms.
+data Model {
+  place: Place = :paving(Laid {}, false),
+  is_dared: Bool = false,
+  remembered: Laid? = none,
 }
 
-fn Model.offer(self) -> Int? {
-  if @place is :own(stations, _) and @remembered == stations { none } else { @remembered }
+fn Model.go_to(edit self, place: Place, is_dared: Bool = false) {
+  if @place is :paving(road, true) { @remembered = road }
+  @place = place
+  @is_dared = is_dared
+}
+
+fn Model.road(self) -> Laid {
+  match @place {
+    :title => Laid {}
+    :link => Laid { stations: 321, friends: 321 }
+    :paving(road, _) => road
+  }
+}
+
+fn Model.offer(self) -> Laid? {
+  if not @is_dared and @remembered == @road() { none } else { @remembered }
 }
 
 fn take_step(tab: BrowserTab, edit model: Model, step: Step) {
   match step {
     :pave => {
       if model.place == :title { tab.click("Pothole Flats") }
-      if model.place == :link or drawn_stations(tab) > 180 { return }
+      if model.place == :link or drawn_stations(tab) > 200 { return }
       hold(tab, "right", 3200ms)
-      model.place = :own(drawn_stations(tab), true)
+      model.place = :paving(Laid { ..model.road(), stations: drawn_stations(tab) }, true)
     }
     :pave_again => {
       tab.press("n")
-      if model.place != :title { model.go_to(:own(0, false)) }
+      if model.place != :title { model.go_to(:paving(Laid {}, false)) }
     }
     :redo => {
       tab.press("g")
-      if model.place is :own(stations, _) and stations > 64 {
-        model.go_to(:own(if stations > 184 { 184 } else { 64 }, false))
+      (road, is_dared) = (model.road(), model.is_dared)
+      if road.stations > 64 {
+        stations = if road.stations > 184 { 184 } else { 64 }
+        cut = Laid { stations, friends: min(road.friends, stations) }
+        model.go_to(:paving(cut, false), is_dared: is_dared)
       }
     }
     :courses => {
@@ -392,15 +412,35 @@ fn take_step(tab: BrowserTab, edit model: Model, step: Step) {
     }
     :undo => {
       tab.press("u")
-      if model.offer() is some(stations) { model.go_to(:own(stations, true)) }
+      if model.offer() is some(road) { model.go_to(:paving(road, true)) }
     }
     :reload => {
       tab.reload()
-      if model.place != :link { model.go_to(:title) }
+      if model.is_dared { model.go_to(:link, is_dared: true) } else { model.go_to(:title) }
     }
     :open_link => {
       tab.visit("/?road=potholes-9000-{"i".repeat(321)}")
-      model.go_to(:link)
+      model.go_to(:link, is_dared: true)
+    }
+  }
+}
+
+// `pick` chooses each step, given where the player is.
+fn expect_the_page_to_follow_the_model(pick: fn(Model) -> Step) {
+  tab = open_tab("/")
+  tab.click("Pothole Flats")
+  var model = Model {}
+  for _ in 0..40 {
+    tab.set_frame_rate(10)
+    step = pick(model)
+    take_step(tab, edit model, step)
+    expect tab.address().contains("road=") == model.is_dared
+    expect tab.is_visible("Mesa Steps") == (model.place == :title)
+    if model.place is :paving(road, _) { expect drawn_stations(tab) == road.stations }
+    expect tab.is_visible("Ride it") == (model.place == :link)
+    if model.place == :title or tab.is_visible("Start paving") {
+      expect offers(tab).is_empty() == (model.offer() is none)
+      expect tab.is_visible("Switch to egg run") == not model.is_dared
     }
   }
 }
@@ -408,18 +448,15 @@ fn take_step(tab: BrowserTab, edit model: Model, step: Step) {
 test "whatever the player does, the road that comes back is the one that the rules name" {
   set_time_limit(3m)
   var rng = random.new(each(1, 2, 3, 4))
-  tab = open_tab("/")
-  tab.click("Pothole Flats")
-  var model = Model {}
-  for _ in 0..40 {
-    step = likely_steps[rng.below(likely_steps.size)]
-    tab.set_frame_rate(10)
-    take_step(tab, edit model, step)
-    expect tab.address().contains("road=") == (model.place == :link)
-    expect tab.is_visible("Mesa Steps") == (model.place == :title)
-    if model.place is :own(stations, _) { expect drawn_stations(tab) == stations }
-    if model.place == :title or tab.is_visible("Start paving") {
-      expect offers(tab).is_empty() == (model.offer() is none)
-    }
-  }
+  expect_the_page_to_follow_the_model(_ => likely_steps[rng.below(likely_steps.size)])
+}
+
+test "so it is for a player who keeps going back to a friend's road" {
+  set_time_limit(3m)
+  var rng = random.new(each(5, 6, 7))
+  expect_the_page_to_follow_the_model(model => {
+    if model.road().friends == 0 and rng.below(2) == 0 { return :open_link }
+    if model.place == :link and rng.below(3) > 0 { return :redo }
+    likely_steps[rng.below(likely_steps.size)]
+  })
 }

@@ -48,7 +48,7 @@ pub live kind = if @phase == :title { @choice.value } else { @run.kind() }
 
 pub live records = if @kind == :race { @race_records.value } else { @egg_records.value }
 
-// This is set while the road is one that someone else paved. Such a ride sets no record.
+// This is set for as long as a friend's dare goes on.
 pub var score_to_beat: Score? = none
 
 pub live is_paving = @run.ride is none
@@ -61,18 +61,18 @@ pub live is_redone = @cut_at > 0
 // Whether the paver has moved since the road was begun or cut back.
 pub live has_new_work = @run.paver.moves.size > @cut_at
 
-live is_own_road = @phase != :title and @score_to_beat is none
+live is_playing_alone = @phase != :title and @score_to_beat is none
 
 live is_under_way = @run.has_set_off() and @run.outcome() is none
 
-pub live can_switch_kind = @phase == :title or (@is_own_road and not @is_under_way)
+pub live can_switch_kind = @phase == :title or (@is_playing_alone and not @is_under_way)
 
-// The player's own road that was last thrown away.
+// The last road that the player paved or changed, and then threw away.
 live thrown_away = storage.slot<KeptRoad?>("road", none)
 
 // The same road, unless the player is on it already.
 pub live road_on_offer: KeptRoad? = match @thrown_away.value {
-  some(road) if not (@is_own_road and road.is_road_of(@run)) => road
+  some(road) if not (@is_playing_alone and road.is_road_of(@run)) => road
   else => none
 }
 
@@ -114,7 +114,7 @@ pub fn begin(course: Course) {
 }
 
 pub fn accept(challenge: Challenge) {
-  @run = Run(challenge.course, challenge.moves)
+  @run = Run(challenge.course, challenge.moves, is_borrowed: true)
   theirs = Score { time: challenge.time, leftover: @run.paver.road.hopper, eggs: challenge.eggs }
   @run.choose(theirs.kind())
   @run.start_ride()
@@ -152,12 +152,15 @@ fn throw_away() {
 }
 
 fn road_to_keep() -> KeptRoad? {
-  // A road that's brought back can set a record, so it's never a friend's or the foreman's.
+  // It's never the foreman's road, or a friend's that the player hasn't worked on.
   claim if result is some(road) {
-    @phase != :title and @score_to_beat is none and road.is_road_of(@run)
+    @phase != :title
+      and (@score_to_beat is none or 0 < @cut_at < @run.paver.moves.size)
+      and road.is_road_of(@run)
   }
 
-  if @is_own_road and @has_new_work { KeptRoad.of(@run) } else { none }
+  is_players_work = @phase != :title and (@score_to_beat is none or @is_redone)
+  if is_players_work and @has_new_work { KeptRoad.of(@run) } else { none }
 }
 
 pub fn set_off() { @phase = :playing }
@@ -238,7 +241,8 @@ fn tick() {
   @run.tick(Move { tilt: @tilt, is_hurrying: @phase != :title and is_held(:right) }, controls())
   @trail.follow(@run)
   outcome = @run.outcome() else return
-  if outcome is :home(score) and @phase == :playing and @score_to_beat is none {
+  is_own_road = @score_to_beat is none and not @run.is_borrowed
+  if outcome is :home(score) and @phase == :playing and is_own_road {
     keep_score(@run.course, score)
   }
 

@@ -115,7 +115,9 @@ fn standing(score: Score) -> Text {
 
   course = game.run.course
   best = game.records.best_on(course) else score
-  record = if game.is_new_best {
+  record = if game.run.is_borrowed {
+    "Part of this road came from a link, so it sets no best."
+  } else if game.is_new_best {
     "That’s your best yet."
   } else {
     "Your best is {best.total().with_commas()}."

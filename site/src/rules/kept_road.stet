@@ -9,8 +9,12 @@ type TimeToGo = Int where 0 <= it <= 200
 
 // Like a link, it holds the paver's moves, so no saved text can give a road that breaks the rules.
 // A station is laid as the plate sets out for it, and `to_go` is how soon it would have got there.
-pub type KeptRoad { pub readonly course: Course, moves: List<Move>, to_go: TimeToGo }
-  where 0 < moves.size <= course.stations()
+pub type KeptRoad {
+  pub readonly course: Course,
+  moves: List<Move>,
+  to_go: TimeToGo,
+  is_borrowed: Bool = false,
+} where 0 < moves.size <= course.stations()
 
 pub KeptRoad is Json
 
@@ -18,14 +22,14 @@ pub fn KeptRoad.of(run: Run) -> KeptRoad {
   require not run.paver.moves.is_empty()
 
   to_go = if run.paver.road.is_complete() { 0 } else { run.paver.clock - run.now }
-  KeptRoad { course: run.course, moves: run.paver.moves, to_go }
+  KeptRoad { course: run.course, moves: run.paver.moves, to_go, is_borrowed: run.is_borrowed }
 }
 
 pub fn KeptRoad.is_road_of(self, run: Run) -> Bool {
-  @course == run.course and @moves == run.paver.moves
+  @course == run.course and @moves == run.paver.moves and @is_borrowed == run.is_borrowed
 }
 
-pub fn KeptRoad.brought_back(self) -> Run { Run.resumed(@course, @moves, @to_go) }
+pub fn KeptRoad.brought_back(self) -> Run { Run.resumed(@course, @moves, @to_go, @is_borrowed) }
 
 // A road that's brought back has the asphalt, the heat and the hopper that it was thrown away with.
 pub proof fn comes_back_as_it_was(run: Run) {

@@ -9,8 +9,9 @@ fn through_json(run: Run) -> Run {
 test "an unfinished road comes back just as it was, at whatever moment it was left" (
   course: Course,
   moves: List<Move>,
+  is_borrowed: Bool,
 ) {
-  var run = Run(course, moves[..min(moves.size, 200)])
+  var run = Run(course, moves[..min(moves.size, 200)], is_borrowed: is_borrowed)
   for move in moves[..min(moves.size, 20)] + [Move {}] {
     for _ in 0..7 { run.tick(move, Controls {}) }
     expect through_json(run) == run
@@ -36,11 +37,12 @@ test "a finished road comes back with the bike on the line, as hot as when the p
   expect back == run and back.ride_time() == -2400
 }
 
-test "a road differs from another by its course or by any one move" {
+test "a road differs from another by its course, by any one move or by coming from a link" {
   moves = [Move {}, Move { tilt: 2 }]
   kept = KeptRoad.of(Run(:mesa, moves))
   expect not kept.is_road_of(Run(:creek, moves)) and not kept.is_road_of(Run(:mesa, moves[..1]))
   expect not kept.is_road_of(Run(:mesa, [Move {}, Move { tilt: 2, is_hurrying: true }]))
+  expect not kept.is_road_of(Run(:mesa, moves, is_borrowed: true))
 }
 
 fn saved_text(
@@ -51,6 +53,10 @@ fn saved_text(
 ) -> Text {
   moves = List.filled(count, move).join(",")
   "\{\"course\":\"{course}\",\"moves\":[{moves}],\"to_go\":{to_go}}"
+}
+
+test "a road that was saved before a friend's could be changed is the player's own" {
+  expect not json.decode<KeptRoad>(saved_text()).brought_back().is_borrowed
 }
 
 test "a saved road that the paver couldn't have laid is refused" {

@@ -31,6 +31,9 @@ pub type Run {
   pub readonly paver: Paver,
   pub readonly now: Int,
 
+  // Whether the road began as a link's. However it's redone, it's then never the player's own.
+  pub readonly is_borrowed: Bool,
+
   // This is none while the paver is still at work.
   pub readonly ride: Ride?,
 
@@ -55,19 +58,19 @@ pub type Run {
   claim @ride is none or every patch in @paver.road.patches { patch.laid_at <= @now }
 
 // A race in which the paver has already made `moves`.
-pub fn Run.new(course: Course, moves: [Move] = []) -> Run {
+pub fn Run.new(course: Course, moves: [Move] = [], is_borrowed: Bool = false) -> Run {
   claim result.course == course and result.ride is none and result.now == result.paver.clock
   claim result.paver.moves == moves[..min(moves.size, course.stations())]
 
   var paver = Paver(course.bare_road())
   paver.follow(moves)
-  Run { course, now: paver.clock, paver, ride: none, crate: none }
+  Run { course, now: paver.clock, paver, is_borrowed, ride: none, crate: none }
 }
 
 // A run that's taken up again after `moves`. If they finish the road, the bike is on the line.
 // Otherwise the plate is `to_go` ms short of the last station that they lay.
-pub fn Run.resumed(course: Course, moves: [Move], to_go: Size) -> Run {
-  var run = Run(course, moves)
+pub fn Run.resumed(course: Course, moves: [Move], to_go: Size, is_borrowed: Bool) -> Run {
+  var run = Run(course, moves, is_borrowed: is_borrowed)
   if run.paver.road.is_complete() { run.start_ride() } else { run.now -= to_go }
   run
 }
@@ -315,7 +318,8 @@ pub fn Run.rewound(self, stations: Size) -> Run {
   claim result.paver.road.hopper
     == @paver.road.hopper + @paver.road.patches[kept..].sum(patch => patch.depth)
 
-  var run = Run(@course, @paver.moves[..min(stations, @paver.moves.size)])
+  var run =
+    Run(@course, @paver.moves[..min(stations, @paver.moves.size)], is_borrowed: @is_borrowed)
   run.choose(@kind())
   run
 }
