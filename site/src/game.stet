@@ -48,8 +48,7 @@ pub live kind = if @phase == :title { @choice.value } else { @run.kind() }
 
 pub live records = if @kind == :race { @race_records.value } else { @egg_records.value }
 
-// This is set for as long as a friend's dare goes on.
-pub var score_to_beat: Score? = none
+pub live score_to_beat = @run.score_to_beat
 
 pub live is_paving = @run.ride is none
 
@@ -108,19 +107,14 @@ pub fn begin(course: Course) {
   @run = Run(course)
   @run.choose(@choice.value)
   @cut_at = 0
-  @score_to_beat = none
   @tilt = 0
   cut_to(:ready)
 }
 
 pub fn accept(challenge: Challenge) {
-  @run = Run(challenge.course, challenge.moves, is_borrowed: true)
-  theirs = Score { time: challenge.time, leftover: @run.paver.road.hopper, eggs: challenge.eggs }
-  @run.choose(theirs.kind())
-  @run.start_ride()
+  @run = Run.dared(challenge.course, challenge.moves, challenge.time, challenge.eggs)
   @cut_at = 0
   @tilt = 0
-  @score_to_beat = theirs
   cut_to(:ready)
 }
 
@@ -141,7 +135,6 @@ pub fn bring_back() {
   @run = road.brought_back()
   @run.choose(@choice.value)
   @cut_at = 0
-  @score_to_beat = none
   @tilt = @run.paver.moves.last()?.tilt else 0
   cut_to(:ready)
 }
@@ -241,8 +234,7 @@ fn tick() {
   @run.tick(Move { tilt: @tilt, is_hurrying: @phase != :title and is_held(:right) }, controls())
   @trail.follow(@run)
   outcome = @run.outcome() else return
-  is_own_road = @score_to_beat is none and not @run.is_borrowed
-  if outcome is :home(score) and @phase == :playing and is_own_road {
+  if outcome is :home(score) and @phase == :playing and not @run.is_borrowed {
     keep_score(@run.course, score)
   }
 

@@ -22,12 +22,12 @@ pub action copy_challenge() {
   }
 }
 
-// The road stays in the address for just as long as the player stays on it.
+// The road stays in the address for just as long as the dare goes on.
 pub fn follow() {
   code = router.query("road") else return
   if Challenge.read(code, egg_count: router.query("eggs")) is some(challenge) {
     game.accept(challenge)
-    await until game.phase == :title or game.score_to_beat is none
+    await until game.score_to_beat is none
   } else {
     toasts.show("That link’s road is damaged, so here are the courses instead.", kind: :warning)
   }

@@ -108,8 +108,11 @@ view Receipt(score: Score) {
 // How a score compares with the friend's, or with the player's best and the next medal.
 fn standing(score: Score) -> Text {
   if game.score_to_beat is some(theirs) {
-    // Time alone decides only if there are no eggs, and the two hoppers have to be the same.
-    if score.kind() == :race and not game.is_redone { return against_friend(score.time, theirs.time) }
+    // After a redo the two hoppers may differ, so then even a race goes by points.
+    if score.kind() == :race and not game.is_redone {
+      return against_friend(score.time, theirs.time)
+    }
+
     return against_friends_score(score.total(), theirs.total())
   }
 

@@ -32,11 +32,14 @@ pub fn KeptRoad.is_road_of(self, run: Run) -> Bool {
 pub fn KeptRoad.brought_back(self) -> Run { Run.resumed(@course, @moves, @to_go, @is_borrowed) }
 
 // A road that's brought back has the asphalt, the heat and the hopper that it was thrown away with.
+// If it began as a friend's, the dare is over, but it's still not the player's own.
 pub proof fn comes_back_as_it_was(run: Run) {
   require not run.paver.moves.is_empty()
   claim if KeptRoad.of(run) returns kept and kept.brought_back() returns back {
     back.course == run.course
       and back.paver == run.paver
+      and back.is_borrowed == run.is_borrowed
+      and back.score_to_beat is none
       and if run.paver.road.is_complete() {
         back.now == run.paver.clock and back.ride is some(ride) and not ride.has_set_off
       } else {

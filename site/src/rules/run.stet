@@ -2,7 +2,7 @@
 import ./bike { Bike, Controls, Crash }
 import ./cooling
 import ./course { Course }
-import ./crate { Crate }
+import ./crate { Crate, Eggs }
 import ./kind { Kind }
 import ./paver { Move, Paver }
 import ./road { Road }
@@ -34,6 +34,9 @@ pub type Run {
   // Whether the road began as a link's. However it's redone, it's then never the player's own.
   pub readonly is_borrowed: Bool,
 
+  // This is set for as long as a friend's dare goes on.
+  pub readonly score_to_beat: Score?,
+
   // This is none while the paver is still at work.
   pub readonly ride: Ride?,
 
@@ -43,6 +46,7 @@ pub type Run {
   // However a run began, its asphalt adds up to its own course's load, on that course's ground.
   claim @paver.road.patches.sum(patch => patch.depth) + @paver.road.hopper == @course.tons * 2000
   claim @paver.road.ground == @course.bare_road().ground
+  claim @score_to_beat is none or @is_borrowed
   // Nobody rides until the whole road is laid.
   claim @ride is none or @paver.road.is_complete()
   // Nobody has a score without having ridden all the way to the flag.
@@ -61,10 +65,11 @@ pub type Run {
 pub fn Run.new(course: Course, moves: [Move] = [], is_borrowed: Bool = false) -> Run {
   claim result.course == course and result.ride is none and result.now == result.paver.clock
   claim result.paver.moves == moves[..min(moves.size, course.stations())]
+  claim result.is_borrowed == is_borrowed and result.score_to_beat is none
 
   var paver = Paver(course.bare_road())
   paver.follow(moves)
-  Run { course, now: paver.clock, paver, is_borrowed, ride: none, crate: none }
+  Run { course, now: paver.clock, paver, is_borrowed, score_to_beat: none, ride: none, crate: none }
 }
 
 // A run that's taken up again after `moves`. If they finish the road, the bike is on the line.
@@ -73,6 +78,25 @@ pub fn Run.resumed(course: Course, moves: [Move], to_go: Size, is_borrowed: Bool
   var run = Run(course, moves, is_borrowed: is_borrowed)
   if run.paver.road.is_complete() { run.start_ride() } else { run.now -= to_go }
   run
+}
+
+// A friend's whole road, with the bike on the line. They rode it home in `time`, with `eggs`.
+pub fn Run.dared(course: Course, moves: [Move], time: Size, eggs: Eggs?) -> Run {
+  require moves.size == course.stations()
+  claim result.course == course and result.paver.moves == moves and is_on_the_line(result)
+  claim result.score_to_beat == Score { time, leftover: result.paver.road.hopper, eggs }
+  claim (result.kind() == :race) == (eggs is none)
+
+  var run = Run(course, moves, is_borrowed: true)
+  theirs = Score { time, leftover: run.paver.road.hopper, eggs }
+  run.score_to_beat = theirs
+  run.choose(theirs.kind())
+  run.start_ride()
+  run
+}
+
+spec fn has_the_same_origin(one: Run, other: Run) -> Bool {
+  one.is_borrowed == other.is_borrowed and one.score_to_beat == other.score_to_beat
 }
 
 // A link holds only the course and the moves, and those give the same road, just as hot.
@@ -105,7 +129,7 @@ pub fn Run.choose(edit self, kind: Kind) {
   proved require not @has_set_off()
   claim @kind() == kind
   claim @course == old @course and identical(@paver, old @paver)
-  claim @now == old @now and identical(@ride, old @ride)
+  claim @now == old @now and identical(@ride, old @ride) and has_the_same_origin(self, old self)
 
   @crate = if kind == :egg_run { Crate() } else { none }
 }
@@ -114,6 +138,9 @@ pub fn Run.choose(edit self, kind: Kind) {
 pub fn Run.tick(edit self, move: Move, controls: Controls) {
   // Once the road is laid, nothing changes it.
   claim if old @paver.road.is_complete() { identical(@paver, old @paver) }
+
+  // No amount of paving makes a friend's road the player's own, or changes the score to beat.
+  claim has_the_same_origin(self, old self)
 
   // The clock, and so the cooling, stops only when the run is over.
   claim if old @outcome() is none {
@@ -276,7 +303,7 @@ fn Run.steer(edit self, controls: Controls) {
 pub fn Run.start_ride(edit self) {
   require @paver.road.is_complete()
   claim identical(@paver, old @paver) and @now == @paver.clock
-  claim is_on_the_line(self) and @kind() == old @kind()
+  claim is_on_the_line(self) and @kind() == old @kind() and has_the_same_origin(self, old self)
   claim before cooling.bearing_at(road, _, time) {
     identical(road, old @paver.road) and time == old @paver.clock
   }
@@ -315,11 +342,37 @@ pub fn Run.rewound(self, stations: Size) -> Run {
   claim result.course == @course and result.ride is none and result.now == result.paver.clock
   claim result.kind() == @kind() and result.paver.moves == @paver.moves[..kept]
   claim result.paver.road.patches == @paver.road.patches[..kept]
+  claim has_the_same_origin(result, self)
   claim result.paver.road.hopper
     == @paver.road.hopper + @paver.road.patches[kept..].sum(patch => patch.depth)
 
   var run =
     Run(@course, @paver.moves[..min(stations, @paver.moves.size)], is_borrowed: @is_borrowed)
+  run.score_to_beat = @score_to_beat
   run.choose(@kind())
   run
+}
+
+// Up to the earliest place that a redo has gone back to, a changed road is exactly the friend's. If
+// it is for `shared` stations, it still is after any tick, and after a redo as far as that keeps.
+pub proof fn stays_the_friends_road(
+  run: Run,
+  theirs: Run,
+  shared: Size,
+  stations: Size,
+  move: Move,
+  controls: Controls,
+) {
+  require begins_alike(run, theirs, shared)
+  claim if ticked(run, move, controls) returns later { begins_alike(later, theirs, shared) }
+  claim if run.rewound(stations) returns cut { begins_alike(cut, theirs, min(shared, stations)) }
+}
+
+spec fn begins_alike(one: Run, other: Run, stations: Int) -> Bool {
+  one.course == other.course
+    and 0 <= stations <= min(one.paver.moves.size, other.paver.moves.size)
+    and every i in 0..stations {
+      one.paver.moves[i] == other.paver.moves[i]
+        and one.paver.road.patches[i] == other.paver.road.patches[i]
+    }
 }
