@@ -88,7 +88,7 @@ You can answer a dare with a better ramp.
 
 **A road that's brought back is exactly the one that was thrown away.**
 
-- Proved: a road that's put in its saved form and taken out again has the same course, asphalt, heat and hopper, with the plate where it was or the bike waiting. The saved form reads back from its text. Only the road that's being played is put in that form, and never behind the title or while there's a friend's score to beat.
+- Proved: a road that's put in its saved form and taken out again has the same course, asphalt, heat and hopper, with the plate where it was or the bike waiting, and no score to beat. The saved form reads back from its text. Only the road that's being played is put in that form, and never behind the title. During a dare, it has to be longer than G left it.
 - Only tested: when a road is remembered and offered, against a model of the rules above, and that U then shows that road, with its lever.
 
 **Whole eggs and the counts on this ride's splats always add up to 48, and no egg mends during a ride.**
@@ -103,8 +103,18 @@ You can answer a dare with a better ramp.
 
 **A best is only set by a ride of its own kind, from the line to the flag, on the player's own road.**
 
-- Proved: a run's kind can be chosen only before its bike has left the line, and no tick changes it. The page offers a score to be kept only if it's the current ride's, under that ride's course and kind, and never behind the title or while there's a friend's score to beat.
-- Only tested: that it's then saved among that kind's bests, that the title shows the chosen kind's, and that bests from before there were egg runs still open.
+- Proved: a run's kind can be chosen only before its bike has left the line, and no tick changes it. The page offers a score to be kept only if it's the current ride's, under that ride's course and kind, and never behind the title or on a road that's marked as a link's. A dare's road has that mark, and keeps it through paving, riding, redoing, switching kind, being saved and being brought back.
+- Only tested: that the page opens a link as a dare, that a score is then saved among its kind's bests, that the title shows the chosen kind's, and that bests from before there were egg runs still open.
+
+**Up to the earliest place that G has gone back to, a changed road is exactly the friend's.**
+
+- Proved: a dare begins with just the link's moves. As far as a road has the friend's moves, asphalt and times of laying, it still does after any tick, and after a redo up to where that goes back.
+- Only tested: where G goes back to and when it's offered, the lever there, and the link that a changed road is shared by.
+
+**The score to beat is the friend's, on the road as it came, however often that road is redone.**
+
+- Proved: it's made from the dare's time and eggs, and the hopper that the dare's own moves leave. Paving, riding, riding again and redoing never change it, or the kind of ride.
+- Only tested: that the page hands over the link's time and eggs, that E does nothing in a dare, and what the result says, including whether it compares times or scores.
 
 **A link that's been shared goes on giving the same road and the same ride.**
 
@@ -119,7 +129,7 @@ It's also proved that:
 - a score is made from that ride's clock and that road's hopper, and a faster ride, a fuller hopper or more whole eggs never scores less
 - entering a score replaces a course's best only if it's higher, and neither gives any other course a best nor changes one
 
-The proofs say nothing about a call that panics. That could come from overflowing a 64-bit number, from a course whose contour is malformed or whose start line is over a gap, which the tests rule out for all five, or from starting a ride on an unfinished road or keeping a road whose plate is more than a station behind, which are checked on every call. The claims about which road and time the bike is given, and about which scores and roads are kept, also rely on Stet's experimental model of a page.
+The proofs say nothing about a call that panics. That could come from overflowing a 64-bit number, from a course whose contour is malformed or whose start line is over a gap, which the tests rule out for all five, or from starting a ride or a dare on an unfinished road or keeping a road whose plate is more than a station behind, which are checked on every call. The claims about which road and time the bike is given, and about which scores and roads are kept, also rely on Stet's experimental model of a page.
 
 Everything else is only tested, including the controls, the menus, copying and opening a link, taking it out of the address, and that gold of either kind can be won on every course. A script checks that the paver's engine can be heard, and stops for a pause or for M. The other sounds are only tested for raising no errors, and no person has listened to any of them.
 
