@@ -108,8 +108,8 @@ You can answer a dare with a better ramp.
 
 **Up to the earliest place that G has gone back to, a changed road is exactly the friend's.**
 
-- Proved: a dare begins with just the link's moves. As far as a road has the friend's moves, asphalt and times of laying, it still does after any tick, and after a redo up to where that goes back.
-- Only tested: where G goes back to and when it's offered, the lever there, and the link that a changed road is shared by.
+- Proved: a dare begins with just the moves that it's given. As far as a road has the friend's moves, asphalt and times of laying, it still does after any tick, and after a redo up to where that goes back.
+- Only tested: that the page gives it the link's moves, where G goes back to and when it's offered, the lever there, and the link that a changed road is shared by.
 
 **The score to beat is the friend's, on the road as it came, however often that road is redone.**
 
