@@ -70,6 +70,8 @@ You can answer a dare with a better ramp.
 
 ## The rules that it keeps
 
+The proofs are about the game's own steps, such as paving, riding, redoing and bringing a road back. A *run* is one trip out and back, and it moves on in *ticks* of 5 ms. For every rule below, it's only tested that the page's keys, buttons and links use those steps rightly. So a redo is proved to keep the score to beat, for example, but that G makes that redo is only tested.
+
 **Asphalt on the ground and in the hopper always adds up to the starting load.**
 
 - Proved: this holds to the pound in every run, and the load is that course's own, even after a redo or from a link. None is laid in a gap. A redo keeps the earlier stretches as they were, and puts the rest back in the hopper. The dashboard's two amounts still add up once they're rounded to tenths of a ton.
@@ -88,8 +90,8 @@ You can answer a dare with a better ramp.
 
 **A road that's brought back is exactly the one that was thrown away.**
 
-- Proved: a road that's put in its saved form and taken out again has the same course, asphalt, heat and hopper, with the plate where it was or the bike waiting, and no score to beat. The saved form reads back from its text. Only the road that's being played is put in that form, and never behind the title. During a dare, it has to be longer than G left it.
-- Only tested: when a road is remembered and offered, against a model of the rules above, and that U then shows that road, with its lever.
+- Proved: a road that's put in its saved form and taken out again has the same course, asphalt, heat and hopper, with the plate where it was or the bike waiting, and no score to beat. The saved form reads back from its text. Only the road that's being played is put in that form, and never the one behind the title.
+- Only tested: when a road is remembered and offered, including that a friend's road isn't until you've paved on it, and that U then shows that road, with its lever.
 
 **Whole eggs and the counts on this ride's splats always add up to 48, and no egg mends during a ride.**
 
@@ -98,17 +100,17 @@ You can answer a dare with a better ramp.
 
 **Eggs never change the road or the ride.** The same controls give the same path and time, with or without them.
 
-- Proved: two runs that differ only in their eggs still do after any tick with the same controls, with the same road, bike, clock and ending. Choosing a kind changes none of those.
+- Proved: given the same controls, two runs that differ only in their eggs have the same road, bike, clock and ending after every tick. Choosing a kind changes none of those.
 - Only tested: that switching on the page changes nothing else, and when it's offered.
 
 **A best is only set by a ride of its own kind, from the line to the flag, on the player's own road.**
 
-- Proved: a run's kind can be chosen only before its bike has left the line, and no tick changes it. The page offers a score to be kept only if it's the current ride's, under that ride's course and kind, and never behind the title or on a road that's marked as a link's. A dare's road has that mark, and keeps it through paving, riding, redoing, switching kind, being saved and being brought back.
-- Only tested: that the page opens a link as a dare, that a score is then saved among its kind's bests, that the title shows the chosen kind's, and that bests from before there were egg runs still open.
+- Proved: a run's kind can be chosen only before its bike has left the line, and no tick changes it. A score is considered for a best only when the current ride has reached home with it, and never behind the title or on a road that's marked as a link's. A dare's road has that mark, and keeps it through paving, riding, redoing, switching kind, being saved and being brought back.
+- Only tested: that the page opens a link as a dare, that a score is saved under its own course and kind, that the title shows the chosen kind's, and that bests from before there were egg runs still open.
 
 **Up to the earliest place that G has gone back to, a changed road is exactly the friend's.**
 
-- Proved: a dare begins with just the moves that it's given. As far as a road has the friend's moves, asphalt and times of laying, it still does after any tick, and after a redo up to where that goes back.
+- Proved: a dare begins with just the moves that it's given. Paving and riding never change the part that's still the friend's, in its asphalt or in when that was laid. A redo keeps that part up to where it goes back.
 - Only tested: that the page gives it the link's moves, where G goes back to and when it's offered, the lever there, and the link that a changed road is shared by.
 
 **The score to beat is the friend's, on the road as it came, however often that road is redone.**
@@ -129,7 +131,13 @@ It's also proved that:
 - a score is made from that ride's clock and that road's hopper, and a faster ride, a fuller hopper or more whole eggs never scores less
 - entering a score replaces a course's best only if it's higher, and neither gives any other course a best nor changes one
 
-The proofs say nothing about a call that panics. That could come from overflowing a 64-bit number, from a course whose contour is malformed or whose start line is over a gap, which the tests rule out for all five, or from starting a ride or a dare on an unfinished road or keeping a road whose plate is more than a station behind, which are checked on every call. The claims about which road and time the bike is given, and about which scores and roads are kept, also rely on Stet's experimental model of a page.
+The proofs say nothing about a step that stops with an error (a panic). That could come from:
+
+- a number that's too big for 64 bits
+- a course whose contour is malformed or whose start line is over a gap, which the tests rule out for all five
+- starting a ride or a dare on an unfinished road, or saving a road whose plate is more than half a yard behind its asphalt, which are checked on every call
+
+The claims about which road and time the bike is given, and about which scores and roads are kept, also rely on Stet's experimental model of a page.
 
 Everything else is only tested, including the controls, the menus, copying and opening a link, taking it out of the address, and that gold of either kind can be won on every course. A script checks that the paver's engine can be heard, and stops for a pause or for M. The other sounds are only tested for raising no errors, and no person has listened to any of them.
 
