@@ -34,3 +34,28 @@ I played the built page in Chromium, by keyboard, mouse and emulated touch, in w
 - **A link's time and eggs aren't checked,** as README.md says. A link that claims 0.00 s opens as an ordinary dare.
 - **With a Russian layout, letter commands do nothing,** though WASD steers. I tried G, N, C and P. Each has a button.
 - **Pause ignores a tap while another finger holds a pad.** The lever does work with a second finger.
+
+## 2027-01-09, again, at c35c554
+
+The code hasn't changed since the review above, so its three bugs are still open. I looked elsewhere, and found one small bug.
+
+- **The rules.** On 100 links over the five courses, before and after G, the built page's asphalt and hopper matched a separate model of the paver exactly. The fingerprints, knocks and gold rides also pass as JavaScript. In 2,000 rides on altered roads, some with random controls, no bike got stuck or got home through the ground.
+- **The page, in Chromium.** I tried keys held through commands, focus after menus and the slider, Caps Lock, blocked and full storage, closing hidden and frozen tabs, quitting the browser, copying a link over plain HTTP, 22 window sizes, large text, high contrast, turning a phone during a ride, a processor six times slower, 100 seconds on the line and four minutes on the title. No real phone or other browser was tried.
+- **A false alarm.** With DevTools' `Input.dispatchTouchEvent`, lifting a thumb that has held Throttle all the way home clicks the result's button under it. Two other ways of emulating that long press give no click.
+
+### Bug
+
+**1. A held ↑ or ↓ goes on moving the lever after G, U or C, so the paver waits with the wrong tilt.**
+
+- Input: open TICKET.md's creek link, and press G and then →. Over the gap, hold ↓, as for a takeoff. Press G, and let go of ↓ a fifth of a second later.
+- Right: the lever is level, as the friend had it there, which both the ticket and README.md ask for. It is level if P is pressed just before that G.
+- Seen: the paver waits at 46.5 yards with "Down 16%", or "Down 32%" if ↓ is held for a second.
+- So too for U: with ↑ held a moment too long, a road that was paved level came back with "Up 16%", and not "with the lever as it last paved".
+- So too through the title: hold ↑ while paving, press C, wait a second and choose Dry Creek. The new road's lever runs to "Up 32%", though README.md says that for a key held in a menu "only a fresh press moves the lever".
+
+### For the owner to decide
+
+- **The open road is lost in two more ways than README.md spells out.** One is closing a tab that the browser has dropped, without going back to it. The other is ending the browser by SIGTERM, as a computer that shuts down may do. Closing a live, hidden or frozen tab keeps the road.
+- **An egg run's link that loses its last few characters opens as a different dare, without a word.** `&eggs=44` cut to `&eggs=4` says that the friend brought 4 eggs, which is 2,000 points less to beat. Cut to `&eg`, it's a race. A link that's cut within its letters is refused.
+- **Larger text hides buttons on a small screen.** With the browser's text at 20 px in place of 16, the foreman's line covers "Ride it" and "Redo this gap" at 667 by 331. At 320 by 454 the title's courses are off the screen. At 24 px and 390 wide, an egg run's score loses its last digit. At 16 px, nothing was covered at any of the 22 sizes.
+- **If the browser can't save, its notice covers all four pads on a phone,** much as in bug 3 above. This one has a Dismiss button, and was still up after a whole ride.
