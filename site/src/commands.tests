@@ -1,5 +1,5 @@
 import random
-import test_tabs { BrowserTab, css, open_blank_tab, open_tab, wait }
+import test_tabs { BrowserTab, TabStorageArea, css, open_blank_tab, open_tab, wait }
 import ./helpers {
   Column, Spot, attribute, creek_link, drawn_asphalt, drawn_stations, hold, hurry_to,
   hurry_to_the_end, open_creek, pave_with_a_ramp, position, read, ride_flat_out,
@@ -285,15 +285,42 @@ test "a redo doesn't stop a later, shorter road from being remembered" {
   expect paving(tab) == short
 }
 
-// No test can make a browser drop a page, so a new tab is given what the dropped one had stored.
+// No test can make a browser drop a page, so another browser is given all that this one had stored.
+fn dropped_and_reloaded(tab: BrowserTab) -> BrowserTab {
+  reloaded = open_blank_tab(browser: "after tab {tab.number}")
+  for area in [TabStorageArea.local, TabStorageArea.session] {
+    for key in tab.stored_keys(area) { reloaded.store(area, key, tab.stored(area, key)) }
+  }
+
+  reloaded.visit(tab.address())
+  reloaded
+}
+
 test "a road outlasts a hidden page that the browser drops and reloads" {
   tab = open_creek()
   hurry_to(tab, 20)
   tab.hide()
   before = paving(tab)
-  reloaded = open_blank_tab(browser: "later")
-  reloaded.store(:session, "hidden-road", tab.stored(:session, "hidden-road"))
-  reloaded.visit("/")
+  reloaded = dropped_and_reloaded(tab)
+  reloaded.press("u")
+  expect paving(reloaded) == before
+}
+
+test "so does one that was brought back, though another tab has thrown a road away since" {
+  first = open_tab("/")
+  first.click("Mesa Steps")
+  hurry_to(first, 20)
+  before = paving(first)
+  first.press("c")
+  first.press("u")
+  first.hide()
+
+  second = open_creek()
+  hurry_to(second, 5)
+  second.press("c")
+
+  reloaded = dropped_and_reloaded(first)
+  expect offers(reloaded) == ["Bring back my road on Mesa Steps"]
   reloaded.press("u")
   expect paving(reloaded) == before
 }
