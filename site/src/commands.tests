@@ -487,3 +487,35 @@ test "so it is for a player who keeps going back to a friend's road" {
     likely_steps[rng.below(likely_steps.size)]
   })
 }
+
+// Up to four steps, on whatever the tab has open.
+fn play_a_little(tab: BrowserTab, edit model: Model, edit rng: random.Rng) {
+  steps: List<Step> = Step.all + [Step.pave, Step.pave, Step.courses, Step.undo, Step.undo]
+  for _ in 0..=rng.below(4) {
+    tab.set_frame_rate(10)
+    take_step(tab, edit model, steps[rng.below(steps.size)])
+  }
+}
+
+test "a dropped page remembers the road that a reload does, whatever either tab has done" {
+  set_time_limit(3m)
+  var rng = random.new(each(1, 2, 3, 4)), model = Model { place: :title }
+  tab = open_tab("/")
+  for _ in 0..8 {
+    play_a_little(tab, edit model, edit rng)
+    tab.hide()
+
+    other = open_tab("/")
+    var others = Model { place: :title, remembered: model.remembered }
+    play_a_little(other, edit others, edit rng)
+    other.close()
+    others.go_to(:title)
+    model.remembered = others.remembered
+
+    dropped = dropped_and_reloaded(tab)
+    tab.show()
+    take_step(tab, edit model, :reload)
+    expect dropped.stored(:local, "road") == tab.stored(:local, "road")
+    dropped.close()
+  }
+}
