@@ -43,7 +43,7 @@ Nothing asks before it throws a road away, since starting again should be quick.
 - U brings it back. So does **Bring back my road**, on the title, in the pause menu, on a result and beside "Start paving". The button names the course if that isn't the present one, and so always does on the title, where none has been chosen.
 - Neither is offered unless there's a different road to bring back. A road from a link always differs from one of your own, even if the link is yours, since it can't set a record. During a dare, any remembered road is offered.
 - An unfinished road comes back with the paver waiting where it was, and the lever as it last paved. A finished one comes back with the bike on the line, waiting for you. Either is just as hot as when the plate stopped, and can set a record unless it began as a link's.
-- If the browser drops a hidden page and later reloads it, that counts as a reload. But a browser that's killed, or a phone that closes a sleeping tab, gives the page no warning, and then the road that was open isn't remembered.
+- If the browser drops a hidden page and later reloads it, that counts as a reload, whatever other tabs did meanwhile. But a browser that's killed, or a phone that closes a sleeping tab, gives the page no warning, and then the road that was open isn't remembered.
 - A saved road that can't be read is ignored, and the scores are kept.
 - A second G, before the paver has moved, goes back a gap further. Its button then says "Redo the gap before".
 
@@ -91,7 +91,7 @@ The proofs are about the game's own steps, such as paving, riding, redoing and b
 **A road that's brought back is exactly the one that was thrown away.**
 
 - Proved: a road that's put in its saved form and taken out again has the same course, asphalt, heat and hopper, with the plate where it was or the bike waiting, and no score to beat. The saved form reads back from its text. Only the road that's being played is put in that form, and never the one behind the title.
-- Only tested: when a road is remembered and offered, including that a friend's road isn't until you've paved on it, and that U then shows that road, with its lever.
+- Only tested: when a road is remembered and offered, including that a friend's road isn't until you've paved on it, that a dropped page remembers the road that a reload would, and that U then shows that road, with its lever.
 
 **Whole eggs and the counts on this ride's splats always add up to 48, and no egg mends during a ride.**
 

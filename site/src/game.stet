@@ -287,12 +287,20 @@ task notice_leaving {
   }
 }
 
+// Whether the player has left the page. Back can bring it to life again, just as it was.
+var is_closed = false
+
 // A reload throws the road away too, as does closing the page or going to another.
 task notice_closing {
   loop {
     await Window.wait_for(["pagehide"])
     throw_away()
-    @hidden_road.set(none)
+    @is_closed = true
+    update_hidden_road()
+
+    await Window.wait_for(["pageshow"])
+    @is_closed = false
+    update_hidden_road()
   }
 }
 
@@ -300,13 +308,16 @@ task notice_closing {
 // player comes back. So until then, the tab has a copy of its road.
 live hidden_road = storage.slot<KeptRoad?>("hidden-road", none, area: :session, shows_notice: false)
 
+// Even the remembered road needs its copy, since another tab may replace that one. A page is hidden
+// as it closes too, but its road has been thrown away once, and mustn't be again at the next load.
+fn update_hidden_road() {
+  @hidden_road.set(if Window.is_visible() or @is_closed { none } else { road_to_keep() })
+}
+
 task notice_hiding {
   if @hidden_road.value is some(road) { @thrown_away.set(road) }
   loop {
-    road = if Window.is_visible() { none } else { road_to_keep() }
-
-    // A page is hidden as it closes too, and by then its road has been remembered.
-    @hidden_road.set(if road == @thrown_away.value { none } else { road })
+    update_hidden_road()
     await Window.wait_for(["visibilitychange"])
   }
 }
