@@ -1,7 +1,7 @@
 import test_tabs { BrowserTab, css, open_tab, wait }
 import ./helpers {
   creek_link, foremans_road, hurry_to, hurry_to_the_end, open_creek, open_hot_creek,
-  open_with_a_road, ride_flat_out,
+  open_with_a_road, ride_flat_out, window_sizes,
 }
 
 with test_tabs
@@ -32,21 +32,6 @@ test "Escape doesn't leave the player without a result to choose from" {
   for _ in 0..3 { tab.press("escape") }
   tab.click("Ride again")
   expect tab.count(css("dialog")) == 0
-}
-
-// Windows from the smallest phone's, either way up, and on both sides of each of the styles'
-// breaks.
-fn window_sizes() -> List<(Int, Int)> {
-  var sizes: List<(Int, Int)> = [
-    (360, 700), (740, 360), (375, 553), (320, 568), (560, 320), (1280, 700),
-  ]
-  for width in [320, 360, 568, 599, 600, 799, 800, 1280] {
-    for height in [320, 499, 500, 639, 640, 800] {
-      if width >= 568 or height > 320 { sizes.push((width, height)) }
-    }
-  }
-
-  sizes
 }
 
 test "the controls fit any window, and leave the plate or the bike in view" {

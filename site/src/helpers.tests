@@ -128,3 +128,18 @@ pub fn ride_flat_out(tab: BrowserTab) {
   expect becomes_true(30s, () => tab.count(css("dialog")) == 1)
   tab.key_up("up")
 }
+
+// Windows from the smallest phone's, either way up, and on both sides of each of the styles'
+// breaks.
+pub fn window_sizes() -> List<(Int, Int)> {
+  var sizes: List<(Int, Int)> = [
+    (360, 700), (740, 360), (375, 553), (320, 568), (560, 320), (1280, 700),
+  ]
+  for width in [320, 360, 568, 599, 600, 799, 800, 1280] {
+    for height in [320, 499, 500, 639, 640, 800] {
+      if width >= 568 or height > 320 { sizes.push((width, height)) }
+    }
+  }
+
+  sizes
+}

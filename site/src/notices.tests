@@ -1,6 +1,6 @@
 // The toasts, and Stet's own notice that something couldn't be saved.
-import test_tabs { BrowserTab, becomes_true, css, open_blank_tab, wait }
-import ./helpers { creek_link, hurry_to, position, read, ride_flat_out }
+import test_tabs { BoundingBox, BrowserTab, becomes_true, css, open_blank_tab, wait }
+import ./helpers { creek_link, hurry_to, position, read, ride_flat_out, window_sizes }
 
 with test_tabs
 
@@ -58,4 +58,53 @@ test "the pads and Pause work while the page says that it couldn't save" {
   expect position(tab, ".plate").x > 2000
   tap_middle(tab, "Pause")
   expect tab.is_visible("Go on") and tab.is_visible(not_saved)
+}
+
+// The boxes that the notices scroll in, and the notices themselves.
+const holders = ".toasts:has(.toast), #notices"
+const notices = ".toast, [role=alert]"
+
+fn is_within(inner: BoundingBox, outer: BoundingBox) -> Bool {
+  outer.x <= inner.x
+    and inner.x + inner.width <= outer.x + outer.width
+    and outer.y <= inner.y
+    and inner.y + inner.height <= outer.y + outer.height
+}
+
+fn expect_the_controls_to_be_clear(tab: BrowserTab) {
+  controls = tab.bounding_boxes(css(".pad, .lever, .dashboard button"))
+  for holder in tab.bounding_boxes(css(holders)) {
+    expect controls.all(control => not holder.overlaps(control))
+  }
+}
+
+// None is off the screen, scrolled out of sight or under another.
+fn expect_each_notice_to_show(tab: BrowserTab, window: BoundingBox) {
+  (boxes, outer) = (tab.bounding_boxes(css(notices)), tab.bounding_boxes(css(holders)))
+  for i, box in boxes {
+    expect is_within(box, window) and outer.any(holder => is_within(box, holder))
+    expect boxes[..i].all(other => not other.overlaps(box))
+  }
+
+  expect not tab.overflows_horizontally(css(notices))
+}
+
+// Three is the most toasts that show at once, unless they're errors.
+test "in any window, every notice shows in full, and none is over a pad, the lever or Pause" {
+  set_time_limit(5m)
+  (copies, is_full) = each((1, false), (0, true), (3, true))
+  (next, eggs) = each(("r", "&eggs=44"), ("n", ""))
+  tab = open_on_a_phone("{creek_link}{eggs}", 390, 800)
+  tab.set_storage_full(is_full)
+  tab.press("m")
+  ride_flat_out(tab)
+  for _ in 0..copies { tab.press_in("Dare a friend", "enter") }
+  tab.press(next)
+  expect tab.count(css(notices)) == copies + (if is_full { 1 } else { 0 })
+  for (width, height) in window_sizes() + [(740, 340), (667, 331), (320, 454)] {
+    tab.resize(width, height)
+    expect_the_controls_to_be_clear(tab)
+    window = BoundingBox { x: 0.0, y: 0.0, width: F64(width), height: F64(height) }
+    expect_each_notice_to_show(tab, window)
+  }
 }
