@@ -17,6 +17,7 @@ Use the arrow keys, WASD or the pads on the screen. A key that's held in a menu 
 - **Riding.** ↑ is the throttle, ↓ is the brake, and ← and → lean. Cold asphalt is fast, hot asphalt is soft and slow, and so is a mat under two inches or bare dirt. Asphalt takes 24 seconds to set, so hurrying out leaves a softer road. You may wait on the start line, but the clock runs.
 - **Scoring.** You get 100 points for each second under 30, and 10 for each ton left in the hopper. An egg run adds 50 for each whole egg. A crash scores nothing. There are five courses, and your best on each is kept in the browser.
 - **Other keys.** R rides the same road again, as hot as it was the first time. G paves again from just before the latest gap, N paves from the start, C shows the courses, U brings back the road that you last threw away, E switches between the race and the egg run, P or Escape pauses, and M turns the sound on.
+- **Notices,** such as "Link copied" or that your changes couldn't be saved, hang from the top of the window. None lies over a pad, the lever or Pause. One may cover the map, or on a narrow screen the hopper, until it goes or is dismissed.
 
 ### The egg run
 

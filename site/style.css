@@ -28,6 +28,40 @@ main {
   user-select: none;
 }
 
+/*
+ * Toasts and Stet's own notices would be at the foot of the window, where the pads are. So they
+ * hang from its top, beside Pause, and scroll sooner than reach the deck. Where there is room,
+ * they're in the middle, which leaves the hopper and the clock in view.
+ */
+.toasts, #notices {
+  --top: 0.4rem;
+  --left: calc(50vw - var(--width) / 2);
+  --width: min(24rem, 100vw - 19rem);
+  --deck-room: 11.5rem;
+  --toasts-inset: var(--top) auto auto var(--left);
+  inset: var(--toasts-inset);
+  width: var(--width);
+  max-height: calc(100dvh - var(--top) - var(--deck-room)) !important;
+  overflow-y: auto;
+  font-size: 0.82rem;
+  line-height: 1.25;
+}
+
+.toast { margin: 0 0 0.25rem; padding-block: 0.25rem; box-shadow: none; color: #1d1922 }
+#notices { padding-inline: 0.8rem }
+#notices p { gap: 0.5rem; margin-block: 0.4rem }
+.toasts.below-notice { --top: 4.6rem }
+
+@media (width < 37.5rem) {
+  .toasts, #notices { --left: 0.4rem; --width: min(24rem, 100vw - 7.5rem) }
+}
+
+/* On a phone that's on its side, the deck is one row, and a menu's buttons are on the right. */
+@media (height < 500px) and (width >= 560px) {
+  .toasts, #notices { --deck-room: 5rem }
+  dialog :is(.toasts, #notices) { --left: 0.4rem; --width: min(24rem, 50vw - 0.4rem) }
+}
+
 /* Each course has its own time of day, from morning to midnight. */
 .course-creek {
   --zenith: #5aa7cf; --horizon: #fde6c0; --mesa: #c9795c; --earth: #94523b; --sand: #ecc088;

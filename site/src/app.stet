@@ -1,5 +1,6 @@
 // Pave Out, Ride Back. The rules are in rules/, the picture is in scene/, and game.stet joins them.
 import icons { Icon }
+import notices
 import widgets/toasts { ToastList }
 import ./commands
 import ./game
@@ -63,7 +64,7 @@ view Page() {
     </div>
     if game.is_paused { <PauseMenu/> }
     if game.phase == :over and game.run.outcome() is some(outcome) { <Result outcome={outcome}/> }
-    <ToastList/>
+    <ToastList class="light" class.below-notice={not notices.all.is_empty()}/>
   </main>
 }
 
