@@ -1,5 +1,5 @@
 // Only a fresh press moves the lever.
-import test_tabs { wait }
+import test_tabs { BrowserTab, open_tab, wait }
 import ./helpers { hold, hurry_to, open_creek, open_hot_creek, position, read }
 
 with test_tabs
@@ -61,4 +61,93 @@ test "a mouse that has held the slider since before N doesn't jog the lever back
   tab.point_at("Tilt lever", x + 1.0, y)
   tab.pointer_up()
   expect read(tab, "tilt") == "Level" and tab.value("Tilt lever") == "0"
+}
+
+table Key | notches: Int {
+  up      | 1
+  w       | 1
+  down    | -1
+  s       | -1
+}
+
+// `flip` presses a key if it's up, and lets it go if it's down.
+type Step = flip(Key) | tap(Key) | repeat(Key) | linger
+
+// What comes between the player and the lever.
+type Interruption = pave_again | redo | undo | title | pause
+
+// Returns the key that has gone down, if one has.
+fn take_step(tab: BrowserTab, edit down: Set<Key>, step: Step) -> Key? {
+  match step {
+    :flip(key) | :tap(key) if down.has(key) => {
+      _ = down.swap_remove(key)
+      tab.key_up(key.name)
+    }
+    :flip(key) => {
+      down.add(key)
+      tab.key_down(key.name)
+      return key
+    }
+    :tap(key) => {
+      tab.press(key.name)
+      return key
+    }
+    :repeat(key) => if down.has(key) { tab.key_repeat(key.name) }
+    :linger => wait(1s)
+  }
+
+  none
+}
+
+fn notch(tab: BrowserTab) -> Int { tab.value("Tilt lever").to_int() else panic("it's a number") }
+
+fn creek_paved_at(tilt: Int) -> Text {
+  moves = List.filled(110, "\{\"tilt\":{tilt},\"is_hurrying\":false}")
+  "\{\"course\":\"creek\",\"moves\":[{moves.join(",")}],\"to_go\":0}"
+}
+
+test "the lever stays where the game put it, and then answers just the presses that come after" (
+  before: [Step; 3],
+  interruption: Interruption,
+  in_menu: [Step; 2],
+  after: [Step; 4],
+) {
+  set_time_limit(5m)
+
+  // The open road was paved one notch down, and the remembered one two.
+  tab = open_tab("/")
+  tab.set_frame_rate(4)
+  tab.store(:local, "road", creek_paved_at(-1))
+  tab.press("u")
+  tab.store(:local, "road", creek_paved_at(-2))
+
+  var down = Set<Key>()
+  for step in before { _ = take_step(tab, edit down, step) }
+  var (key, lever) = match interruption {
+    :pave_again => ("n", 0)
+    :redo => ("g", -1)
+    :undo => ("u", -2)
+    :title => ("c", 0)
+    :pause => ("p", notch(tab))
+  }
+
+  tab.press(key)
+  if interruption is :title | :pause {
+    for step in in_menu { _ = take_step(tab, edit down, step) }
+    tab.click(if interruption == :title { "Dry Creek" } else { "Go on" })
+  }
+
+  // A second is long enough for a held key to run the lever from one stop to the other.
+  var fresh = Set<Key>(), way = 0
+  for step in after[..] + [Step.linger] {
+    if take_step(tab, edit down, step) is some(pressed) {
+      fresh.add(pressed)
+      way = pressed.notches
+      lever = (lever + way).clamp(-8, 8)
+    }
+
+    is_working = Key.all.any(held => down.has(held) and fresh.has(held) and held.notches == way)
+    if step == :linger and is_working { lever = way * 8 }
+    expect notch(tab) == lever
+  }
 }
