@@ -11,7 +11,7 @@ It's written in Stet and drawn in HTML and SVG. Stet's pages are experimental, a
 
 ## How to play
 
-Use the arrow keys, WASD or the pads on the screen. A key that's held in a menu counts as held when the game goes on, but only a fresh press moves the lever.
+Use the arrow keys, WASD or the pads on the screen. A key that's held in a menu counts as held when the game goes on, as hurry, throttle, brake or lean. But only a fresh press moves the lever: after N, G, U, the title or a pause, a key or pad that was already down leaves it alone. N, G and U end a drag of its slider too.
 
 - **Paving.** ↑ and ↓ tilt the plate, ← levels it and → hurries the paver. The white dots show where the plate will go if you leave the lever alone. At a gap, stay low to the edge, climb while you go round, and come down along the blue ramp. That will be your takeoff.
 - **Riding.** ↑ is the throttle, ↓ is the brake, and ← and → lean. Cold asphalt is fast, hot asphalt is soft and slow, and so is a mat under two inches or bare dirt. Asphalt takes 24 seconds to set, so hurrying out leaves a softer road. You may wait on the start line, but the clock runs.

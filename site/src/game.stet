@@ -175,8 +175,13 @@ pub fn switch_kind() {
   if has_ridden { cut_to(:playing) } else { @trail.follow(@run) }
 }
 
+// How many times the game has cut to another road or ride.
+pub var cuts = 0
+
 fn cut_to(next: Phase) {
   finish.stop()
+  input.make_stale()
+  @cuts += 1
   @phase = next
   @is_paused = false
   @staging = Staging.of(@run)
@@ -188,7 +193,10 @@ pub fn pause() {
   if @phase != :title and @run.outcome() is none { @is_paused = true }
 }
 
-pub fn resume() { @is_paused = false }
+pub fn resume() {
+  input.make_stale()
+  @is_paused = false
+}
 
 action finish() {
   restart if running
@@ -202,7 +210,7 @@ pub fn set_tilt(notch: Int) { @tilt = notch.clamp(-max_tilt, max_tilt) }
 
 // A key or a pad has gone down.
 pub fn press(holder: Holder, direction: Direction) {
-  input.hold(holder, direction)
+  input.press(holder, direction)
   if not @is_paving {
     if @phase == :ready { set_off() }
     return
@@ -222,7 +230,7 @@ action move_lever(direction: Direction, notches: Int) {
 
   set_tilt(@tilt + notches)
   await sleep(200ms)
-  while is_held(direction) and @is_paving and not @is_paused {
+  while input.is_held_afresh(direction) and @is_paving and not @is_paused {
     set_tilt(@tilt + notches)
     await sleep(50ms)
   }

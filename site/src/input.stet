@@ -14,16 +14,31 @@ pub table direction_of(code: Str) -> Direction? {
 // Each key or finger is kept apart, so that lifting one doesn't let go of what another still holds.
 pub type Holder = key(code: Text) | pointer(id: Int)
 
-var held = Map<Holder, Direction>()
+// A grip is fresh if it began in play, and nothing has interrupted the game since.
+data Grip { direction: Direction, is_fresh: Bool }
 
-pub fn is_held(direction: Direction) -> Bool { @held.any((_, other) => other == direction) }
+var held = Map<Holder, Grip>()
 
-pub fn hold(holder: Holder, direction: Direction) { @held[holder] = direction }
+pub fn is_held(direction: Direction) -> Bool { @held.any((_, grip) => grip.direction == direction) }
+
+pub fn is_held_afresh(direction: Direction) -> Bool {
+  @held.any((_, grip) => grip.direction == direction and grip.is_fresh)
+}
+
+pub fn press(holder: Holder, direction: Direction) {
+  @held[holder] = Grip { direction, is_fresh: true }
+}
+
+pub fn make_stale() {
+  for _, edit grip in @held { grip.is_fresh = false }
+}
 
 // Every screen calls this, so that a key that goes down in a menu is held when the game goes on.
 pub fn notice(event: KeyEvent) {
   if event.ctrl or event.meta or event.alt { return }
-  if direction_of(event.code) is some(direction) { hold(:key(event.code), direction) }
+  direction = direction_of(event.code) else return
+  holder = Holder.key(event.code)
+  if not @held.has(holder) { @held[holder] = Grip { direction, is_fresh: false } }
 }
 
 pub fn release(holder: Holder) { _ = @held.swap_remove(holder) }

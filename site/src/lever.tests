@@ -1,6 +1,6 @@
 // Only a fresh press moves the lever.
 import test_tabs { BrowserTab, open_tab, wait }
-import ./helpers { hold, hurry_to, open_creek, open_hot_creek, position, read }
+import ./helpers { drawn_stations, hold, hurry_to, open_creek, open_hot_creek, position, read }
 
 with test_tabs
 
@@ -50,6 +50,27 @@ test "a tap is one notch, though another key for that way has been held since be
   expect read(tab, "tilt") == "Up 4%"
 }
 
+test "a pad that's held through N leaves the lever level, and a fresh hold moves it" {
+  tab = open_creek()
+  tab.finger_down("Tilt up", 10.0, 10.0)
+  tab.press("n")
+  wait(1s)
+  tab.finger_up()
+  expect read(tab, "tilt") == "Level"
+  tab.finger_down("Tilt up", 10.0, 10.0)
+  wait(1s)
+  expect read(tab, "tilt") == "Up 32%"
+}
+
+test "a key that's held through N still hurries the paver" {
+  tab = open_creek()
+  tab.key_down("right")
+  tab.press("n")
+  tab.click("Start paving")
+  wait(1s)
+  expect drawn_stations(tab) > 15
+}
+
 test "a mouse that has held the slider since before N doesn't jog the lever back" {
   tab = open_creek()
   slider = tab.bounding_box("Tilt lever")
@@ -61,6 +82,8 @@ test "a mouse that has held the slider since before N doesn't jog the lever back
   tab.point_at("Tilt lever", x + 1.0, y)
   tab.pointer_up()
   expect read(tab, "tilt") == "Level" and tab.value("Tilt lever") == "0"
+  tab.press("down")
+  expect read(tab, "tilt") == "Down 4%"
 }
 
 table Key | notches: Int {

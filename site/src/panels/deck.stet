@@ -68,8 +68,10 @@ view Lever() {
         <dd id="depth">"{figures.inches(@road.depth_at(@road.patches.size - 1))} in"</dd>
       </div>
     </dl>
+    // A new key ends any drag, which would otherwise pull the lever from where the game has put it.
     <input
       type="range"
+      key={game.cuts}
       aria-label="Tilt lever"
       aria-valuetext={@grade}
       min={-max_tilt}
