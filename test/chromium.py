@@ -43,11 +43,15 @@ class Tab:
     def visit(self, path):
         self.call("Page.navigate", url=self.browser.site + path)
 
-    def press(self, key):
-        event = {"key": key, "code": key, "windowsVirtualKeyCode": KEY_CODES.get(key, 0)}
-        text = "\r" if key == "Enter" else ""
-        self.call("Input.dispatchKeyEvent", type="keyDown", text=text, **event)
-        self.call("Input.dispatchKeyEvent", type="keyUp", **event)
+    # `key` is what the key types, and `code` is its place on the keyboard.
+    def key_event(self, kind, key, code=None):
+        text = "\r" if key == "Enter" and kind == "keyDown" else ""
+        event = {"key": key, "code": code or key, "windowsVirtualKeyCode": KEY_CODES.get(key, 0)}
+        self.call("Input.dispatchKeyEvent", type=kind, text=text, **event)
+
+    def press(self, key, code=None):
+        self.key_event("keyDown", key, code)
+        self.key_event("keyUp", key, code)
 
     def value(self, expression):
         return self.call("Runtime.evaluate", expression=expression).get("result", {}).get("value")

@@ -1,0 +1,76 @@
+#!/usr/bin/env python3
+# Plays the built page on other keyboard layouts. A page test only has QWERTY, so this is a script.
+import contextlib, json
+from chromium import Tab, open_browser
+
+CREEK_LINK = "/?road=creek-9000-" + "I" * 122 + "Q" * 11 + "D" * 16 + "I" * 92
+
+
+def texts(selector):
+    return f"[...document.querySelectorAll({json.dumps(selector)})].map(it => it.textContent).join()"
+
+
+def expect_text(tab, selector, text, complaint):
+    tab.expect(f"{texts(selector)} == {json.dumps(text)}", complaint)
+
+
+def click(tab, selector):
+    element = f"document.querySelector({json.dumps(selector)})"
+    tab.expect(f"!!{element}", f"there is no {selector}")
+    tab.value(f"{element}.click()")
+
+
+# Two frames pass, so that a key which should do nothing has had time to do something.
+@contextlib.contextmanager
+def holding(tab, key, code=None):
+    tab.key_event("keyDown", key, code)
+    frames = "new Promise(done => requestAnimationFrame(() => requestAnimationFrame(done)))"
+    tab.call("Runtime.evaluate", expression=frames, awaitPromise=True)
+    yield
+    tab.key_event("keyUp", key, code)
+
+
+def set_off_on_a_ride(tab):
+    with holding(tab, "ArrowUp"):
+        tab.expect(f"parseInt({texts('#speed')}) > 5", "the bike didn't leave the line")
+
+
+def dvorak(tab):
+    expect_text(tab, "[aria-label^=Switch]", "Switch to egg runE", "the title didn't appear")
+    tab.press("e", "KeyD")
+    expect_text(tab, "[aria-label^=Switch]", "Switch to raceE", "E did nothing on the title")
+    click(tab, "#course-creek")
+    expect_text(tab, "#eggs", "48", "the egg run didn't open")
+    tab.press("e", "KeyD")
+    expect_text(tab, "#eggs", "", "E didn't switch to the race")
+    expect_text(tab, ".callout .primary", "Start paving", "E set the paver off")
+    tab.press(",", "KeyW")
+    expect_text(tab, "#tilt", "Up 4%", "the key in W's place didn't tilt up")
+
+    tab.visit(CREEK_LINK)
+    expect_text(tab, ".callout .primary", "Ride it", "the link didn't open")
+    set_off_on_a_ride(tab)
+    with holding(tab, "e", "KeyD"):
+        expect_text(tab, ".held, #eggs, .countdown", "", "E did something during a ride")
+
+
+def colemak(tab):
+    click(tab, "#course-creek")
+    expect_text(tab, "#tilt", "Level", "Dry Creek didn't open")
+    with holding(tab, "r", "KeyS"):
+        expect_text(tab, "#tilt, .held", "Level", "R steered the paver")
+    tab.press("ArrowDown")
+    expect_text(tab, "#tilt", "Down 4%", "the down arrow didn't tilt down")
+
+    tab.visit(CREEK_LINK)
+    expect_text(tab, ".callout .primary", "Ride it", "the link didn't open")
+    set_off_on_a_ride(tab)
+    with holding(tab, "ArrowDown"):
+        expect_text(tab, ".held", "Brake", "the down arrow didn't brake")
+    with holding(tab, "r", "KeyS"):
+        expect_text(tab, "#time, .held", "0.00 s", "R didn't just start the countdown again")
+
+
+for play in [dvorak, colemak]:
+    with open_browser() as browser:
+        play(Tab(browser))
