@@ -1,9 +1,11 @@
 #!/usr/bin/env python3
 # Plays the built page on other keyboard layouts. A page test only has QWERTY, so this is a script.
-import contextlib, json
+import contextlib, json, string, sys
 from chromium import Tab, open_browser
 
 CREEK_LINK = "/?road=creek-9000-" + "I" * 122 + "Q" * 11 + "D" * 16 + "I" * 92
+COMMAND_LETTERS = "rgncuepm"
+PLACES = {"KeyW": "Tilt up", "KeyA": "Level", "KeyS": "Tilt down", "KeyD": "Hurry"}
 
 
 def texts(selector):
@@ -71,6 +73,46 @@ def colemak(tab):
         expect_text(tab, "#time, .held", "0.00 s", "R didn't just start the countdown again")
 
 
-for play in [dvorak, colemak]:
+# Each screen is an address, and the buttons that lead from there.
+SCREENS = {
+    "the title": ("/", []),
+    "a new road": ("/", ["#course-creek"]),
+    "the pause menu": ("/", ["#course-creek", "[aria-label=Pause]"]),
+    "the start line": (CREEK_LINK, []),
+}
+
+
+# What a key has done by the time that the game goes on, with that key still down.
+def effect(tab, screen, key, code):
+    address, buttons = SCREENS[screen]
+    tab.value("window.isOld = true")
+    tab.visit(address)
+    tab.expect("!window.isOld && !!document.querySelector('main .primary, .course')", "it didn't load")
+    for button in buttons:
+        click(tab, button)
+    with holding(tab, key, code):
+        seen = tab.value(texts("button"))
+        tab.value("document.querySelector('dialog .primary, #course-creek')?.click()")
+        tab.expect("!document.querySelector('dialog, .course')", "the game didn't go on")
+        return seen, tab.value(texts("button, #tilt")), tab.value(texts(".held"))
+
+
+# On each screen a letter has another of the four places, and half of them are capitals.
+def any_layout(tab):
+    tab.call("Page.addScriptToEvaluateOnNewDocument", source="localStorage.clear()")
+    for s, screen in enumerate(SCREENS):
+        for i, letter in enumerate(COMMAND_LETTERS):
+            key, place = letter.upper() if i % 2 == s // 2 else letter, list(PLACES)[(s + i) % 4]
+            if effect(tab, screen, key, place) != effect(tab, screen, key, f"Key{letter.upper()}"):
+                sys.exit(f"on {screen}, {key} does something else when it's at {place}")
+
+    effect(tab, "a new road", "x", "KeyX")
+    for i, key in enumerate(sorted(set(string.ascii_lowercase + ",;éц") - set(COMMAND_LETTERS))):
+        place = list(PLACES)[i % 4]
+        with holding(tab, key, place):
+            expect_text(tab, ".held", PLACES[place], f"{key} doesn't steer when it's at {place}")
+
+
+for play in [any_layout, dvorak, colemak]:
     with open_browser() as browser:
         play(Tab(browser))
