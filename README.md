@@ -5,7 +5,7 @@ A game in a web page. You steer a paver's slow, floating plate out across the de
 It's written in Stet and drawn in HTML and SVG. Stet's pages are experimental, and this one has only been tried in Chromium.
 
     stet run --watch    # serves it at http://127.0.0.1:8080, and needs Node 22.15 or later
-    stet test           # runs the tests. With --scripts it also listens to the page, which needs Python
+    stet test           # runs the tests. With --scripts it also runs those in test/, which need Python
     stet prove          # proves the claims
     stet release        # writes the site to site/dist
 
@@ -17,6 +17,7 @@ Use the arrow keys, WASD or the pads on the screen. A key that's held in a menu 
 - **Riding.** ↑ is the throttle, ↓ is the brake, and ← and → lean. Cold asphalt is fast, hot asphalt is soft and slow, and so is a mat under two inches or bare dirt. Asphalt takes 24 seconds to set, so hurrying out leaves a softer road. You may wait on the start line, but the clock runs.
 - **Scoring.** You get 100 points for each second under 30, and 10 for each ton left in the hopper. An egg run adds 50 for each whole egg. A crash scores nothing. There are five courses, and your best on each is kept in the browser.
 - **Other keys.** R rides the same road again, as hot as it was the first time. G paves again from just before the latest gap, N paves from the start, C shows the courses, U brings back the road that you last threw away, E switches between the race and the egg run, P or Escape pauses, and M turns the sound on.
+- **Other keyboard layouts.** The arrow keys steer on every layout. So do the keys in WASD's places, unless they type a command's letter. Such a key never steers, on any screen, even when its command isn't on offer. So on Dvorak the key in D's place is just E, and on Colemak the one in S's place is just R.
 - **Notices,** such as "Link copied" or that your changes couldn't be saved, hang from the top of the window. None lies over a pad, the lever or Pause. One may cover the map, or on a narrow screen the hopper, until it goes or is dismissed.
 
 ### The egg run
@@ -140,7 +141,7 @@ The proofs say nothing about a step that stops with an error (a panic). That cou
 
 The claims about which road and time the bike is given, and about which scores and roads are kept, also rely on Stet's experimental model of a page.
 
-Everything else is only tested, including the controls, the menus, copying and opening a link, taking it out of the address, and that gold of either kind can be won on every course. A script checks that the paver's engine can be heard, and stops for a pause or for M. The other sounds are only tested for raising no errors, and no person has listened to any of them.
+Everything else is only tested, including the controls, the menus, copying and opening a link, taking it out of the address, and that gold of either kind can be won on every course. Scripts play the page in Chromium with other keyboard layouts, drop a hidden tab, and check that the paver's engine can be heard, and stops for a pause or for M. The other sounds are only tested for raising no errors, and no person has listened to any of them.
 
 ## The code
 

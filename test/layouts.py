@@ -87,7 +87,8 @@ def effect(tab, screen, key, code):
     address, buttons = SCREENS[screen]
     tab.value("window.isOld = true")
     tab.visit(address)
-    tab.expect("!window.isOld && !!document.querySelector('main .primary, .course')", "it didn't load")
+    first = ".course" if address == "/" else ".dare"
+    tab.expect(f"!window.isOld && !!document.querySelector('{first}')", f"{address} didn't load")
     for button in buttons:
         click(tab, button)
     with holding(tab, key, code):

@@ -38,7 +38,7 @@ fn key_down(event: KeyEvent) {
   sound.wake()
   input.notice(event)
   if event.ctrl or event.meta or event.alt { return }
-  direction = input.direction_of(event.code) else {
+  direction = input.direction_of(event) else {
     commands.hear(event)
     return
   }

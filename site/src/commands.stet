@@ -6,54 +6,45 @@ import ./rules/course { Course }
 import ./rules/kind { other_than }
 import ./sound
 
-pub type Request =
-  | pause
-  | ride_again
-  | back_up
-  | bring_back
-  | switch_kind
-  | pave_again
-  | courses
-  | sound
+pub table Request | letter: Str {
+  pause       | "p"
+  ride_again  | "r"
+  back_up     | "g"
+  bring_back  | "u"
+  switch_kind | "e"
+  pave_again  | "n"
+  courses     | "c"
+  sound       | "m"
+}
 
 pub live available = available_now()
 
 var listener = shortcuts.Listener()
 
+fn command(id: Request, label: Str) -> Command<Request> { Command { id, label, keys: id.letter } }
+
 fn available_now() -> List<Command<Request>> {
   var list = List<Command<Request>>()
   if game.road_on_offer is some(road) {
-    list.push(Command { id: :bring_back, label: bring_back_label(road.course), keys: "u" })
+    list.push(command(:bring_back, bring_back_label(road.course)))
   }
 
   if game.can_switch_kind {
-    label = "Switch to {other_than(game.kind).title}"
-    list.push(Command { id: :switch_kind, label, keys: "e" })
+    list.push(command(:switch_kind, "Switch to {other_than(game.kind).title}"))
   }
 
   if game.phase == :title { return list }
-  if game.run.outcome() is none {
-    list.push(Command { id: :pause, label: "Pause or go on", keys: "p" })
-  }
-
-  if not game.is_paving {
-    list.push(Command { id: :ride_again, label: "Ride again", keys: "r" })
-  }
-
+  if game.run.outcome() is none { list.push(command(:pause, "Pause or go on")) }
+  if not game.is_paving { list.push(command(:ride_again, "Ride again")) }
   if game.run.checkpoint() is not none {
     label = if game.has_new_work { "Redo this gap" } else { "Redo the gap before" }
-    list.push(Command { id: :back_up, label, keys: "g" })
+    list.push(command(:back_up, label))
   }
 
   label = if game.score_to_beat is none { "Pave again" } else { "Pave your own" }
-  list.push(Command { id: :pave_again, label, keys: "n" })
-  list.push(Command { id: :courses, label: "All courses", keys: "c" })
-  list.push(Command {
-    id: :sound,
-    label: if sound.is_on { "Sound off" } else { "Sound on" },
-    keys: "m",
-  })
-
+  list.push(command(:pave_again, label))
+  list.push(command(:courses, "All courses"))
+  list.push(command(:sound, if sound.is_on { "Sound off" } else { "Sound on" }))
   list
 }
 

@@ -1,9 +1,16 @@
 // Which of the four directions the player is holding, by key or by the pads on the screen.
+import ./commands { Request }
 
 pub type Direction = up | down | left | right
 
-// Keys go by where they are on the keyboard, so WASD works in any layout.
-pub table direction_of(code: Str) -> Direction? {
+// A key steers by its place on the keyboard, unless it types a command's letter. The buttons name
+// those letters, so the letter wins, even while its command isn't on offer.
+pub fn direction_of(event: KeyEvent) -> Direction? {
+  is_command = Request.all.any(request => event.key.equals_no_case_ascii(request.letter))
+  if is_command { none } else { direction_at(event.code) }
+}
+
+table direction_at(code: Str) -> Direction? {
   "ArrowUp" or "KeyW"    => :up
   "ArrowDown" or "KeyS"  => :down
   "ArrowLeft" or "KeyA"  => :left
@@ -36,7 +43,7 @@ pub fn make_stale() {
 // Every screen calls this, so that a key that goes down in a menu is held when the game goes on.
 pub fn notice(event: KeyEvent) {
   if event.ctrl or event.meta or event.alt { return }
-  direction = direction_of(event.code) else return
+  direction = direction_of(event) else return
   holder = Holder.key(event.code)
   if not @held.has(holder) { @held[holder] = Grip { direction, is_fresh: false } }
 }
