@@ -1,7 +1,7 @@
 import test_tabs { becomes_true, css, open_tab, wait }
 import ../helpers {
-  attribute, drawn_asphalt, hold, hurry_to, hurry_to_the_end, number, open_creek, pave_with_a_ramp,
-  position, read, ride_flat_out,
+  attribute, creek_link, drawn_asphalt, hold, hurry_to, hurry_to_the_end, number, open_creek,
+  pave_with_a_ramp, position, read, ride_flat_out,
 }
 
 with test_tabs
@@ -115,6 +115,19 @@ test "a crash after the asphalt ran out says so" {
   hurry_to_the_end(tab)
   ride_flat_out(tab)
   expect tab.has_text(css("dialog"), "The hopper ran dry") == has_run_out
+}
+
+const flip_advice = "Holding a lean flips the bike, on the road or in the air. "
+  + "Over a jump, lean for just a moment, so that both wheels meet the road together."
+
+test "a wheelie that's held too long is blamed on holding the lean" {
+  (link, time) = each(("/?road=creek-9000-{"i".repeat(241)}", "3.00 s"), (creek_link, "5.62 s"))
+  tab = open_tab(link)
+  tab.set_frame_rate(10)
+  tab.key_down("right")
+  ride_flat_out(tab)
+  expect read(tab, "time") == time
+  expect tab.texts(css("dialog h2, dialog p")) == ["Landed on your head", flip_advice]
 }
 
 test "a throttle that's held right through a crash and a retry still works" {
