@@ -130,6 +130,25 @@ test "a wheelie that's held too long is blamed on holding the lean" {
   expect tab.texts(css("dialog h2, dialog p")) == ["Landed on your head", flip_advice]
 }
 
+// The thick road runs the hopper dry. The last two leans are held over the jump.
+test "every flip gets that advice, whichever way and wherever, and then any word of the hopper" {
+  set_time_limit(120s)
+  (level, thick) = ("/?road=creek-9000-{"i".repeat(241)}", "/?road=creek-9000-{"k".repeat(241)}")
+  (link, lean_at, keys) = each(
+    (level, 5s, "down left"),
+    (thick, 5s, "down left"),
+    (creek_link, 6s, "up left"),
+    (creek_link, 6s, "up right"),
+  )
+  tab = open_tab(link)
+  tab.set_frame_rate(10)
+  hold(tab, "up", lean_at)
+  for key in keys.words() { tab.key_down(key) }
+  expect becomes_true(20s, () => tab.count(css("dialog")) == 1)
+  hopper = if link == thick { " The hopper ran dry, so pave thinner." } else { "" }
+  expect tab.texts(css("dialog h2, dialog p")) == ["Landed on your head", flip_advice + hopper]
+}
+
 test "a throttle that's held right through a crash and a retry still works" {
   tab = open_creek()
   hurry_to_the_end(tab)
