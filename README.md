@@ -14,7 +14,7 @@ It's written in Stet and drawn in HTML and SVG. Stet's pages are experimental, a
 Use the arrow keys, WASD or the pads on the screen. A key that's held in a menu counts as held when the game goes on, as hurry, throttle, brake or lean. But only a fresh press moves the lever: after N, G, U, the title or a pause, a key or pad that was already down leaves it alone. N, G and U end a drag of its slider too.
 
 - **Paving.** ↑ and ↓ tilt the plate, ← levels it and → hurries the paver. The white dots show where the plate will go if you leave the lever alone. At a gap, stay low to the edge, climb while you go round, and come down along the blue ramp. That will be your takeoff.
-- **Riding.** ↑ is the throttle, ↓ is the brake, and ← and → lean. Cold asphalt is fast, hot asphalt is soft and slow, and so is a mat under two inches or bare dirt. Asphalt takes 24 seconds to set, so hurrying out leaves a softer road. You may wait on the start line, but the clock runs.
+- **Riding.** ↑ is the throttle, ↓ is the brake, and ← and → lean. Cold asphalt is fast, hot asphalt is soft and slow, and so is a mat under two inches or bare dirt. Asphalt takes 24 seconds to set, so hurrying out leaves a softer road. You may wait on the start line, but the clock runs. Holding a lean flips the bike, on the road or in the air, and the result says so after every flip, without guessing at its cause.
 - **Scoring.** You get 100 points for each second under 30, and 10 for each ton left in the hopper. An egg run adds 50 for each whole egg. A crash scores nothing. There are five courses, and your best on each is kept in the browser.
 - **Other keys.** R rides the same road again, as hot as it was the first time. G paves again from just before the latest gap, N paves from the start, C shows the courses, U brings back the road that you last threw away, E switches between the race and the egg run, P or Escape pauses, and M turns the sound on.
 - **Other keyboard layouts.** The arrow keys steer on every layout. So do the keys in WASD's places, unless they type a command's letter. Such a key never steers, on any screen, even when its command isn't on offer. So on Dvorak the key in D's place is just E, and on Colemak the one in S's place is just R.

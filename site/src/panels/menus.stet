@@ -18,10 +18,11 @@ table headline(crash: Crash) -> Str {
   :flipped => "Landed on your head"
 }
 
-table remedy(crash: Crash) -> Str {
+table remedy(crash: Crash) -> Text {
   :fell    => "You need more speed, or a ramp on the far side of the gap."
   :slammed => "If you came up short, build a taller ramp, and keep the landing side low."
-  :flipped => "Lean in the air, so that both wheels meet the road together."
+  :flipped => "Holding a lean flips the bike, on the road or in the air. "
+    + "Over a jump, lean for just a moment, so that both wheels meet the road together."
 }
 
 // A key that goes down in a dialog never reaches the page's own handler.
