@@ -68,7 +68,7 @@ You can answer a dare with a better ramp.
 - The score to beat is your friend's, on the road as it came, however often you redo it.
 - **Dare a friend** copies the changed road, with your time and any eggs.
 - Once the paver has moved, a changed road is remembered like any other that's thrown away. U brings it back without the dare, in your chosen kind, and E works on it.
-- A changed road never sets a best, even once it's been brought back or redone again, and its result says so. G never goes back to the start, so part of it is always your friend's work, and a best needs a road of your own.
+- A changed road never sets a best, even once it's been brought back or redone again, and even if the link was your own. During the dare its result only compares you with your friend. It's after U that a result says that it sets no best. G never goes back to the start, so part of it is always your friend's work, and a best needs a road of your own.
 
 ## The rules that it keeps
 
@@ -141,7 +141,7 @@ The proofs say nothing about a step that stops with an error (a panic). That cou
 
 The claims about which road and time the bike is given, and about which scores and roads are kept, also rely on Stet's experimental model of a page.
 
-Everything else is only tested, including the controls, the menus, copying and opening a link, taking it out of the address, and that gold of either kind can be won on every course. Scripts play the page in Chromium with other keyboard layouts, drop a hidden tab, and check that the paver's engine can be heard, and stops for a pause or for M. The other sounds are only tested for raising no errors, and no person has listened to any of them.
+Everything else is only tested, including the controls, that only a fresh press moves the lever, which keys steer, where notices lie, the menus, copying and opening a link, taking it out of the address, and that gold of either kind can be won on every course. Scripts play the page in Chromium with other keyboard layouts, drop a hidden tab, and check that the paver's engine can be heard, and stops for a pause or for M. The other sounds are only tested for raising no errors, and no person has listened to any of them.
 
 ## The code
 
