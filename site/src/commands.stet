@@ -7,14 +7,14 @@ import ./rules/kind { other_than }
 import ./sound
 
 pub table Request | letter: Str {
-  pause       | "p"
-  ride_again  | "r"
-  back_up     | "g"
-  bring_back  | "u"
-  switch_kind | "e"
-  pave_again  | "n"
-  courses     | "c"
-  sound       | "m"
+  pause           | "p"
+  ride_again      | "r"
+  back_up         | "g"
+  bring_back      | "u"
+  switch_kind     | "e"
+  pave_again      | "n"
+  courses         | "c"
+  sound           | "m"
 }
 
 pub live available = available_now()
