@@ -43,6 +43,7 @@ main {
   width: var(--width);
   max-height: calc(100dvh - var(--top) - var(--deck-room)) !important;
   overflow-y: auto;
+  scrollbar-width: none;
   font-size: 0.82rem;
   line-height: 1.25;
 }
