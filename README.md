@@ -70,6 +70,15 @@ You can answer a dare with a better ramp.
 - Once the paver has moved, a changed road is remembered like any other that's thrown away. U brings it back without the dare, in your chosen kind, and E works on it.
 - A changed road never sets a best, even once it's been brought back or redone again, and even if the link was your own. During the dare its result only compares you with your friend. It's after U that a result says that it sets no best. G never goes back to the start, so part of it is always your friend's work, and a best needs a road of your own.
 
+## Limits
+
+- Pause ignores a tap while another finger holds a pad.
+- On a layout without Latin letters, the letter commands do nothing, though each has a button.
+- Text that's larger than the browser's usual can cover buttons on a small screen.
+- An egg run's link that's cut short within `&eggs=44` can open as a different dare.
+- Closing a dropped tab without going back to it loses the road that was open.
+- With the slider focused, a Page Up that's held as a pause ends still moves the lever.
+
 ## The rules that it keeps
 
 The proofs are about the game's own steps, such as paving, riding, redoing and bringing a road back. A *run* is one trip out and back, and it moves on in *ticks* of 5 ms. For every rule below, it's only tested that the page's keys, buttons and links use those steps rightly. So a redo is proved to keep the score to beat, for example, but that G makes that redo is only tested.
