@@ -1,6 +1,7 @@
 # Drives the built page in Chromium, for the scripts beside it.
 import contextlib, functools, http.server, json, os, shutil, subprocess, sys, tempfile, threading, time
 
+CREEK_LINK = "/?road=creek-9000-" + "I" * 122 + "Q" * 11 + "D" * 16 + "I" * 92
 KEY_CODES = {"Enter": 13, "Shift": 16, "Alt": 18, "Escape": 27, "ArrowRight": 39, "m": 77, "p": 80}
 
 
@@ -62,6 +63,20 @@ class Tab:
             if time.monotonic() > deadline:
                 sys.exit(complaint)
             time.sleep(0.05)
+
+
+def texts(selector):
+    return f"[...document.querySelectorAll({json.dumps(selector)})].map(it => it.textContent).join()"
+
+
+def expect_text(tab, selector, text, complaint):
+    tab.expect(f"{texts(selector)} == {json.dumps(text)}", complaint)
+
+
+def click(tab, selector):
+    element = f"document.querySelector({json.dumps(selector)})"
+    tab.expect(f"!!{element}", f"there is no {selector}")
+    tab.value(f"{element}.click()")
 
 
 # If there is no Chromium, this ends the script as skipped.

@@ -1,25 +1,10 @@
 #!/usr/bin/env python3
 # Plays the built page on other keyboard layouts. A page test only has QWERTY, so this is a script.
-import contextlib, json, string, sys
-from chromium import Tab, open_browser
+import contextlib, string, sys
+from chromium import CREEK_LINK, Tab, click, expect_text, open_browser, texts
 
-CREEK_LINK = "/?road=creek-9000-" + "I" * 122 + "Q" * 11 + "D" * 16 + "I" * 92
 COMMAND_LETTERS = "rgncuepm"
 PLACES = {"KeyW": "Tilt up", "KeyA": "Level", "KeyS": "Tilt down", "KeyD": "Hurry"}
-
-
-def texts(selector):
-    return f"[...document.querySelectorAll({json.dumps(selector)})].map(it => it.textContent).join()"
-
-
-def expect_text(tab, selector, text, complaint):
-    tab.expect(f"{texts(selector)} == {json.dumps(text)}", complaint)
-
-
-def click(tab, selector):
-    element = f"document.querySelector({json.dumps(selector)})"
-    tab.expect(f"!!{element}", f"there is no {selector}")
-    tab.value(f"{element}.click()")
 
 
 # Two frames pass, so that a key which should do nothing has had time to do something.

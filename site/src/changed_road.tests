@@ -232,3 +232,24 @@ test "a changed road sets no best of either kind, even once it's brought back an
   tab.press("c")
   expect tab.texts(css("#course-creek b")) == ["4,572"]
 }
+
+test "the pause menu's offers follow a changed road from its dare to its coming back" {
+  tab = open_hot_creek()
+  tab.press("g")
+  hurry_to(tab, 52)
+  tab.press("g")
+  tab.press("p")
+  expect tab.texts(css("dialog button"))
+    == ["Go on", "Pave your own N", "All courses C", "Sound on M", "Bring back my road U"]
+
+  tab.press("u")
+  tab.press("p")
+  expect tab.texts(css("dialog button")) == [
+    "Go on",
+    "Redo this gap G",
+    "Pave again N",
+    "All courses C",
+    "Sound on M",
+    "Switch to egg run E",
+  ]
+}

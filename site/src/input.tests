@@ -1,5 +1,5 @@
 import test_tabs { BrowserTab, css, open_tab, wait }
-import ./helpers { open_creek, open_hot_creek, ride_flat_out }
+import ./helpers { creek_link, open_creek, open_hot_creek, read, ride_flat_out }
 
 with test_tabs
 
@@ -94,4 +94,13 @@ test "the keyboard's repeats add nothing to a command" {
   command = each(Command.p, Command.escape, Command.r, Command.n, Command.c)
   is_paused = each(false, true)
   expect screen_after(command, is_paused, true) == screen_after(command, is_paused, false)
+}
+
+test "leaning both ways at once is no lean at all" {
+  tab = open_tab(creek_link.replace("-9000-", "-8000-"))
+  tab.set_frame_rate(10)
+  for key in ["left", "right"] { tab.key_down(key) }
+  ride_flat_out(tab)
+  expect read(tab, "time") == "8.64 s" and tab.texts(css(".total dd")) == ["2,267"]
+  expect read(tab, "standing") == "Your friend was 0.64 s faster."
 }

@@ -89,3 +89,12 @@ test "the rest of the address stays, and Back doesn't lead to the road" {
   tab.back()
   expect tab.address() == "/?from=start"
 }
+
+// test/clipboard.py has the browser refuse to copy it.
+test "a copied link has the road and the new time, and nothing else from the address" {
+  tab = open_tab("{creek_link.replace("?", "?from=chat&")}#top")
+  tab.set_frame_rate(10)
+  ride_flat_out(tab)
+  tab.click("Dare a friend")
+  expect "/?{(tab.copied() else "").cut('?').1 else ""}" == creek_link.replace("-9000-", "-8640-")
+}

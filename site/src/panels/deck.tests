@@ -106,3 +106,11 @@ test "a pad that's let go at the title isn't still held in the next game" {
   wait(1s)
   expect 8 <= drawn_asphalt(tab).size <= 10
 }
+
+test "a right click on a pad does nothing" {
+  tab = open_creek()
+  tab.right_click(each("Tilt up", "Hurry"))
+  wait(1s)
+  expect read(tab, "tilt") == "Level" and tab.is_visible("Start paving")
+  expect tab.count(css(".held")) == 0
+}

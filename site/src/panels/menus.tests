@@ -1,7 +1,7 @@
 import test_tabs { becomes_true, css, open_tab, wait }
 import ../helpers {
   attribute, creek_link, drawn_asphalt, hold, hurry_to, hurry_to_the_end, number, open_creek,
-  pave_with_a_ramp, position, read, ride_flat_out,
+  pave_with_a_ramp, position, read, ride_flat_out, ride_time,
 }
 
 with test_tabs
@@ -196,4 +196,36 @@ test "holding Escape leaves the game paused" {
   tab.key_down("escape")
   tab.key_repeat("escape")
   expect tab.is_visible("Go on")
+}
+
+test "a fall and a hard landing each have their own headline and advice" {
+  (is_leaning, time, headline, advice) = each(
+    (
+      true,
+      "6.67 s",
+      "Into the ravine",
+      "You need more speed, or a ramp on the far side of the gap.",
+    ),
+    (
+      false,
+      "5.35 s",
+      "Hit too hard",
+      "If you came up short, build a taller ramp, and keep the landing side low.",
+    ),
+  )
+  tab = open_tab("/?road=mesa-9000-{"i".repeat(361)}")
+  tab.set_frame_rate(10)
+  if is_leaning { tab.key_down("left") }
+  ride_flat_out(tab)
+  expect read(tab, "time") == time and tab.texts(css("dialog h2, dialog p")) == [headline, advice]
+}
+
+test "a ride that takes over 30 seconds scores only its hopper, and still wins bronze" {
+  tab = open_tab(creek_link)
+  tab.set_frame_rate(10)
+  tab.click("Ride it")
+  expect becomes_true(35s, () => ride_time(tab) > 30_000)
+  ride_flat_out(tab)
+  expect tab.texts(css(".receipt dd")) == ["0", "131", "131"]
+  expect tab.texts(css("dialog .medal")) == ["Bronze"]
 }
