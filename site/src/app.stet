@@ -22,8 +22,7 @@ claim before game.keep_score(course, score) {
   course == game.run.course
     and game.run.outcome() == :home(score)
     and game.phase == :playing
-    and game.score_to_beat is none
-    and not game.run.is_borrowed
+    and game.run.origin == :own
 }
 
 // It goes among the bests of that ride's own kind.

@@ -37,11 +37,11 @@ fn available_now() -> List<Command<Request>> {
   if game.run.outcome() is none { list.push(command(:pause, "Pause or go on")) }
   if not game.is_paving { list.push(command(:ride_again, "Ride again")) }
   if game.run.checkpoint() is not none {
-    label = if game.has_new_work { "Redo this gap" } else { "Redo the gap before" }
+    label = if game.run.is_just_redone() { "Redo the gap before" } else { "Redo this gap" }
     list.push(command(:back_up, label))
   }
 
-  label = if game.score_to_beat is none { "Pave again" } else { "Pave your own" }
+  label = if game.run.is_dare() { "Pave your own" } else { "Pave again" }
   list.push(command(:pave_again, label))
   list.push(command(:courses, "All courses"))
   list.push(command(:sound, if sound.is_on { "Sound off" } else { "Sound on" }))

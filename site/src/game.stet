@@ -48,19 +48,9 @@ pub live kind = if @phase == :title { @choice.value } else { @run.kind() }
 
 pub live records = if @kind == :race { @race_records.value } else { @egg_records.value }
 
-pub live score_to_beat = @run.score_to_beat
-
 pub live is_paving = @run.ride is none
 
-// How many stations were left if the road has been cut back, and otherwise 0.
-var cut_at = 0
-
-pub live is_redone = @cut_at > 0
-
-// Whether the paver has moved since the road was begun or cut back.
-pub live has_new_work = @run.paver.moves.size > @cut_at
-
-live is_playing_alone = @phase != :title and @score_to_beat is none
+live is_playing_alone = @phase != :title and not @run.is_dare()
 
 live is_under_way = @run.has_set_off() and @run.outcome() is none
 
@@ -106,14 +96,12 @@ pub fn begin(course: Course) {
   throw_away()
   @run = Run(course)
   @run.choose(@choice.value)
-  @cut_at = 0
   @tilt = 0
   cut_to(:ready)
 }
 
 pub fn accept(challenge: Challenge) {
   @run = Run.dared(challenge.course, challenge.moves, challenge.time, challenge.eggs)
-  @cut_at = 0
   @tilt = 0
   cut_to(:ready)
 }
@@ -123,7 +111,6 @@ pub fn back_up() {
   station = @run.checkpoint() else return
   throw_away()
   @run = @run.rewound(station)
-  @cut_at = @run.paver.moves.size
   @tilt = @run.paver.moves.last()?.tilt else 0
   cut_to(:ready)
 }
@@ -134,7 +121,6 @@ pub fn bring_back() {
   throw_away()
   @run = road.brought_back()
   @run.choose(@choice.value)
-  @cut_at = 0
   @tilt = @run.paver.moves.last()?.tilt else 0
   cut_to(:ready)
 }
@@ -148,12 +134,12 @@ fn road_to_keep() -> KeptRoad? {
   // It's never the foreman's road, or a friend's that the player hasn't worked on.
   claim if result is some(road) {
     @phase != :title
-      and (@score_to_beat is none or 0 < @cut_at < @run.paver.moves.size)
+      and (@run.origin is not :dare(_)
+        or (@run.redone_at is some(kept) and kept < @run.paver.moves.size))
       and road.is_road_of(@run)
   }
 
-  is_players_work = @phase != :title and (@score_to_beat is none or @is_redone)
-  if is_players_work and @has_new_work { KeptRoad.of(@run) } else { none }
+  if @phase != :title and @run.has_players_work() { KeptRoad.of(@run) } else { none }
 }
 
 pub fn set_off() { @phase = :playing }
@@ -242,7 +228,7 @@ fn tick() {
   @run.tick(Move { tilt: @tilt, is_hurrying: @phase != :title and is_held(:right) }, controls())
   @trail.follow(@run)
   outcome = @run.outcome() else return
-  if outcome is :home(score) and @phase == :playing and not @run.is_borrowed {
+  if outcome is :home(score) and @phase == :playing and @run.origin == :own {
     keep_score(@run.course, score)
   }
 

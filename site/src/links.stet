@@ -27,7 +27,7 @@ pub fn follow() {
   code = router.query("road") else return
   if Challenge.read(code, egg_count: router.query("eggs")) is some(challenge) {
     game.accept(challenge)
-    await until game.score_to_beat is none
+    await until not game.run.is_dare()
   } else {
     toasts.show("That link’s road is damaged, so here are the courses instead.", kind: :warning)
   }

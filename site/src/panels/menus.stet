@@ -108,9 +108,9 @@ view Receipt(score: Score) {
 
 // How a score compares with the friend's, or with the player's best and the next medal.
 fn standing(score: Score) -> Text {
-  if game.score_to_beat is some(theirs) {
+  if game.run.origin is :dare(theirs) {
     // After a redo the two hoppers may differ, so then even a race goes by points.
-    if score.kind() == :race and not game.is_redone {
+    if score.kind() == :race and not game.run.is_redone() {
       return against_friend(score.time, theirs.time)
     }
 
@@ -119,7 +119,7 @@ fn standing(score: Score) -> Text {
 
   course = game.run.course
   best = game.records.best_on(course) else score
-  record = if game.run.is_borrowed {
+  record = if game.run.origin == :borrowed {
     "Part of this road came from a link, so it sets no best."
   } else if game.is_new_best {
     "That’s your best yet."

@@ -16,13 +16,13 @@ fn dare(theirs: Score) -> Text {
 pub view Callout() {
   <div class="callout">
     if game.phase == :ready {
-      if game.score_to_beat is some(theirs) { <p class="dare">{dare(theirs)}</p> }
+      if game.run.origin is :dare(theirs) { <p class="dare">{dare(theirs)}</p> }
       <button class="primary" autofocus on.click={game.set_off()}>
         if game.is_paving { "Start paving" <Icon name={icons.arrow_right}/> } else { "Ride it" }
       </button>
       if game.is_paving {
         <Choice request={:switch_kind}/><Choice request={:bring_back}/>
-      } else if game.score_to_beat is not none {
+      } else if game.run.is_dare() {
         <Choice request={:back_up}/>
       }
     } else if not game.is_paving and game.run.ride_time() < 600 {

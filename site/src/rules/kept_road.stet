@@ -1,6 +1,7 @@
 // A road that has been thrown away, in the form that the browser keeps.
 import json { Json }
 import ./course { Course }
+import ./origin { Origin }
 import ./paver { Move }
 import ./run { Run }
 
@@ -22,14 +23,16 @@ pub fn KeptRoad.of(run: Run) -> KeptRoad {
   require not run.paver.moves.is_empty()
 
   to_go = if run.paver.road.is_complete() { 0 } else { run.paver.clock - run.now }
-  KeptRoad { course: run.course, moves: run.paver.moves, to_go, is_borrowed: run.is_borrowed }
+  KeptRoad { course: run.course, moves: run.paver.moves, to_go, is_borrowed: run.origin != :own }
 }
 
 pub fn KeptRoad.is_road_of(self, run: Run) -> Bool {
-  @course == run.course and @moves == run.paver.moves and @is_borrowed == run.is_borrowed
+  @course == run.course and @moves == run.paver.moves and @is_borrowed == (run.origin != :own)
 }
 
-pub fn KeptRoad.brought_back(self) -> Run { Run.resumed(@course, @moves, @to_go, @is_borrowed) }
+pub fn KeptRoad.brought_back(self) -> Run {
+  Run.resumed(@course, @moves, @to_go, if @is_borrowed { :borrowed } else { :own })
+}
 
 // A road that's brought back has the asphalt, the heat and the hopper that it was thrown away with.
 // If it began as a friend's, the dare is over, but it's still not the player's own.
@@ -38,8 +41,7 @@ pub proof fn comes_back_as_it_was(run: Run) {
   claim if KeptRoad.of(run) returns kept and kept.brought_back() returns back {
     back.course == run.course
       and back.paver == run.paver
-      and back.is_borrowed == run.is_borrowed
-      and back.score_to_beat is none
+      and back.origin == (if run.origin == :own { Origin.own } else { Origin.borrowed })
       and if run.paver.road.is_complete() {
         back.now == run.paver.clock and back.ride is some(ride) and not ride.has_set_off
       } else {

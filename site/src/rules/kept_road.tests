@@ -11,7 +11,8 @@ test "an unfinished road comes back just as it was, at whatever moment it was le
   moves: List<Move>,
   is_borrowed: Bool,
 ) {
-  var run = Run(course, moves[..min(moves.size, 200)], is_borrowed: is_borrowed)
+  origin: Origin = if is_borrowed { :borrowed } else { :own }
+  var run = Run(course, moves[..min(moves.size, 200)], origin: origin)
   for move in moves[..min(moves.size, 20)] + [Move {}] {
     for _ in 0..7 { run.tick(move, Controls {}) }
     expect through_json(run) == run
@@ -42,7 +43,7 @@ test "a road differs from another by its course, by any one move or by coming fr
   kept = KeptRoad.of(Run(:mesa, moves))
   expect not kept.is_road_of(Run(:creek, moves)) and not kept.is_road_of(Run(:mesa, moves[..1]))
   expect not kept.is_road_of(Run(:mesa, [Move {}, Move { tilt: 2, is_hurrying: true }]))
-  expect not kept.is_road_of(Run(:mesa, moves, is_borrowed: true))
+  expect not kept.is_road_of(Run(:mesa, moves, origin: :borrowed))
 }
 
 fn saved_text(
@@ -56,7 +57,7 @@ fn saved_text(
 }
 
 test "a road that was saved before a friend's could be changed is the player's own" {
-  expect not json.decode<KeptRoad>(saved_text()).brought_back().is_borrowed
+  expect json.decode<KeptRoad>(saved_text()).brought_back().origin == :own
 }
 
 test "a saved road that the paver couldn't have laid is refused" {

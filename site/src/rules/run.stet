@@ -4,6 +4,7 @@ import ./cooling
 import ./course { Course }
 import ./crate { Crate, Eggs }
 import ./kind { Kind }
+import ./origin { Origin }
 import ./paver { Move, Paver }
 import ./road { Road }
 import ./score { Score }
@@ -30,12 +31,10 @@ pub type Run {
   pub readonly course: Course,
   pub readonly paver: Paver,
   pub readonly now: Int,
+  pub readonly origin: Origin,
 
-  // Whether the road began as a link's. However it's redone, it's then never the player's own.
-  pub readonly is_borrowed: Bool,
-
-  // This is set for as long as a friend's dare goes on.
-  pub readonly score_to_beat: Score?,
+  // How many stations the latest redo kept. It's none until the road that was opened is redone.
+  pub readonly redone_at: Size?,
 
   // This is none while the paver is still at work.
   pub readonly ride: Ride?,
@@ -46,7 +45,6 @@ pub type Run {
   // However a run began, its asphalt adds up to its own course's load, on that course's ground.
   claim @paver.road.patches.sum(patch => patch.depth) + @paver.road.hopper == @course.tons * 2000
   claim @paver.road.ground == @course.bare_road().ground
-  claim @score_to_beat is none or @is_borrowed
   // Nobody rides until the whole road is laid.
   claim @ride is none or @paver.road.is_complete()
   // Nobody has a score without having ridden all the way to the flag.
@@ -62,20 +60,20 @@ pub type Run {
   claim @ride is none or every patch in @paver.road.patches { patch.laid_at <= @now }
 
 // A race in which the paver has already made `moves`.
-pub fn Run.new(course: Course, moves: [Move] = [], is_borrowed: Bool = false) -> Run {
+pub fn Run.new(course: Course, moves: [Move] = [], origin: Origin = :own) -> Run {
   claim result.course == course and result.ride is none and result.now == result.paver.clock
   claim result.paver.moves == moves[..min(moves.size, course.stations())]
-  claim result.is_borrowed == is_borrowed and result.score_to_beat is none
+  claim result.origin == origin and result.redone_at is none
 
   var paver = Paver(course.bare_road())
   paver.follow(moves)
-  Run { course, now: paver.clock, paver, is_borrowed, score_to_beat: none, ride: none, crate: none }
+  Run { course, now: paver.clock, paver, origin, redone_at: none, ride: none, crate: none }
 }
 
 // A run that's taken up again after `moves`. If they finish the road, the bike is on the line.
 // Otherwise the plate is `to_go` ms short of the last station that they lay.
-pub fn Run.resumed(course: Course, moves: [Move], to_go: Size, is_borrowed: Bool) -> Run {
-  var run = Run(course, moves, is_borrowed: is_borrowed)
+pub fn Run.resumed(course: Course, moves: [Move], to_go: Size, origin: Origin) -> Run {
+  var run = Run(course, moves, origin: origin)
   if run.paver.road.is_complete() { run.start_ride() } else { run.now -= to_go }
   run
 }
@@ -84,19 +82,29 @@ pub fn Run.resumed(course: Course, moves: [Move], to_go: Size, is_borrowed: Bool
 pub fn Run.dared(course: Course, moves: [Move], time: Size, eggs: Eggs?) -> Run {
   require moves.size == course.stations()
   claim result.course == course and result.paver.moves == moves and is_on_the_line(result)
-  claim result.score_to_beat == Score { time, leftover: result.paver.road.hopper, eggs }
+  claim result.origin == :dare(Score { time, leftover: result.paver.road.hopper, eggs })
   claim (result.kind() == :race) == (eggs is none)
 
-  var run = Run(course, moves, is_borrowed: true)
+  var run = Run(course, moves)
   theirs = Score { time, leftover: run.paver.road.hopper, eggs }
-  run.score_to_beat = theirs
+  run.origin = :dare(theirs)
   run.choose(theirs.kind())
   run.start_ride()
   run
 }
 
-spec fn has_the_same_origin(one: Run, other: Run) -> Bool {
-  one.is_borrowed == other.is_borrowed and one.score_to_beat == other.score_to_beat
+pub fn Run.is_dare(self) -> Bool { @origin is :dare(_) }
+
+pub fn Run.is_redone(self) -> Bool { @redone_at is not none }
+
+// Whether the paver still stands where a redo has left it.
+pub fn Run.is_just_redone(self) -> Bool { @redone_at == @paver.moves.size }
+
+// Whether throwing this road away would lose paving that the player has done. What a redo has left
+// doesn't count until the paver moves on, and a friend's road as it came never does.
+pub fn Run.has_players_work(self) -> Bool {
+  if @redone_at is some(kept) { return @paver.moves.size > kept }
+  not @is_dare() and not @paver.moves.is_empty()
 }
 
 // A link holds only the course and the moves, and those give the same road, just as hot.
@@ -129,7 +137,7 @@ pub fn Run.choose(edit self, kind: Kind) {
   proved require not @has_set_off()
   claim @kind() == kind
   claim @course == old @course and identical(@paver, old @paver)
-  claim @now == old @now and identical(@ride, old @ride) and has_the_same_origin(self, old self)
+  claim @now == old @now and identical(@ride, old @ride) and @origin == old @origin
 
   @crate = if kind == :egg_run { Crate() } else { none }
 }
@@ -140,7 +148,7 @@ pub fn Run.tick(edit self, move: Move, controls: Controls) {
   claim if old @paver.road.is_complete() { identical(@paver, old @paver) }
 
   // No amount of paving makes a friend's road the player's own, or changes the score to beat.
-  claim has_the_same_origin(self, old self)
+  claim @origin == old @origin
 
   // The clock, and so the cooling, stops only when the run is over.
   claim if old @outcome() is none {
@@ -303,7 +311,7 @@ fn Run.steer(edit self, controls: Controls) {
 pub fn Run.start_ride(edit self) {
   require @paver.road.is_complete()
   claim identical(@paver, old @paver) and @now == @paver.clock
-  claim is_on_the_line(self) and @kind() == old @kind() and has_the_same_origin(self, old self)
+  claim is_on_the_line(self) and @kind() == old @kind() and @origin == old @origin
   claim before cooling.bearing_at(road, _, time) {
     identical(road, old @paver.road) and time == old @paver.clock
   }
@@ -342,13 +350,12 @@ pub fn Run.rewound(self, stations: Size) -> Run {
   claim result.course == @course and result.ride is none and result.now == result.paver.clock
   claim result.kind() == @kind() and result.paver.moves == @paver.moves[..kept]
   claim result.paver.road.patches == @paver.road.patches[..kept]
-  claim has_the_same_origin(result, self)
+  claim result.origin == @origin and result.redone_at == kept
   claim result.paver.road.hopper
     == @paver.road.hopper + @paver.road.patches[kept..].sum(patch => patch.depth)
 
-  var run =
-    Run(@course, @paver.moves[..min(stations, @paver.moves.size)], is_borrowed: @is_borrowed)
-  run.score_to_beat = @score_to_beat
+  var run = Run(@course, @paver.moves[..min(stations, @paver.moves.size)], origin: @origin)
+  run.redone_at = run.paver.moves.size
   run.choose(@kind())
   run
 }

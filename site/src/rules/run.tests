@@ -116,7 +116,8 @@ test "from the start line to the end, the bike moves by the time since the road 
 }
 
 test "a rewound run is just as it was at the time" (moves: List<Move>, later: List<Move>) {
-  expect Run(:mesa, moves + later).rewound(moves.size) == Run(:mesa, moves)
+  expect Run(:mesa, moves + later).rewound(moves.size)
+    == Run { ..Run(:mesa, moves), redone_at: min(moves.size, 361) }
 }
 
 test "a redo puts back in the hopper just the asphalt that it takes up, however often it's done" {
@@ -129,6 +130,27 @@ test "a redo puts back in the hopper just the asphalt that it takes up, however 
     expect run.paver.road.hopper == load - kept.sum(patch => patch.depth)
     play(edit run, 1000, move: Move { tilt: -2 })
   }
+}
+
+test "a road has the player's work once the paver moves, from the start or from a redo" {
+  var run = Run(:creek)
+  expect not run.has_players_work() and not run.is_just_redone()
+  play(edit run, 1000)
+  expect run.has_players_work() and not run.is_redone()
+  run = run.rewound(4)
+  expect not run.has_players_work() and run.is_just_redone()
+  play(edit run, 5)
+  expect run.has_players_work() and run.is_redone() and not run.is_just_redone()
+}
+
+test "a friend's road has none of the player's work until it's been redone and paved on" {
+  var run = Run.dared(:creek, List.filled(241, Move {}), 9000, none)
+  play(edit run, 4000, controls: throttle)
+  expect not run.has_players_work()
+  run = run.rewound(94)
+  expect not run.has_players_work()
+  play(edit run, 5)
+  expect run.has_players_work() and run.is_dare()
 }
 
 test "the checkpoint is 16 yards before the last gap that the paver came near" {

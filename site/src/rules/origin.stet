@@ -1,0 +1,10 @@
+// Whose road a run is on.
+import ./score { Score }
+
+pub type Origin =
+  // The player began it, and only such a road can set a best.
+  | own
+  // It's a friend's, from a link, and their dare goes on. The player may have redone part of it.
+  | dare(score_to_beat: Score)
+  // It began as a friend's, and was brought back without the dare. It's never the player's own.
+  | borrowed
