@@ -41,7 +41,7 @@ Outside a dare, any road can be ridden as a race, or as an egg run, where smooth
 Nothing asks before it throws a road away, since starting again should be quick. There's an undo instead.
 
 - The game remembers one road, in the browser: the last that you paved or changed and then threw away, by N, G, C, Next, U, a reload or closing the page. So U can be undone too.
-- A road on which the paver hasn't moved since it was begun, or since G cut it back, never replaces that one. Neither does a friend's road as it came, or the one behind the title.
+- A road on which the paver hasn't moved since it was begun, or since G redid it, never replaces that one. Neither does a friend's road as it came, or the one behind the title.
 - U brings it back. So does **Bring back my road**, on the title, in the pause menu, on a result and beside "Start paving". The button names the course if that isn't the present one, and so always does on the title, where none has been chosen.
 - Neither is offered unless there's a different road to bring back. A road from a link always differs from one of your own, even if the link is yours, since it can't set a record. During a dare, any remembered road is offered.
 - An unfinished road comes back with the paver waiting where it was, and the lever as it last paved. A finished one comes back with the bike on the line, waiting for you. Either is just as hot as when the plate stopped, and can set a record unless it began as a link's.
@@ -132,7 +132,7 @@ The proofs are about the game's own steps, such as paving, riding, redoing and b
 **A link that's been shared goes on giving the same road and the same ride.**
 
 - Proved: today's numbers decide how deep the asphalt is laid on given ground, how far a spring can close or the rider's head can drop before it's a crash, and how many eggs a jolt breaks. The claims write those numbers out again, so changing one fails a proof.
-- Only tested: the rest. site/src/rules/challenge.tests has fingerprints of every course's ground, of a road on each, and of eleven rides, tick by tick. run.tests, beside it, has the knocks of six egg runs. If one fails, undo the change to the game, and leave its numbers alone.
+- Only tested: the rest. site/src/rules/dare.tests has fingerprints of every course's ground, of a road on each, and of eleven rides, tick by tick. run.tests, beside it, has the knocks of six egg runs. If one fails, undo the change to the game, and leave its numbers alone.
 
 It's also proved that:
 

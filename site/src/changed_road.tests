@@ -14,7 +14,7 @@ fn plate_and_hopper(tab: BrowserTab) -> (Int, Text) {
   (position(tab, ".plate").x, read(tab, "hopper"))
 }
 
-test "the button beside Ride it cuts a friend's road back, and the dare goes on" {
+test "the button beside Ride it redoes a friend's road, and the dare goes on" {
   tab = open_hot_creek()
   theirs = drawn_asphalt(tab)
   tab.click("Redo this gap")
@@ -151,7 +151,7 @@ test "a friend's egg run is redone from its splat, and stays an egg run" {
   expect tab.address() == "{creek_link}&eggs=44"
 }
 
-// The creek link, cut back and paved on for a few yards, in a pause.
+// The creek link, redone and paved on for a few yards, in a pause.
 fn open_changed_creek(query: Str = "") -> BrowserTab {
   tab = open_tab("{creek_link}{query}")
   tab.click("Redo this gap")

@@ -9,7 +9,7 @@ import ./sound
 pub table Request | letter: Str {
   pause           | "p"
   ride_again      | "r"
-  back_up         | "g"
+  redo            | "g"
   bring_back      | "u"
   switch_kind     | "e"
   pave_again      | "n"
@@ -38,7 +38,7 @@ fn available_now() -> List<Command<Request>> {
   if not game.is_paving { list.push(command(:ride_again, "Ride again")) }
   if game.run.checkpoint() is not none {
     label = if game.run.is_just_redone() { "Redo the gap before" } else { "Redo this gap" }
-    list.push(command(:back_up, label))
+    list.push(command(:redo, label))
   }
 
   label = if game.run.is_dare() { "Pave your own" } else { "Pave again" }
@@ -58,7 +58,7 @@ pub fn carry_out(request: Request) {
   match request {
     :pause => if game.is_paused { game.resume() } else { game.pause() }
     :ride_again => game.ride_again()
-    :back_up => game.back_up()
+    :redo => game.redo()
     :bring_back => game.bring_back()
     :switch_kind => game.switch_kind()
     :courses => game.show_title(game.run.course)

@@ -429,8 +429,8 @@ fn take_step(tab: BrowserTab, edit model: Model, step: Step) {
       (road, is_dared) = (model.road(), model.is_dared)
       if road.stations > 64 {
         stations = if road.stations > 184 { 184 } else { 64 }
-        cut = Laid { stations, friends: min(road.friends, stations) }
-        model.go_to(:paving(cut, false), is_dared: is_dared)
+        redone = Laid { stations, friends: min(road.friends, stations) }
+        model.go_to(:paving(redone, false), is_dared: is_dared)
       }
     }
     :courses => {

@@ -3,7 +3,7 @@ import storage
 import ./demo { Demo }
 import ./input { Direction, Holder, is_held }
 import ./rules/bike { Controls, Lean }
-import ./rules/challenge { Challenge }
+import ./rules/dare { Dare }
 import ./rules/course { Course }
 import ./rules/foreman
 import ./rules/kept_road { KeptRoad }
@@ -89,7 +89,7 @@ pub fn show_title(course: Course) {
   input.release_pads()
   @demo = Demo(course)
   @run = @demo.opening(course)
-  cut_to(:title)
+  change_scene(:title)
 }
 
 pub fn begin(course: Course) {
@@ -97,22 +97,22 @@ pub fn begin(course: Course) {
   @run = Run(course)
   @run.choose(@choice.value)
   @tilt = 0
-  cut_to(:ready)
+  change_scene(:ready)
 }
 
-pub fn accept(challenge: Challenge) {
-  @run = Run.dared(challenge.course, challenge.moves, challenge.time, challenge.eggs)
+pub fn accept(dare: Dare) {
+  @run = Run.dared(dare.course, dare.moves, dare.time, dare.eggs)
   @tilt = 0
-  cut_to(:ready)
+  change_scene(:ready)
 }
 
 // The paver goes back to before the latest gap, and waits there with the lever as it was.
-pub fn back_up() {
+pub fn redo() {
   station = @run.checkpoint() else return
   throw_away()
-  @run = @run.rewound(station)
+  @run = @run.redone_from(station)
   @tilt = @run.paver.moves.last()?.tilt else 0
-  cut_to(:ready)
+  change_scene(:ready)
 }
 
 // The remembered road changes places with this one, if this one is worth remembering.
@@ -122,7 +122,7 @@ pub fn bring_back() {
   @run = road.brought_back()
   @run.choose(@choice.value)
   @tilt = @run.paver.moves.last()?.tilt else 0
-  cut_to(:ready)
+  change_scene(:ready)
 }
 
 // Whatever takes the player off a road calls this first.
@@ -147,7 +147,7 @@ pub fn set_off() { @phase = :playing }
 pub fn ride_again() {
   if @is_paving { return }
   @run.start_ride()
-  cut_to(:playing)
+  change_scene(:playing)
 }
 
 pub fn switch_kind() {
@@ -158,16 +158,16 @@ pub fn switch_kind() {
   has_ridden = @run.has_set_off()
   if has_ridden { @run.start_ride() }
   @run.choose(other)
-  if has_ridden { cut_to(:playing) } else { @trail.follow(@run) }
+  if has_ridden { change_scene(:playing) } else { @trail.follow(@run) }
 }
 
-// How many times the game has cut to another road or ride.
-pub var cuts = 0
+// How many times the game has gone to another road or ride.
+pub var scene_changes = 0
 
-fn cut_to(next: Phase) {
+fn change_scene(next: Phase) {
   finish.stop()
   input.make_stale()
-  @cuts += 1
+  @scene_changes += 1
   @phase = next
   @is_paused = false
   @staging = Staging.of(@run)
@@ -273,7 +273,7 @@ task play {
 }
 
 // The game doesn't go on behind the player's back, and a key that's let go there is never reported.
-task notice_leaving {
+task pause_when_left {
   loop {
     await Window.wait_for(["blur", "visibilitychange"])
     input.release_all()
@@ -285,7 +285,7 @@ task notice_leaving {
 var is_closed = false
 
 // A reload throws the road away too, as does closing the page or going to another.
-task notice_closing {
+task throw_away_on_closing {
   loop {
     await Window.wait_for(["pagehide"])
     throw_away()
@@ -308,7 +308,7 @@ fn update_hidden_road() {
   @hidden_road.set(if Window.is_visible() or @is_closed { none } else { road_to_keep() })
 }
 
-task notice_hiding {
+task keep_a_copy_while_hidden {
   if @hidden_road.value is some(road) { @thrown_away.set(road) }
   loop {
     update_hidden_road()

@@ -3,14 +3,14 @@ import browser
 import router
 import widgets/toasts
 import ./game
-import ./rules/challenge { Challenge }
+import ./rules/dare { Dare }
 
-pub action copy_challenge() {
+pub action copy_dare() {
   skip if running
 
   some(:home(score)) = game.run.outcome() else return
   time = u32.of(score.time) else return
-  dare = Challenge { course: game.run.course, time, moves: game.run.paver.moves, eggs: score.eggs }
+  dare = Dare { course: game.run.course, time, moves: game.run.paver.moves, eggs: score.eggs }
   target = if score.kind() == :race { "time" } else { "score" }
   if await Clipboard.write("{window.location.origin}{window.location.pathname}?{dare.query()}") {
     toasts.show(
@@ -25,8 +25,8 @@ pub action copy_challenge() {
 // The road stays in the address for just as long as the dare goes on.
 pub fn follow() {
   code = router.query("road") else return
-  if Challenge.read(code, egg_count: router.query("eggs")) is some(challenge) {
-    game.accept(challenge)
+  if Dare.read(code, egg_count: router.query("eggs")) is some(dare) {
+    game.accept(dare)
     await until not game.run.is_dare()
   } else {
     toasts.show("That link’s road is damaged, so here are the courses instead.", kind: :warning)

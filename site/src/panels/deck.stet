@@ -71,7 +71,7 @@ view Lever() {
     // A new key ends any drag, which would otherwise pull the lever from where the game has put it.
     <input
       type="range"
-      key={game.cuts}
+      key={game.scene_changes}
       aria-label="Tilt lever"
       aria-valuetext={@grade}
       min={-max_tilt}

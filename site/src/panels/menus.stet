@@ -41,7 +41,7 @@ pub view PauseMenu() {
     <div class="choices">
       <button class="primary" autofocus on.click={game.resume()}>"Go on"</button>
       <Choice request={:ride_again}/>
-      <Choice request={:back_up}/>
+      <Choice request={:redo}/>
       <Choice request={:pave_again}/>
       <Choice request={:courses}/>
       <Choice request={:sound}/>
@@ -68,11 +68,11 @@ pub view Result(outcome: Outcome) {
         <button class="primary" on.click={game.begin(next)}>"Next: {next.title}"</button>
       }
       <Choice request={:ride_again}/>
-      <Choice request={:back_up}/>
+      <Choice request={:redo}/>
       <Choice request={:pave_again}/>
       <Choice request={:courses}/>
       if outcome is :home(_) {
-        <button on.click={links.copy_challenge()}><Icon name={icons.link}/>"Dare a friend"</button>
+        <button on.click={links.copy_dare()}><Icon name={icons.link}/>"Dare a friend"</button>
       }
       <Choice request={:switch_kind}/>
       <Choice request={:bring_back}/>

@@ -6,7 +6,7 @@ import ../rules/figures
 import ../rules/score { Score }
 import ./menus { Choice }
 
-fn dare(theirs: Score) -> Text {
+fn dare_in_words(theirs: Score) -> Text {
   ride = "A friend paved this road, and rode it home in {figures.seconds(theirs.time)} s"
   eggs = theirs.eggs else return "{ride}."
   "{ride} with {figures.whole_eggs(eggs)}."
@@ -16,14 +16,14 @@ fn dare(theirs: Score) -> Text {
 pub view Callout() {
   <div class="callout">
     if game.phase == :ready {
-      if game.run.origin is :dare(theirs) { <p class="dare">{dare(theirs)}</p> }
+      if game.run.origin is :dare(theirs) { <p class="dare">{dare_in_words(theirs)}</p> }
       <button class="primary" autofocus on.click={game.set_off()}>
         if game.is_paving { "Start paving" <Icon name={icons.arrow_right}/> } else { "Ride it" }
       </button>
       if game.is_paving {
         <Choice request={:switch_kind}/><Choice request={:bring_back}/>
       } else if game.run.is_dare() {
-        <Choice request={:back_up}/>
+        <Choice request={:redo}/>
       }
     } else if not game.is_paving and game.run.ride_time() < 600 {
       beat = game.run.countdown()

@@ -1,5 +1,5 @@
 import ./bike { Controls, Lean }
-import ./challenge { Challenge }
+import ./dare { Dare }
 import ./crate { Eggs }
 import ./paver { Move }
 import ./run { Run }
@@ -74,7 +74,7 @@ table golden_leans(course: Course) -> Str {
 
 test "gold can be won on an egg run of every course" {
   course = each(Course.all)
-  link = Challenge.read("{course.name}-0-{golden_road(course).join("")}") else panic("bad road")
+  link = Dare.read("{course.name}-0-{golden_road(course).join("")}") else panic("bad road")
   var run = Run(course, link.moves)
   run.choose(:egg_run)
   run.start_ride()

@@ -345,7 +345,7 @@ pub fn Run.checkpoint(self) -> Size? {
 }
 
 // The run as it was when the paver had laid this many stations, with the rest back in the hopper.
-pub fn Run.rewound(self, stations: Size) -> Run {
+pub fn Run.redone_from(self, stations: Size) -> Run {
   spec kept = min(stations, @paver.moves.size)
   claim result.course == @course and result.ride is none and result.now == result.paver.clock
   claim result.kind() == @kind() and result.paver.moves == @paver.moves[..kept]
@@ -372,7 +372,9 @@ pub proof fn stays_the_friends_road(
 ) {
   require begins_alike(run, theirs, shared)
   claim if ticked(run, move, controls) returns later { begins_alike(later, theirs, shared) }
-  claim if run.rewound(stations) returns cut { begins_alike(cut, theirs, min(shared, stations)) }
+  claim if run.redone_from(stations) returns redone {
+    begins_alike(redone, theirs, min(shared, stations))
+  }
 }
 
 spec fn begins_alike(one: Run, other: Run, stations: Int) -> Bool {

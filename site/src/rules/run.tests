@@ -115,8 +115,8 @@ test "from the start line to the end, the bike moves by the time since the road 
   expect run.outcome() == :home(Score { time: delay + ticks * 5, leftover: road.hopper })
 }
 
-test "a rewound run is just as it was at the time" (moves: List<Move>, later: List<Move>) {
-  expect Run(:mesa, moves + later).rewound(moves.size)
+test "a redone run is just as it was at the time" (moves: List<Move>, later: List<Move>) {
+  expect Run(:mesa, moves + later).redone_from(moves.size)
     == Run { ..Run(:mesa, moves), redone_at: min(moves.size, 361) }
 }
 
@@ -125,7 +125,7 @@ test "a redo puts back in the hopper just the asphalt that it takes up, however 
   var run = Run(course, List.filled(200, Move { tilt: 1, is_hurrying: true }))
   for stations in [500, 150, 64, 0] {
     kept = run.paver.road.patches[..min(stations, run.paver.road.patches.size)].map(it => it)
-    run = run.rewound(stations)
+    run = run.redone_from(stations)
     expect run.paver.road.patches == kept
     expect run.paver.road.hopper == load - kept.sum(patch => patch.depth)
     play(edit run, 1000, move: Move { tilt: -2 })
@@ -137,7 +137,7 @@ test "a road has the player's work once the paver moves, from the start or from 
   expect not run.has_players_work() and not run.is_just_redone()
   play(edit run, 1000)
   expect run.has_players_work() and not run.is_redone()
-  run = run.rewound(4)
+  run = run.redone_from(4)
   expect not run.has_players_work() and run.is_just_redone()
   play(edit run, 5)
   expect run.has_players_work() and run.is_redone() and not run.is_just_redone()
@@ -147,7 +147,7 @@ test "a friend's road has none of the player's work until it's been redone and p
   var run = Run.dared(:creek, List.filled(241, Move {}), 9000, none)
   play(edit run, 4000, controls: throttle)
   expect not run.has_players_work()
-  run = run.rewound(94)
+  run = run.redone_from(94)
   expect not run.has_players_work()
   play(edit run, 5)
   expect run.has_players_work() and run.is_dare()
@@ -270,7 +270,7 @@ test "choosing the other kind on the line, and then the first again, changes not
 test "a redo is of the same kind, with a full crate" {
   var run = hot_creek()
   _ = carry(edit run)
-  expect run.rewound(94).crate == Crate() and humped_creek().rewound(94).crate is none
+  expect run.redone_from(94).crate == Crate() and humped_creek().redone_from(94).crate is none
 }
 
 test "at home, the checkpoint is as for a crash at the biggest splat, if there is one" {

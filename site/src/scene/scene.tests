@@ -3,7 +3,7 @@ import ../helpers {
   Column, Spot, attribute, drawn_asphalt, hold, hurry_to_the_end, open_creek, pave_with_a_ramp,
   position, ride_flat_out, spot, corners, number, open_hot_creek, ride_time,
 }
-import ../rules/challenge { Challenge }
+import ../rules/dare { Dare }
 import ../rules/course { Course }
 import ../rules/foreman
 
@@ -223,7 +223,7 @@ test "every course's asphalt is drawn as it was laid, on land that's drawn as it
   course = each(Course.all)
   moves = foreman.moves(course.bare_road(), course.gaps())
   road = Run(course, moves).paver.road
-  tab = open_tab("/?road={Challenge { course, time: 9000, moves }.code()}")
+  tab = open_tab("/?road={Dare { course, time: 9000, moves }.code()}")
   var laid = List<Column>(), land = List<Spot>()
   for station, ground in road.ground {
     if ground.is_gap { continue }

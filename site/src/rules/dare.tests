@@ -3,20 +3,20 @@ import ./bike { Controls, Lean }
 import ./run { Outcome }
 import ./score { Score }
 
-test "a challenge reads back from its code" (course: Course, time: u32, first: List<Move>) {
+test "a dare reads back from its code" (course: Course, time: u32, first: List<Move>) {
   moves = (first + List.filled(course.stations(), Move {}))[..course.stations()]
-  challenge = Challenge { course, time, moves }
-  expect Challenge.read(challenge.code()) == challenge
+  dare = Dare { course, time, moves }
+  expect Dare.read(dare.code()) == dare
 }
 
 test "a code has the course, the time and a letter for each move" {
   moves = [Move { tilt: -8 }, Move {}, Move { tilt: 8, is_hurrying: true }]
-  expect Challenge { course: :mesa, time: 9870, moves }.code() == "mesa-9870-aiQ"
+  expect Dare { course: :mesa, time: 9870, moves }.code() == "mesa-9870-aiQ"
 }
 
 test "a damaged code is refused" {
   level = "i".repeat(240)
-  expect Challenge.read("creek-9000-{level}i") is not none
+  expect Dare.read("creek-9000-{level}i") is not none
   code = each(
     "",
     "creek-9000-{level}",
@@ -27,23 +27,23 @@ test "a damaged code is refused" {
     "creek-99999999999-{level}i",
     "river-9000-{level}i",
   )
-  expect Challenge.read(code) is none
+  expect Dare.read(code) is none
 }
 
 test "an egg run's link adds its whole eggs, even if there are none" {
-  race = Challenge { course: :mesa, time: 9870, moves: [Move {}] }
+  race = Dare { course: :mesa, time: 9870, moves: [Move {}] }
   expect race.query() == "road=mesa-9870-i"
-  expect Challenge { ..race, eggs: 0 }.query() == "road=mesa-9870-i&eggs=0"
+  expect Dare { ..race, eggs: 0 }.query() == "road=mesa-9870-i&eggs=0"
 }
 
 test "a link has any whole number of eggs from 0 to 48" {
   eggs = each(0..=48)
-  expect Challenge.read(creek_link, egg_count: "{eggs}")?.eggs == eggs
+  expect Dare.read(creek_link, egg_count: "{eggs}")?.eggs == eggs
 }
 
 test "any other count of eggs is refused" {
   count = each("49", "-1", "-0", "+4", "4.5", "4.0", "1e1", "", " 4", "4 ", "four", "9".repeat(30))
-  expect Challenge.read(creek_link, egg_count: count) is none
+  expect Dare.read(creek_link, egg_count: count) is none
 }
 
 // A link has no version, so the tests from here on record what the links that are already shared
@@ -58,8 +58,8 @@ fn wavy_link(course: Course) -> Text {
 }
 
 fn opened(link: Str) -> Run {
-  challenge = Challenge.read(link) else panic("the link was refused")
-  var run = Run(challenge.course, challenge.moves)
+  dare = Dare.read(link) else panic("the link was refused")
+  var run = Run(dare.course, dare.moves)
   run.start_ride()
   run
 }
