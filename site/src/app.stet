@@ -2,6 +2,7 @@
 import icons { Icon }
 import notices
 import widgets/toasts { ToastList }
+import ./bests
 import ./commands
 import ./game
 import ./input
@@ -16,21 +17,20 @@ import ./rules/records { Records }
 import ./scene/scene { Scene }
 import ./sound
 
-// A score is entered only for a ride that has just got home, under its own course, and never for
-// the foreman's ride or on a road that began as a friend's.
-claim before game.keep_score(course, score) {
-  course == game.run.course
+// A score is entered only for a ride that has just got home, under its own kind and course, and
+// never for the foreman's ride or on a road that began as a friend's.
+claim before bests.enter(kind, course, score) {
+  kind == game.run.kind()
+    and (kind == :race) == (score.eggs is none)
+    and course == game.run.course
     and game.run.outcome() == :home(score)
     and game.phase == :playing
     and game.run.origin == :own
 }
 
-// It goes among the bests of that ride's own kind.
-claim before game.enter_race(_, score) { game.run.kind() == :race and score.eggs is none }
-claim before game.enter_egg_run(_, score) { game.run.kind() == :egg_run and score.eggs is not none }
+// Nothing gets round that claim by entering a score some other way.
+claim never uses Records.enter except [bests.enter]
 
-claim never uses Records.enter except [game.keep_score]
-claim never uses Records.enter except [game.enter_race, game.enter_egg_run]
 claim never uses KeptRoad.of except [game.road_to_keep]
 
 fn key_down(event: KeyEvent) {

@@ -1,5 +1,6 @@
 // The game in progress, and the loop that moves it on.
 import storage
+import ./bests
 import ./demo { Demo }
 import ./input { Direction, Holder, is_held }
 import ./rules/bike { Controls, Lean }
@@ -10,9 +11,7 @@ import ./rules/kept_road { KeptRoad }
 import ./rules/kind { Kind, other_than }
 import ./rules/paver { Move }
 import ./rules/plate { Tilt, max_tilt }
-import ./rules/records { Records }
 import ./rules/run { Run, tick_time }
-import ./rules/score { Score }
 import ./rules/trail { Trail }
 import ./scene/staging { Staging }
 
@@ -35,18 +34,11 @@ pub var trail = Trail.of(@run)
 
 var prefers_stillness = Window.matches_media("(prefers-reduced-motion: reduce)")
 
-// A tab from before there were egg runs would drop their bests if they shared the races' slot.
-live race_records = storage.slot("records", Records {})
-live egg_records = storage.slot("egg-records", Records {})
-pub var is_new_best = false
-
 // Another tab can change this at any time, so a run takes its kind from here only as it's opened.
 live choice = storage.slot("kind", Kind.race)
 
 // The kind that's being played, or will be once a course is chosen.
 pub live kind = if @phase == :title { @choice.value } else { @run.kind() }
-
-pub live records = if @kind == :race { @race_records.value } else { @egg_records.value }
 
 pub live is_paving = @run.ride is none
 
@@ -229,25 +221,10 @@ fn tick() {
   @trail.follow(@run)
   outcome = @run.outcome() else return
   if outcome is :home(score) and @phase == :playing and @run.origin == :own {
-    keep_score(@run.course, score)
+    bests.enter(score.kind(), @run.course, score)
   }
 
   finish()
-}
-
-fn keep_score(course: Course, score: Score) {
-  @is_new_best = match score.kind() {
-    :race => enter_race(course, score)
-    :egg_run => enter_egg_run(course, score)
-  }
-}
-
-fn enter_race(course: Course, score: Score) -> Bool {
-  @race_records.change(it => it.enter(course, score))
-}
-
-fn enter_egg_run(course: Course, score: Score) -> Bool {
-  @egg_records.change(it => it.enter(course, score))
 }
 
 fn controls() -> Controls {

@@ -2,6 +2,7 @@
 import icons { Icon }
 import widgets/dialog { AlertDialog, Dialog }
 import widgets/shortcuts
+import ../bests
 import ../commands { Request }
 import ../game
 import ../input
@@ -118,10 +119,10 @@ fn standing(score: Score) -> Text {
   }
 
   course = game.run.course
-  best = game.records.best_on(course) else score
+  best = bests.best_on(score.kind(), course) else score
   record = if game.run.origin == :borrowed {
     "Part of this road came from a link, so it sets no best."
-  } else if game.is_new_best {
+  } else if bests.is_latest_a_best {
     "That’s your best yet."
   } else {
     "Your best is {best.total().with_commas()}."

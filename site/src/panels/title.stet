@@ -1,4 +1,5 @@
 // The first screen, where a course is chosen.
+import ../bests
 import ../game
 import ../rules/course { Course, pitch }
 import ../rules/medal { Medal }
@@ -23,7 +24,7 @@ pub view Title() {
 }
 
 view CourseCard(course: Course) {
-  live is_next = Course.all.first_where(other => game.records.best_on(other) is none) == course
+  live is_next = Course.all.first_where(other => bests.best_on(game.kind, other) is none) == course
 
   // Switching the kind changes which course is next, and that mustn't move the focus.
   var was_next = @is_next
@@ -40,7 +41,7 @@ view CourseCard(course: Course) {
     <small>"{course.yards} yards · {course.tons} tons"</small>
     <span class="pitch">{pitch(course)}</span>
     <span class="standing">
-      if game.records.best_on(course) is some(best) {
+      if bests.best_on(game.kind, course) is some(best) {
         medal = Medal.won(course, best)
         <span class="medal {medal.name}">{medal.title}</span>
         <b>{best.total().with_commas()}</b>
