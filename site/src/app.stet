@@ -42,7 +42,7 @@ fn key_down(event: KeyEvent) {
     return
   }
 
-  if game.phase == :title { return }
+  if game.is_at_title { return }
   event.prevent_default()
   if not event.repeat { game.press(:key(event.code), direction) }
 }
@@ -59,7 +59,7 @@ view Page() {
   >
     <Scene run={game.run} staging={game.staging} tilt={game.tilt} splats={game.trail.splats}/>
     <div class="overlay">
-      if game.phase == :title { <Title/> } else { <Instruments/> }
+      if game.is_at_title { <Title/> } else { <Instruments/> }
     </div>
     if game.is_paused { <PauseMenu/> }
     if game.phase == :over and game.run.outcome() is some(outcome) { <Result outcome={outcome}/> }

@@ -33,7 +33,7 @@ fn available_now() -> List<Command<Request>> {
     list.push(command(:switch_kind, "Switch to {other_than(game.kind).title}"))
   }
 
-  if game.phase == :title { return list }
+  if game.is_at_title { return list }
   if game.run.outcome() is none { list.push(command(:pause, "Pause or go on")) }
   if not game.is_paving { list.push(command(:ride_again, "Ride again")) }
   if game.run.checkpoint() is not none {
@@ -50,7 +50,7 @@ fn available_now() -> List<Command<Request>> {
 
 // No course has been chosen at the title, whichever one is playing behind it.
 fn bring_back_label(course: Course) -> Text {
-  is_present = game.phase != :title and course == game.run.course
+  is_present = not game.is_at_title and course == game.run.course
   if is_present { "Bring back my road" } else { "Bring back my road on {course.title}" }
 }
 

@@ -6,7 +6,6 @@ import ./input { Direction, Holder, is_held }
 import ./rules/bike { Controls, Lean }
 import ./rules/dare { Dare }
 import ./rules/course { Course }
-import ./rules/foreman
 import ./rules/kept_road { KeptRoad }
 import ./rules/kind { Kind, other_than }
 import ./rules/paver { Move }
@@ -16,7 +15,7 @@ import ./rules/trail { Trail }
 import ./scene/staging { Staging }
 
 // In the phase `ready`, the game waits for the player to set off. In `over`, the result is up.
-pub type Phase = title | ready | playing | over
+pub type Phase = ready | playing | over
 
 // A frame that takes longer than this many ms slows the game down, and doesn't skip any of it.
 const longest_frame = 100.0
@@ -24,7 +23,7 @@ const longest_frame = 100.0
 // The picture plays on for this long after a ride ends.
 const wind_down = 1500ms
 
-pub var phase = Phase.title
+pub var phase = Phase.playing
 pub var is_paused = false
 var demo = Demo(:creek)
 pub var run = @demo.opening(:creek)
@@ -32,21 +31,26 @@ pub var tilt: Tilt = 0
 pub var staging = Staging.of(@run)
 pub var trail = Trail.of(@run)
 
+// The title is up for just as long as the run is the foreman's.
+pub live is_at_title = @run.origin == :foreman
+
 var prefers_stillness = Window.matches_media("(prefers-reduced-motion: reduce)")
 
 // Another tab can change this at any time, so a run takes its kind from here only as it's opened.
 live choice = storage.slot("kind", Kind.race)
 
 // The kind that's being played, or will be once a course is chosen.
-pub live kind = if @phase == :title { @choice.value } else { @run.kind() }
+pub live kind = if @is_at_title { @choice.value } else { @run.kind() }
 
 pub live is_paving = @run.ride is none
 
-live is_playing_alone = @phase != :title and not @run.is_dare()
+live is_playing_alone = @run.origin is :own | :borrowed
 
-live is_under_way = @run.has_set_off() and @run.outcome() is none
+live has_ended = @run.outcome() is not none
 
-pub live can_switch_kind = @phase == :title or (@is_playing_alone and not @is_under_way)
+live is_under_way = @run.has_set_off() and not @has_ended
+
+pub live can_switch_kind = @is_at_title or (@is_playing_alone and not @is_under_way)
 
 // The last road that the player paved or changed, and then threw away.
 live thrown_away = storage.slot<KeptRoad?>("road", none)
@@ -57,11 +61,7 @@ pub live road_on_offer: KeptRoad? = match @thrown_away.value {
   else => none
 }
 
-live is_moving = if @phase == :title {
-  not @prefers_stillness
-} else {
-  @phase == :playing and not @is_paused
-}
+live is_moving = @phase == :playing and not @is_paused and not (@is_at_title and @prefers_stillness)
 
 live held_controls = Controls {
   throttle: is_held(:up),
@@ -81,7 +81,7 @@ pub fn show_title(course: Course) {
   input.release_pads()
   @demo = Demo(course)
   @run = @demo.opening(course)
-  change_scene(:title)
+  change_scene(:playing)
 }
 
 pub fn begin(course: Course) {
@@ -125,13 +125,13 @@ fn throw_away() {
 fn road_to_keep() -> KeptRoad? {
   // It's never the foreman's road, or a friend's that the player hasn't worked on.
   claim if result is some(road) {
-    @phase != :title
+    @run.origin != :foreman
       and (@run.origin is not :dare(_)
         or (@run.redone_at is some(kept) and kept < @run.paver.moves.size))
       and road.is_road_of(@run)
   }
 
-  if @phase != :title and @run.has_players_work() { KeptRoad.of(@run) } else { none }
+  if @run.has_players_work() { KeptRoad.of(@run) } else { none }
 }
 
 pub fn set_off() { @phase = :playing }
@@ -146,7 +146,7 @@ pub fn switch_kind() {
   if not @can_switch_kind { return }
   other = other_than(@kind)
   @choice.set(other)
-  if @phase == :title { return }
+  if @is_at_title { return }
   has_ridden = @run.has_set_off()
   if has_ridden { @run.start_ride() }
   @run.choose(other)
@@ -157,7 +157,6 @@ pub fn switch_kind() {
 pub var scene_changes = 0
 
 fn change_scene(next: Phase) {
-  finish.stop()
   input.make_stale()
   @scene_changes += 1
   @phase = next
@@ -168,7 +167,7 @@ fn change_scene(next: Phase) {
 
 pub fn pause() {
   input.release_pads()
-  if @phase != :title and @run.outcome() is none { @is_paused = true }
+  if not @is_at_title and not @has_ended { @is_paused = true }
 }
 
 pub fn resume() {
@@ -176,12 +175,19 @@ pub fn resume() {
   @is_paused = false
 }
 
-action finish() {
-  restart if running
+task bring_up_the_result {
+  run while @has_ended and not @is_at_title
 
   await sleep(wind_down)
   input.release_pads()
-  if @phase == :title { show_title(@run.course.next() else :creek) } else { @phase = :over }
+  @phase = :over
+}
+
+task send_the_foreman_to_the_next_course {
+  run while @has_ended and @is_at_title
+
+  await sleep(wind_down)
+  show_title(@run.course.next() else :creek)
 }
 
 pub fn set_tilt(notch: Int) { @tilt = notch.clamp(-max_tilt, max_tilt) }
@@ -214,21 +220,21 @@ action move_lever(direction: Direction, notches: Int) {
   }
 }
 
-fn tick() {
-  if @run.outcome() is not none { return }
-  if @phase == :title { @tilt = @demo.next_move(@run).tilt }
-  @run.tick(Move { tilt: @tilt, is_hurrying: @phase != :title and is_held(:right) }, controls())
-  @trail.follow(@run)
-  outcome = @run.outcome() else return
-  if outcome is :home(score) and @phase == :playing and @run.origin == :own {
-    bests.enter(score.kind(), @run.course, score)
-  }
-
-  finish()
+// What the paver and the bike are told to do, by whoever's run it is.
+fn orders() -> (Move, Controls) {
+  if @is_at_title { return @demo.orders(@run) }
+  (Move { tilt: @tilt, is_hurrying: is_held(:right) }, @held_controls)
 }
 
-fn controls() -> Controls {
-  if @phase == :title { foreman.controls(@run) } else { @held_controls }
+fn tick() {
+  if @run.outcome() is not none { return }
+  (move, controls) = orders()
+  @tilt = move.tilt
+  @run.tick(move, controls)
+  @trail.follow(@run)
+  if @run.outcome() is some(:home(score)) and @phase == :playing and @run.origin == :own {
+    bests.enter(score.kind(), @run.course, score)
+  }
 }
 
 task play {
@@ -245,7 +251,7 @@ task play {
       tick()
     }
 
-    @staging.follow(@run, controls(), elapsed / 1000.0, spare / 1000.0)
+    @staging.follow(@run, orders().1, elapsed / 1000.0, spare / 1000.0)
   }
 }
 

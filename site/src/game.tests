@@ -3,6 +3,7 @@ import ./helpers {
   attribute, drawn_asphalt, hurry_to_the_end, open_creek, open_hot_creek, pave_with_a_ramp,
   ride_flat_out, ride_time, spot,
 }
+import ./rules/foreman
 
 with test_tabs
 

@@ -44,7 +44,7 @@ action resume(context: AudioContext) {
   await context.resume() catch _ { return }
 }
 
-live is_audible = game.phase == :playing and not game.is_paused and @is_on
+live is_audible = game.phase == :playing and not game.is_at_title and not game.is_paused and @is_on
 
 // The engine's note in hertz, which is none while it's silent.
 live engine_note = if @is_audible and game.run.outcome() is none {

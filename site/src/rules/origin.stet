@@ -2,6 +2,8 @@
 import ./score { Score }
 
 pub type Origin =
+  // It's the foreman's, and plays behind the title.
+  | foreman
   // The player began it, and only such a road can set a best.
   | own
   // It's a friend's, from a link, and their dare goes on. The player may have redone part of it.

@@ -103,8 +103,11 @@ pub fn Run.is_just_redone(self) -> Bool { @redone_at == @paver.moves.size }
 // Whether throwing this road away would lose paving that the player has done. What a redo has left
 // doesn't count until the paver moves on, and a friend's road as it came never does.
 pub fn Run.has_players_work(self) -> Bool {
-  if @redone_at is some(kept) { return @paver.moves.size > kept }
-  not @is_dare() and not @paver.moves.is_empty()
+  match @origin {
+    :foreman => false
+    :dare(_) if not @is_redone() => false
+    else => @paver.moves.size > (@redone_at else 0)
+  }
 }
 
 // A link holds only the course and the moves, and those give the same road, just as hot.

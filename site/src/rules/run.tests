@@ -153,6 +153,8 @@ test "a friend's road has none of the player's work until it's been redone and p
   expect run.has_players_work() and run.is_dare()
 }
 
+expect not Run(:creek, [Move {}], origin: :foreman).has_players_work()
+
 test "the checkpoint is 16 yards before the last gap that the paver came near" {
   checkpoints =
     [0, 64, 65, 184, 185, 321].map(n => Run(:potholes, List.filled(n, Move {})).checkpoint())
