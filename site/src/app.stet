@@ -6,12 +6,14 @@ import ./bests
 import ./commands
 import ./game
 import ./input
+import ./leaving
 import ./links
 import ./panels/dashboard { Dashboard }
 import ./panels/deck { Deck }
 import ./panels/menus { PauseMenu, Result }
 import ./panels/prompts { Callout, Coach }
 import ./panels/title { Title }
+import ./remembered_road
 import ./rules/kept_road { KeptRoad }
 import ./rules/records { Records }
 import ./scene/scene { Scene }
@@ -31,7 +33,18 @@ claim before bests.enter(kind, course, score) {
 // Nothing gets round that claim by entering a score some other way.
 claim never uses Records.enter except [bests.enter]
 
-claim never uses KeptRoad.of except [game.road_to_keep]
+// Only the road that's being played is ever saved.
+claim before remembered_road.throw_away(run) { identical(run, game.run) }
+claim before remembered_road.keep_hidden_copy(run) { identical(run, game.run) }
+
+// Nothing else puts a road in its saved form, so nothing gets round those claims or
+// `road_to_keep`'s.
+claim never uses KeptRoad.of except [remembered_road.road_to_keep]
+
+claim never uses remembered_road.road_to_keep except [
+  remembered_road.throw_away,
+  remembered_road.keep_hidden_copy,
+]
 
 fn key_down(event: KeyEvent) {
   sound.wake()
@@ -47,6 +60,9 @@ fn key_down(event: KeyEvent) {
   if not event.repeat { game.press(:key(event.code), direction) }
 }
 
+task pause_when_unattended { await leaving.pause_when_unattended() }
+task throw_away_on_closing { await leaving.throw_away_on_closing() }
+task keep_a_copy_while_hidden { await leaving.keep_a_copy_while_hidden() }
 task follow_link { await links.follow() }
 
 view Page() {

@@ -3,10 +3,10 @@ import storage
 import ./bests
 import ./demo { Demo }
 import ./input { Direction, Holder, is_held }
+import ./remembered_road
 import ./rules/bike { Controls, Lean }
-import ./rules/dare { Dare }
 import ./rules/course { Course }
-import ./rules/kept_road { KeptRoad }
+import ./rules/dare { Dare }
 import ./rules/kind { Kind, other_than }
 import ./rules/paver { Move }
 import ./rules/plate { Tilt, max_tilt }
@@ -44,22 +44,13 @@ pub live kind = if @is_at_title { @choice.value } else { @run.kind() }
 
 pub live is_paving = @run.ride is none
 
-live is_playing_alone = @run.origin is :own | :borrowed
-
 live has_ended = @run.outcome() is not none
 
 live is_under_way = @run.has_set_off() and not @has_ended
 
-pub live can_switch_kind = @is_at_title or (@is_playing_alone and not @is_under_way)
+pub live can_switch_kind = @is_at_title or (not @run.is_dare() and not @is_under_way)
 
-// The last road that the player paved or changed, and then threw away.
-live thrown_away = storage.slot<KeptRoad?>("road", none)
-
-// The same road, unless the player is on it already.
-pub live road_on_offer: KeptRoad? = match @thrown_away.value {
-  some(road) if not (@is_playing_alone and road.is_road_of(@run)) => road
-  else => none
-}
+pub live road_on_offer = remembered_road.on_offer(@run)
 
 live is_moving = @phase == :playing and not @is_paused and not (@is_at_title and @prefers_stillness)
 
@@ -77,61 +68,45 @@ table lean_for(left: Bool, right: Bool) -> Lean {
 }
 
 pub fn show_title(course: Course) {
-  throw_away()
+  remembered_road.throw_away(@run)
   input.release_pads()
   @demo = Demo(course)
   @run = @demo.opening(course)
   change_scene(:playing)
 }
 
-pub fn begin(course: Course) {
-  throw_away()
-  @run = Run(course)
-  @run.choose(@choice.value)
-  @tilt = 0
-  change_scene(:ready)
-}
+pub fn begin(course: Course) { open_as_chosen(Run(course)) }
 
 pub fn accept(dare: Dare) {
-  @run = Run.dared(dare.course, dare.moves, dare.time, dare.eggs)
-  @tilt = 0
-  change_scene(:ready)
+  open(Run.dared(dare.course, dare.moves, dare.time, dare.eggs))
 }
 
-// The paver goes back to before the latest gap, and waits there with the lever as it was.
+// The paver goes back to before the latest gap.
 pub fn redo() {
-  station = @run.checkpoint() else return
-  throw_away()
-  @run = @run.redone_from(station)
-  @tilt = @run.paver.moves.last()?.tilt else 0
-  change_scene(:ready)
+  if @run.checkpoint() is some(station) { open(@run.redone_from(station)) }
 }
 
 // The remembered road changes places with this one, if this one is worth remembering.
 pub fn bring_back() {
-  road = copy @road_on_offer else return
-  throw_away()
-  @run = road.brought_back()
-  @run.choose(@choice.value)
-  @tilt = @run.paver.moves.last()?.tilt else 0
+  if @road_on_offer is some(road) { open_as_chosen(road.brought_back()) }
+}
+
+// Every road that the player takes up comes through here, and waits for them to set off. The lever
+// is as it last paved, except on a friend's road as it came, where it's level.
+fn open(take next: Run) {
+  remembered_road.throw_away(@run)
+  is_as_it_came = next.is_dare() and not next.is_redone()
+  @tilt = if is_as_it_came { 0 } else { next.paver.moves.last()?.tilt else 0 }
+  @run = next
   change_scene(:ready)
 }
 
-// Whatever takes the player off a road calls this first.
-fn throw_away() {
-  if road_to_keep() is some(road) { @thrown_away.set(road) }
-}
+// The same, in the kind of ride that the player has chosen.
+fn open_as_chosen(take next: Run) {
+  proved require not next.has_set_off()
 
-fn road_to_keep() -> KeptRoad? {
-  // It's never the foreman's road, or a friend's that the player hasn't worked on.
-  claim if result is some(road) {
-    @run.origin != :foreman
-      and (@run.origin is not :dare(_)
-        or (@run.redone_at is some(kept) and kept < @run.paver.moves.size))
-      and road.is_road_of(@run)
-  }
-
-  if @run.has_players_work() { KeptRoad.of(@run) } else { none }
+  next.choose(@choice.value)
+  open(next)
 }
 
 pub fn set_off() { @phase = :playing }
@@ -252,49 +227,5 @@ task play {
     }
 
     @staging.follow(@run, orders().1, elapsed / 1000.0, spare / 1000.0)
-  }
-}
-
-// The game doesn't go on behind the player's back, and a key that's let go there is never reported.
-task pause_when_left {
-  loop {
-    await Window.wait_for(["blur", "visibilitychange"])
-    input.release_all()
-    if @phase == :playing { pause() }
-  }
-}
-
-// Whether the player has left the page. Back can bring it to life again, just as it was.
-var is_closed = false
-
-// A reload throws the road away too, as does closing the page or going to another.
-task throw_away_on_closing {
-  loop {
-    await Window.wait_for(["pagehide"])
-    throw_away()
-    @is_closed = true
-    update_hidden_road()
-
-    await Window.wait_for(["pageshow"])
-    @is_closed = false
-    update_hidden_road()
-  }
-}
-
-// A browser that's short of memory drops a hidden page without a word, and reloads it when the
-// player comes back. So until then, the tab has a copy of its road.
-live hidden_road = storage.slot<KeptRoad?>("hidden-road", none, area: :session, shows_notice: false)
-
-// Even the remembered road needs its copy, since another tab may replace that one. A page is hidden
-// as it closes too, but its road has been thrown away once, and mustn't be again at the next load.
-fn update_hidden_road() {
-  @hidden_road.set(if Window.is_visible() or @is_closed { none } else { road_to_keep() })
-}
-
-task keep_a_copy_while_hidden {
-  if @hidden_road.value is some(road) { @thrown_away.set(road) }
-  loop {
-    update_hidden_road()
-    await Window.wait_for(["visibilitychange"])
   }
 }
