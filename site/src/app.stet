@@ -5,7 +5,7 @@ import widgets/toasts { ToastList }
 import ./bests
 import ./commands
 import ./game
-import ./input
+import ./keyboard
 import ./leaving
 import ./links
 import ./panels/dashboard { Dashboard }
@@ -46,20 +46,6 @@ claim never uses remembered_road.road_to_keep except [
   remembered_road.keep_hidden_copy,
 ]
 
-fn key_down(event: KeyEvent) {
-  sound.wake()
-  input.notice(event)
-  if event.ctrl or event.meta or event.alt { return }
-  direction = input.direction_of(event) else {
-    commands.hear(event)
-    return
-  }
-
-  if game.is_at_title { return }
-  event.prevent_default()
-  if not event.repeat { game.press(:key(event.code), direction) }
-}
-
 task pause_when_unattended { await leaving.pause_when_unattended() }
 task throw_away_on_closing { await leaving.throw_away_on_closing() }
 task keep_a_copy_while_hidden { await leaving.keep_a_copy_while_hidden() }
@@ -68,10 +54,12 @@ task follow_link { await links.follow() }
 view Page() {
   <main
     class="dark course-{game.run.course.name}"
-    on.keydown={key_down(event)}
-    on.keydown.escape.prevent={if not event.repeat { game.pause() }}
+    on.keydown={
+      sound.wake()
+      keyboard.key_down(event)
+    }
+    on.keyup={keyboard.key_up(event)}
     on.pointerup={sound.wake()}
-    on.keyup={input.release(:key(event.code))}
   >
     <Scene run={game.run} staging={game.staging} tilt={game.tilt} splats={game.trail.splats}/>
     <div class="overlay">

@@ -19,8 +19,6 @@ pub table Request | letter: Str {
 
 pub live available = available_now()
 
-var listener = shortcuts.Listener()
-
 fn command(id: Request, label: Str) -> Command<Request> { Command { id, label, keys: id.letter } }
 
 fn available_now() -> List<Command<Request>> {
@@ -65,9 +63,4 @@ pub fn carry_out(request: Request) {
     :sound => sound.toggle()
     :pave_again => game.begin(game.run.course)
   }
-}
-
-pub fn hear(event: KeyEvent) {
-  if event.repeat { return }
-  if @listener.press(event, @available) is some(request) { carry_out(request) }
 }

@@ -2,9 +2,9 @@
 import storage
 import ./bests
 import ./demo { Demo }
-import ./input { Direction, Holder, is_held }
+import ./input
 import ./remembered_road
-import ./rules/bike { Controls, Lean }
+import ./rules/bike { Controls }
 import ./rules/course { Course }
 import ./rules/dare { Dare }
 import ./rules/kind { Kind, other_than }
@@ -53,19 +53,6 @@ pub live can_switch_kind = @is_at_title or (not @run.is_dare() and not @is_under
 pub live road_on_offer = remembered_road.on_offer(@run)
 
 live is_moving = @phase == :playing and not @is_paused and not (@is_at_title and @prefers_stillness)
-
-live held_controls = Controls {
-  throttle: is_held(:up),
-  brake: is_held(:down),
-  lean: lean_for(is_held(:left), is_held(:right)),
-}
-
-// The bike faces left, so that's the way to lean forward.
-table lean_for(left: Bool, right: Bool) -> Lean {
-  true  | false => :forward
-  false | true  => :back
-  _     | _     => :upright
-}
 
 pub fn show_title(course: Course) {
   remembered_road.throw_away(@run)
@@ -167,38 +154,10 @@ task send_the_foreman_to_the_next_course {
 
 pub fn set_tilt(notch: Int) { @tilt = notch.clamp(-max_tilt, max_tilt) }
 
-// A key or a pad has gone down.
-pub fn press(holder: Holder, direction: Direction) {
-  input.press(holder, direction)
-  if not @is_paving {
-    if @phase == :ready { set_off() }
-    return
-  }
-
-  match direction {
-    :up => move_lever(direction, 1)
-    :down => move_lever(direction, -1)
-    :left => @tilt = 0
-    :right => set_off()
-  }
-}
-
-// A tap moves the lever by one notch, and a longer press keeps it moving.
-action move_lever(direction: Direction, notches: Int) {
-  restart if running
-
-  set_tilt(@tilt + notches)
-  await sleep(200ms)
-  while input.is_held_afresh(direction) and @is_paving and not @is_paused {
-    set_tilt(@tilt + notches)
-    await sleep(50ms)
-  }
-}
-
 // What the paver and the bike are told to do, by whoever's run it is.
 fn orders() -> (Move, Controls) {
   if @is_at_title { return @demo.orders(@run) }
-  (Move { tilt: @tilt, is_hurrying: is_held(:right) }, @held_controls)
+  (Move { tilt: @tilt, is_hurrying: input.is_held(:right) }, input.bike_controls)
 }
 
 fn tick() {

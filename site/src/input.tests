@@ -11,16 +11,6 @@ fn lit_pads(tab: BrowserTab) -> List<Direction> {
   tab.texts(css(".pad.held")).map(label => pads[labels.find(label) else panic("it isn't a pad")])
 }
 
-// test/layouts.py tries other layouts on the page itself.
-test "in WASD's places, every letter steers but the eight that are commands" {
-  for i, code in ["KeyA", "KeyD", "KeyS", "KeyW"] {
-    for letter in "abcdefghijklmnopqrstuvwxyzABCDEFGHIJKLMNOPQRSTUVWXYZ,éц".chars {
-      expected = if "rgncuepmRGNCUEPM".chars.has(letter) { none } else { some(pads[i]) }
-      expect direction_of(KeyEvent { key: "{letter}", code }) == expected
-    }
-  }
-}
-
 // The keys that can lead from one screen to another.
 type Command = p | escape | r | g | n | c | e | enter
 type Step = flip(Direction) | give(Command)

@@ -20,3 +20,25 @@ test "with Ctrl, Alt or Meta down, a key neither steers nor gives a command" {
   press_with(tab, modifier, ["c", "e"])
   expect tab.is_visible("Go on") and tab.count(css("#eggs")) == 0
 }
+
+// test/layouts.py tries other layouts on the page itself.
+test "in WASD's places, every letter steers but the eight that are commands" {
+  for (code, direction) in [
+    ("KeyA", Direction.left),
+    ("KeyD", Direction.right),
+    ("KeyS", Direction.down),
+    ("KeyW", Direction.up),
+  ] {
+    for letter in "abcdefghijklmnopqrstuvwxyzABCDEFGHIJKLMNOPQRSTUVWXYZ,éц".chars {
+      expected = if "rgncuepmRGNCUEPM".chars.has(letter) { none } else { some(direction) }
+      expect direction_of(KeyEvent { key: "{letter}", code }) == expected
+    }
+  }
+}
+
+test "Escape pauses with any other key down but Shift" {
+  keys = each("escape", "ctrl+escape", "alt+escape", "meta+escape", "shift+escape")
+  tab = open_creek()
+  tab.press(keys)
+  expect tab.is_visible("Go on") == (keys != "shift+escape")
+}

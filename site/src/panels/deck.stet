@@ -4,6 +4,7 @@ import ../game
 import ../input { Direction }
 import ../rules/figures
 import ../rules/plate { max_tilt, percent_per_notch }
+import ../steering
 
 table pad_label(direction: Direction, is_paving: Bool) -> Str {
   :up    | true  => "Tilt up"
@@ -39,7 +40,7 @@ view Pad(direction: Direction) {
     class="pad plain"
     class.held={input.is_held(direction)}
     tabindex="-1"
-    on.pointerdown={if event.button == 0 { game.press(:pointer(event.id), direction) }}
+    on.pointerdown={if event.button == 0 { steering.press(:pointer(event.id), direction) }}
     on.pointermove={}
     on.pointerup={input.release(:pointer(event.id))}
     on.pointercancel={input.release(:pointer(event.id))}

@@ -5,7 +5,7 @@ import widgets/shortcuts
 import ../bests
 import ../commands { Request }
 import ../game
-import ../input
+import ../keyboard
 import ../links
 import ../rules/bike { Crash }
 import ../rules/figures
@@ -26,17 +26,13 @@ table remedy(crash: Crash) -> Text {
     + "Over a jump, lean for just a moment, so that both wheels meet the road together."
 }
 
-// A key that goes down in a dialog never reaches the page's own handler.
-fn key_down(event: KeyEvent) {
-  input.notice(event)
-  commands.hear(event)
-
-  // Otherwise the Escape that opened the dialog would close it, if it's held.
-  if event.key == "Escape" and event.repeat { event.prevent_default() }
-}
-
 pub view PauseMenu() {
-  <Dialog class="menu" aria-label="Paused" on.close={game.resume()} on.keydown={key_down(event)}>
+  <Dialog
+    class="menu"
+    aria-label="Paused"
+    on.close={game.resume()}
+    on.keydown={keyboard.key_down(event, is_in_menu: true)}
+  >
     <h2>"Paused"</h2>
     <p>"The clock has stopped, and so has the cooling."</p>
     <div class="choices">
@@ -53,7 +49,12 @@ pub view PauseMenu() {
 }
 
 pub view Result(outcome: Outcome) {
-  <AlertDialog class="menu" aria-label="Result" on.close={} on.keydown={key_down(event)}>
+  <AlertDialog
+    class="menu"
+    aria-label="Result"
+    on.close={}
+    on.keydown={keyboard.key_down(event, is_in_menu: true)}
+  >
     match outcome {
       :home(score) => <Receipt score={score}/>
       :crashed(crash) => {
