@@ -36,11 +36,18 @@ main {
 .toasts, #notices {
   --top: 0.4rem;
   --left: calc(50vw - var(--width) / 2);
-  --width: min(24rem, 100vw - 19rem);
+
+  /* This much is left on each side, for the hopper's figure on one and the buttons on the other. */
+  --side-room: 9.5rem;
+  --width: min(24rem, 100vw - 2 * var(--side-room));
+
+  /* The deck reaches this high at its tallest, when the lever has a row above the pads. */
   --deck-room: 11.5rem;
   --toasts-inset: var(--top) auto auto var(--left);
   inset: var(--toasts-inset);
   width: var(--width);
+
+  /* The toasts' list has a max-height in its style attribute, which only !important overrides. */
   max-height: calc(100dvh - var(--top) - var(--deck-room)) !important;
   overflow-y: auto;
   scrollbar-width: none;
@@ -51,6 +58,8 @@ main {
 .toast { margin: 0 0 0.25rem; padding-block: 0.25rem; box-shadow: none; color: #1d1922 }
 #notices { padding-inline: 0.8rem }
 #notices p { gap: 0.5rem; margin-block: 0.4rem }
+
+/* Stet's notice ends at 4.3rem on the narrowest phone, where it's tallest. Toasts go just below. */
 .toasts.below-notice { --top: 4.6rem }
 
 @media (width < 37.5rem) {

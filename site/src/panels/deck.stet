@@ -6,6 +6,14 @@ import ../rules/figures
 import ../rules/plate { max_tilt, percent_per_notch }
 import ../steering
 
+// At full tilt a needle is this many degrees from level, which is where the scale's arc ends.
+const dial_sweep = 35.0
+
+// The scale has a mark at every notch. Each is a dash of this share of a notch, as in deck.css, so
+// the arc is measured as all of the notches and then the last mark.
+const mark_width = 0.15
+const scale_length = F64(2 * max_tilt) + mark_width
+
 table pad_label(direction: Direction, is_paving: Bool) -> Str {
   :up    | true  => "Tilt up"
   :down  | true  => "Tilt down"
@@ -58,7 +66,11 @@ view Lever() {
 
   <div class="lever">
     <svg viewBox="-8 -44 84 88" aria-hidden="true">
-      <path class="scale" d="M57.3,-40.2 A70,70 0 0 1 57.3,40.2" pathLength="16.15"/>
+      <path
+        class="scale"
+        d="M57.3,-40.2 A70,70 0 0 1 57.3,40.2"
+        pathLength={scale_length.to_fixed(2)}
+      />
       <path class="needle wanted" d="M0,0 H62" transform={needle(F64(game.tilt))}/>
       <path class="needle reached" d="M0,0 H46" transform={needle(game.run.paver.plate.notches())}/>
     </svg>
@@ -83,4 +95,7 @@ view Lever() {
   </div>
 }
 
-fn needle(notches: F64) -> Text { "rotate({(0.0 - notches * 4.375).to_fixed(1)})" }
+fn needle(notches: F64) -> Text {
+  degrees = notches * (dial_sweep / F64(max_tilt))
+  "rotate({(0.0 - degrees).to_fixed(1)})"
+}

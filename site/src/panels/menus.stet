@@ -11,7 +11,7 @@ import ../rules/bike { Crash }
 import ../rules/figures
 import ../rules/medal { Medal, points_needed }
 import ../rules/run { Outcome }
-import ../rules/score { Score }
+import ../rules/score { Score, points_per_egg, points_per_second, points_per_ton, time_allowed }
 
 table headline(crash: Crash) -> Str {
   :fell    => "Into the ravine"
@@ -89,17 +89,22 @@ view Receipt(score: Score) {
   <dl class="receipt">
     <div>
       <dt>
-        "Rode home in {figures.seconds(score.time)} s" <small>"100 points a second under 30"</small>
+        "Rode home in {figures.seconds(score.time)} s"
+        <small>"{points_per_second} points a second under {time_allowed / 1000}"</small>
       </dt>
       <dd>{score.time_points().with_commas()}</dd>
     </div>
     <div>
-      <dt>"Kept {figures.tons(score.leftover)} tons" <small>"10 points a ton"</small></dt>
+      <dt>
+        "Kept {figures.tons(score.leftover)} tons" <small>"{points_per_ton} points a ton"</small>
+      </dt>
       <dd>{score.asphalt_points().with_commas()}</dd>
     </div>
     if score.eggs is some(eggs) {
       <div>
-        <dt>"Brought {figures.whole_eggs(eggs)}" <small>"50 points an egg"</small></dt>
+        <dt>
+          "Brought {figures.whole_eggs(eggs)}" <small>"{points_per_egg} points an egg"</small>
+        </dt>
         <dd>{score.egg_points().with_commas()}</dd>
       </div>
     }

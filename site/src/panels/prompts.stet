@@ -6,6 +6,9 @@ import ../rules/figures
 import ../rules/score { Score }
 import ./menus { Choice }
 
+// "Go!" stays up for this many ms of the ride: long enough to read, and gone before the first jump.
+const go_time = 600
+
 fn dare_in_words(theirs: Score) -> Text {
   ride = "A friend paved this road, and rode it home in {figures.seconds(theirs.time)} s"
   eggs = theirs.eggs else return "{ride}."
@@ -25,7 +28,7 @@ pub view Callout() {
       } else if game.run.is_dare() {
         <Choice request={:redo}/>
       }
-    } else if not game.is_paving and game.run.ride_time() < 600 {
+    } else if not game.is_paving and game.run.ride_time() < go_time {
       beat = game.run.countdown()
       <p class="countdown" key={beat}>
         if beat > 0 { "{beat}" } else { "Go!" }

@@ -2,6 +2,7 @@
 import ../bests
 import ../game
 import ../rules/course { Course, pitch }
+import ../rules/crate { full_crate }
 import ../rules/medal { Medal }
 import ./menus { Choice }
 
@@ -12,7 +13,7 @@ pub view Title() {
       "Steer a paver’s slow, floating plate to fill the hollows and build your ramps. "
       match game.kind {
         :race => "Then race a motorcycle home on exactly the road you left behind."
-        :egg_run => "Then carry 48 eggs home on exactly the road you left behind."
+        :egg_run => "Then carry {full_crate} eggs home on exactly the road you left behind."
       }
     </p>
     <Choice request={:switch_kind}/>

@@ -2,14 +2,18 @@
 import json { Json }
 import ./crate { Eggs }
 import ./kind { Kind }
+import ./units { pounds_per_ton }
 
 // A ride earns a point for each hundredth of a second that it has in hand on this many ms.
 pub const time_allowed = 30_000
+const ms_per_point = 10
+pub const points_per_second = 1000 / ms_per_point
 
 // That makes a ton worth 10 points, or a tenth of a second.
 const pounds_per_point = 200
+pub const points_per_ton = pounds_per_ton / pounds_per_point
 
-const points_per_egg = 50
+pub const points_per_egg = 50
 
 // `eggs` is none for a race, and so for every score that was saved before there were egg runs.
 pub data Score { time: Size, leftover: Size, eggs: Eggs? = none }
@@ -19,7 +23,7 @@ pub fn Score.kind(self) -> Kind {
   if @eggs is none { :race } else { :egg_run }
 }
 
-pub fn Score.time_points(self) -> Int { max(time_allowed - @time, 0).ceil_div(10) }
+pub fn Score.time_points(self) -> Int { max(time_allowed - @time, 0).ceil_div(ms_per_point) }
 
 pub fn Score.asphalt_points(self) -> Int { @leftover / pounds_per_point }
 

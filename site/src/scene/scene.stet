@@ -15,6 +15,9 @@ import ./paver_art { PaverArt, plate_position }
 import ./splats { Splats }
 import ./staging { Staging }
 
+// By this many ms on the ride's clock the paver has driven some 37 yards, and out of the picture.
+const paver_gone_at = 2000
+
 var frame = window_frame()
 
 fn window_frame() -> Frame {
@@ -71,7 +74,7 @@ pub view Scene(run: Run, staging: Staging, tilt: Tilt, splats: [Splat]) {
       <HeatGradient road={run.paver.road} now={run.now}/>
       <Asphalt road={run.paver.road}/>
       <Splats splats={splats} course={@course} road={run.paver.road}/>
-      if run.ride_time() < 2000 {
+      if run.ride_time() < paver_gone_at {
         <PaverArt paver={run.paver} edge={paver_position(run)} tilt={tilt}/>
       }
       if @is_paving { <Forecast paver={run.paver} tilt={tilt}/> }
