@@ -1,7 +1,7 @@
 import test_tabs { BrowserTab, css, open_tab, wait }
 import ./helpers {
-  creek_link, foremans_road, hurry_to, hurry_to_the_end, open_creek, open_hot_creek,
-  open_with_a_road, ride_flat_out, window_sizes,
+  creek_link, foremans_road, hurry_to, hurry_to_the_end, level_creek_link, lower_frame_rate,
+  open_creek, open_hot_creek, open_with_a_road, ride_flat_out, window_sizes,
 }
 
 with test_tabs
@@ -18,16 +18,14 @@ test "the sound can be turned on, and stays on after a reload" {
 }
 
 test "a ride with the sound on raises no error" {
-  tab = open_tab("/?road=creek-9000-{"i".repeat(241)}")
-  tab.set_frame_rate(10)
+  tab = open_tab(level_creek_link)
   tab.click("Sound")
   ride_flat_out(tab)
   expect tab.browser_messages().is_empty()
 }
 
 test "Escape doesn't leave the player without a result to choose from" {
-  tab = open_tab("/?road=creek-9000-{"i".repeat(241)}")
-  tab.set_frame_rate(10)
+  tab = open_tab(level_creek_link)
   ride_flat_out(tab)
   for _ in 0..3 { tab.press("escape") }
   tab.click("Ride again")
@@ -65,7 +63,6 @@ fn expect_the_menu_to_fit(tab: BrowserTab) {
 test "a score isn't cut off in any window" {
   set_time_limit(120s)
   tab = open_hot_creek()
-  tab.set_frame_rate(10)
   ride_flat_out(tab)
   expect_the_menu_to_fit(tab)
 }
@@ -138,7 +135,7 @@ fn expect_buttons_to_fit(tab: BrowserTab, labels: [Str]) {
 test "nothing that a person presses makes the page fail" {
   set_time_limit(120s)
   tab = open_creek()
-  tab.set_frame_rate(10)
+  lower_frame_rate(tab)
   tab.run_random_steps(60)
   expect tab.count(css(".scene")) == 1
 }

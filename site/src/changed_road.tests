@@ -1,8 +1,8 @@
 // Redoing part of a friend's road, as it's played through the page.
-import test_tabs { BrowserTab, css, open_blank_tab, open_tab, wait }
+import test_tabs { BrowserTab, css, open_tab, wait }
 import ./helpers {
-  creek_link, drawn_asphalt, drawn_stations, hurry_to, hurry_to_the_end, open_hot_creek,
-  open_with_a_road, position, read, ride_flat_out,
+  creek_link, dare_a_friend, drawn_asphalt, dropped_and_reloaded, hurry_to, hurry_to_the_end,
+  open_hot_creek, open_with_a_road, pave_to_plan, position, read, ride_flat_out, shown_best,
 }
 
 with test_tabs
@@ -37,7 +37,6 @@ test "the lever is as the friend had it there" {
 
 test "G is offered in a pause, but not once a race is home, just as on the player's own road" {
   tab = open_hot_creek()
-  tab.set_frame_rate(10)
   ride_flat_out(tab)
   tab.press("g")
   expect tab.count(css(".receipt")) == 1 and not tab.is_visible("Redo this gap")
@@ -70,27 +69,9 @@ fn creek_letters(climb: Int) -> Text {
   "I".repeat(122) + "Q".repeat(climb) + "D".repeat(16) + "I".repeat(103 - climb)
 }
 
-// Hurries on to the end, with the lever as `letters` have it. No frame is long enough to lay two
-// stations.
-fn pave_on(tab: BrowserTab, letters: Str) {
-  tab.set_frame_rate(25)
-  tab.key_down("right")
-  while tab.count(css(".bike")) == 0 {
-    if letters.bytes.get(drawn_stations(tab)) is some(letter) {
-      notch = "{Int(letter) - Int('I')}"
-      if tab.value("Tilt lever") != notch { tab.type("Tilt lever", notch) }
-    }
-
-    wait(40ms)
-  }
-
-  tab.key_up("right")
-  tab.set_frame_rate(10)
-}
-
-fn dare_a_friend(tab: BrowserTab) -> Text {
-  tab.click("Dare a friend")
-  (tab.copied() else "").cut('?').1 else ""
+// The tilts that those letters stand for. They're capitals, so it takes a hurry to pave the same.
+fn creek_tilts(climb: Int) -> List<Int> {
+  creek_letters(climb).bytes.map(letter => Int(letter) - Int('I'))
 }
 
 test "a lower ramp beats the friend on points, even in a slower ride, and is passed on" {
@@ -101,12 +82,12 @@ test "a lower ramp beats the friend on points, even in a slower ride, and is pas
   )
   tab = open_tab("/?road=creek-{time}-{creek_letters(11)}")
   tab.click("Redo this gap")
-  pave_on(tab, creek_letters(9))
+  pave_to_plan(tab, creek_tilts(9), is_hurrying: true)
   ride_flat_out(tab)
   expect read(tab, "time") == "8.68 s" and read(tab, "hopper") == "27.8 tons"
   expect tab.texts(css(".receipt dd")) == ["2,132", "278", "2,410"]
   expect read(tab, "standing") == standing and tab.stored_keys(:local).is_empty()
-  expect dare_a_friend(tab) == "road=creek-8685-{creek_letters(9)}"
+  expect dare_a_friend(tab) == "/?road=creek-8685-{creek_letters(9)}"
 }
 
 test "after two redos the score to beat is the same, and even the friend's own letters go by it" {
@@ -118,7 +99,7 @@ test "after two redos the score to beat is the same, and even the friend's own l
   expect tab.is_visible("Hit too hard")
   tab.press("g")
   expect plate_and_hopper(tab) == (46_500, "35.6 tons")
-  pave_on(tab, creek_letters(11))
+  pave_to_plan(tab, creek_tilts(11), is_hurrying: true)
   for _ in 0..2 {
     ride_flat_out(tab)
     expect read(tab, "time") == "8.64 s" and tab.texts(css(".total dd")) == ["2,267"]
@@ -127,7 +108,6 @@ test "after two redos the score to beat is the same, and even the friend's own l
   }
 
   tab.reload()
-  tab.set_frame_rate(10)
   ride_flat_out(tab)
   expect read(tab, "standing") == "You beat your friend by 0.36 s."
 }
@@ -135,19 +115,18 @@ test "after two redos the score to beat is the same, and even the friend's own l
 test "a friend's egg run is redone from its splat, and stays an egg run" {
   set_time_limit(120s)
   tab = open_tab("{creek_link}&eggs=44")
-  tab.set_frame_rate(10)
   ride_flat_out(tab)
   tab.click("Redo this gap")
   expect position(tab, ".plate").x == 46_500 and tab.texts(css(".world .splat")) == ["4"]
   expect (position(tab, ".world .splat").x - 62_000).abs() < 500
 
-  pave_on(tab, creek_letters(10))
+  pave_to_plan(tab, creek_tilts(10), is_hurrying: true)
   ride_flat_out(tab)
   expect read(tab, "time") == "8.43 s" and read(tab, "eggs") == "44"
   expect tab.texts(css(".total dd")) == ["4,572"]
   expect read(tab, "standing") == "You beat your friend’s 4,431 by 141 points."
   link = dare_a_friend(tab)
-  expect link.starts_with("road=creek-843") and link.ends_with("-{creek_letters(10)}&eggs=44")
+  expect link.starts_with("/?road=creek-843") and link.ends_with("-{creek_letters(10)}&eggs=44")
   expect tab.address() == "{creek_link}&eggs=44"
 }
 
@@ -197,9 +176,7 @@ test "a reload offers the friend's road as it came, and U then gives the changed
 test "a changed road outlasts a hidden page that the browser drops and reloads" {
   tab = open_changed_creek()
   tab.hide()
-  reloaded = open_blank_tab(browser: "later")
-  reloaded.store(:session, "hidden-road", tab.stored(:session, "hidden-road"))
-  reloaded.visit(creek_link)
+  reloaded = dropped_and_reloaded(tab)
   reloaded.press("u")
   expect drawn_asphalt(reloaded) == drawn_asphalt(tab)
 }
@@ -208,9 +185,8 @@ test "a changed road sets no best of either kind, even once it's brought back an
   set_time_limit(180s)
   tab = open_hot_creek()
   tab.press("g")
-  pave_on(tab, creek_letters(9))
+  pave_to_plan(tab, creek_tilts(9), is_hurrying: true)
   tab.reload()
-  tab.set_frame_rate(10)
   tab.press("u")
   ride_flat_out(tab)
   expect tab.texts(css(".total dd")) == ["2,410"]
@@ -218,7 +194,7 @@ test "a changed road sets no best of either kind, even once it's brought back an
 
   tab.press("e")
   tab.press("g")
-  pave_on(tab, creek_letters(10))
+  pave_to_plan(tab, creek_tilts(10), is_hurrying: true)
   ride_flat_out(tab)
   expect tab.texts(css(".total dd")) == ["4,572"]
   expect read(tab, "standing")
@@ -227,10 +203,10 @@ test "a changed road sets no best of either kind, even once it's brought back an
 
   // The same road is the player's own if it's paved from the start.
   tab.click("Pave again")
-  pave_on(tab, creek_letters(10))
+  pave_to_plan(tab, creek_tilts(10), is_hurrying: true)
   ride_flat_out(tab)
   tab.press("c")
-  expect tab.texts(css("#course-creek b")) == ["4,572"]
+  expect shown_best(tab, :creek) == "4,572"
 }
 
 test "the pause menu's offers follow a changed road from its dare to its coming back" {

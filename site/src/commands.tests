@@ -1,8 +1,9 @@
 import random
-import test_tabs { BrowserTab, TabStorageArea, css, open_blank_tab, open_tab, wait }
+import test_tabs { BrowserTab, css, open_tab, wait }
 import ./helpers {
-  Column, Spot, attribute, creek_link, drawn_asphalt, drawn_stations, hold, hurry_to,
-  hurry_to_the_end, open_creek, pave_with_a_ramp, position, read, ride_flat_out,
+  Column, Spot, attribute, creek_link, dare_a_friend, drawn_asphalt, drawn_stations,
+  dropped_and_reloaded, hold, hurry_to, hurry_to_the_end, lower_frame_rate, no_bests, open_creek,
+  pave_with_a_ramp, position, read, ride_flat_out, shown_best, shown_bests,
 }
 
 with test_tabs
@@ -90,8 +91,7 @@ test "a player who opens their own link can get the road back as their own" {
   tab = open_creek()
   pave_with_a_ramp(tab)
   ride_flat_out(tab)
-  tab.click("Dare a friend")
-  tab.visit("/?{(tab.copied() else "").cut('?').1 else ""}")
+  tab.visit(dare_a_friend(tab))
   expect tab.count(css(".dare")) == 1
   tab.click("Pause")
   tab.click("Bring back my road")
@@ -181,7 +181,6 @@ test "a road that's brought back from a friend's can set a record, and the frien
   own = drawn_asphalt(tab)
   tab.press("n")
   tab.visit(creek_link)
-  tab.set_frame_rate(10)
   for _ in 0..2 {
     tab.press("u")
     expect drawn_asphalt(tab) == own and tab.count(css(".dare")) == 0 and tab.address() == "/"
@@ -190,7 +189,7 @@ test "a road that's brought back from a friend's can set a record, and the frien
   ride_flat_out(tab)
   score = tab.texts(css(".total dd"))
   tab.press("c")
-  expect tab.texts(css("#course-creek b")) == score
+  expect [shown_best(tab, :creek)] == score
 }
 
 test "a road outlasts a reload, or the closing of its page" {
@@ -232,13 +231,12 @@ test "a friend's road that's only ridden is never remembered, however it's left"
   before = paving(tab)
   tab.visit(creek_link)
   tab.reload()
-  tab.set_frame_rate(10)
   expect tab.count(css(".dare")) == 1
   ride_flat_out(tab)
   tab.press(each("c", "n"))
   expect tab.address() == "/"
   tab.reload()
-  expect tab.texts(css(".standing b")) == List.filled(5, "Play →")
+  expect shown_bests(tab) == no_bests
   tab.press("u")
   expect paving(tab) == before
 }
@@ -283,17 +281,6 @@ test "a redo doesn't stop a later, shorter road from being remembered" {
   expect paving(tab) == middling
   tab.press("u")
   expect paving(tab) == short
-}
-
-// No test can make a browser drop a page, so another browser is given all that this one had stored.
-fn dropped_and_reloaded(tab: BrowserTab) -> BrowserTab {
-  reloaded = open_blank_tab(browser: "after tab {tab.number}")
-  for area in [TabStorageArea.local, TabStorageArea.session] {
-    for key in tab.stored_keys(area) { reloaded.store(area, key, tab.stored(area, key)) }
-  }
-
-  reloaded.visit(tab.address())
-  reloaded
 }
 
 test "a road outlasts a hidden page that the browser drops and reloads" {
@@ -346,13 +333,13 @@ test "a saved road that can't be read is ignored, and the scores are kept" {
   tab.store(:local, "road", each(`{"course":"cre`, `{"course":"creek","moves":[],"to_go":0}`))
   tab.reload()
   tab.press("u")
-  expect tab.texts(css("#course-mesa b")) == ["2,000"] and offers(tab).is_empty()
+  expect shown_best(tab, :mesa) == "2,000" and offers(tab).is_empty()
 
   tab.click("Dry Creek")
   hurry_to(tab, 10)
   before = paving(tab)
   tab.press("c")
-  expect tab.texts(css("#course-mesa b")) == ["2,000"]
+  expect shown_best(tab, :mesa) == "2,000"
   tab.press("u")
   expect paving(tab) == before
 }
@@ -458,7 +445,7 @@ fn expect_the_page_to_follow_the_model(pick: fn(Model) -> Step) {
   tab.click("Pothole Flats")
   var model = Model {}
   for _ in 0..40 {
-    tab.set_frame_rate(10)
+    lower_frame_rate(tab)
     step = pick(model)
     take_step(tab, edit model, step)
     expect tab.address().contains("road=") == model.is_dared
@@ -492,7 +479,7 @@ test "so it is for a player who keeps going back to a friend's road" {
 fn play_a_little(tab: BrowserTab, edit model: Model, edit rng: random.Rng) {
   steps: List<Step> = Step.all + [Step.pave, Step.pave, Step.courses, Step.undo, Step.undo]
   for _ in 0..=rng.below(4) {
-    tab.set_frame_rate(10)
+    lower_frame_rate(tab)
     take_step(tab, edit model, steps[rng.below(steps.size)])
   }
 }

@@ -1,17 +1,13 @@
 // The egg run, as it's played through the page.
 import test_tabs { BrowserTab, becomes_true, css, open_tab, wait }
 import ./helpers {
-  attribute, creek_link, drawn_asphalt, hold, hurry_to, hurry_to_the_end, open_creek,
-  open_hot_creek, open_with_a_road, position, read, ride_flat_out, ride_time, spot,
+  attribute, creek_link, dare_a_friend, drawn_asphalt, hold, hurry_to, hurry_to_the_end,
+  lower_frame_rate, no_bests, open_creek, open_hot_creek, open_with_a_road, path_start, position,
+  read, ride_flat_out, ride_time, shown_best, shown_bests,
 }
 import ./rules/course { Course }
 
 with test_tabs
-
-// What the title's cards show.
-fn bests(tab: BrowserTab) -> List<Text> { tab.texts(css(".standing b")) }
-
-fn best_on_creek(tab: BrowserTab) -> Text { bests(tab)[0] }
 
 // The foreman's road, just after it's been ridden flat out with eggs.
 fn after_an_egg_run(course: Course) -> BrowserTab {
@@ -42,7 +38,7 @@ test "the race is chosen at first, and each button switches to the other kind" {
   tab.click("Switch to race")
   expect tab.count(css("#eggs, dialog")) == 0 and read(tab, "time") == "0.00 s"
   tab.press("c")
-  expect tab.is_visible("Switch to egg run") and bests(tab) == List.filled(5, "Play →")
+  expect tab.is_visible("Switch to egg run") and shown_bests(tab) == no_bests
 }
 
 // What shows of the road, the lever, the clock and the menus.
@@ -109,9 +105,9 @@ test "a road is raced and then ridden with eggs, and each kind keeps its own bes
   expect read(tab, "standing") == "That’s your best yet. Gold is at 4,650."
 
   tab.reload()
-  expect best_on_creek(tab) == "4,535" and tab.texts(css(".medal")) == ["Silver"]
+  expect shown_best(tab, :creek) == "4,535" and tab.texts(css(".medal")) == ["Silver"]
   tab.press("e")
-  expect best_on_creek(tab) == "2,485" and tab.texts(css(".medal")) == ["Gold"]
+  expect shown_best(tab, :creek) == "2,485" and tab.texts(css(".medal")) == ["Gold"]
 }
 
 test "a best and a road from before there were egg runs are a race's best and anyone's road" {
@@ -119,14 +115,13 @@ test "a best and a road from before there were egg runs are a race's best and an
   saved = `{"best":{"creek":{"time":7900,"leftover":54943}}}`
   tab.store(:local, "records", saved)
   tab.reload()
-  tab.set_frame_rate(10)
-  expect best_on_creek(tab) == "2,484" and tab.is_visible("Bring back my road on Dry Creek")
+  expect shown_best(tab, :creek) == "2,484" and tab.is_visible("Bring back my road on Dry Creek")
   tab.press("e")
-  expect best_on_creek(tab) == "Play →" and tab.is_focused("Pothole Flats")
+  expect shown_best(tab, :creek) == "Play →" and tab.is_focused("Pothole Flats")
   tab.press("u")
   ride_flat_out(tab)
   tab.press("c")
-  expect best_on_creek(tab) == "4,535" and tab.stored(:local, "records") == saved
+  expect shown_best(tab, :creek) == "4,535" and tab.stored(:local, "records") == saved
 }
 
 test "a choice in another tab doesn't change a ride that's under way, or whose best it sets" {
@@ -141,14 +136,14 @@ test "a choice in another tab doesn't change a ride that's under way, or whose b
   ride_flat_out(tab)
   expect tab.texts(css(".total dd")) == [total]
   tab.press("c")
-  expect best_on_creek(tab) == "Play →"
+  expect shown_best(tab, :creek) == "Play →"
   tab.click("Switch to {first}")
-  expect best_on_creek(tab) == total
+  expect shown_best(tab, :creek) == total
 }
 
 test "switching at the title leaves the foreman's ride alone, and it sets no best" {
   tab = open_tab("/")
-  tab.set_frame_rate(10)
+  lower_frame_rate(tab)
   expect becomes_true(30s, () => tab.count(css(".bike")) == 1 and position(tab, ".bike").x < 90_000)
   tab.press("e")
   expect tab.is_visible("Switch to race") and position(tab, ".bike").x < 90_000
@@ -160,7 +155,6 @@ test "switching at the title leaves the foreman's ride alone, and it sets no bes
 test "a link without eggs is a race, and leaves the player's choice alone" {
   open_tab("/").press("e")
   tab = open_hot_creek()
-  tab.set_frame_rate(10)
   tab.press("e")
   ride_flat_out(tab)
   tab.press("e")
@@ -172,7 +166,6 @@ test "a link without eggs is a race, and leaves the player's choice alone" {
 
 test "a link with eggs is an egg run, which compares scores and changes nothing of the player's" {
   tab = open_tab("{creek_link}&eggs=44")
-  tab.set_frame_rate(10)
   expect tab.is_visible("A friend paved this road, and rode it home in 9.00 s with 44 whole eggs.")
   tab.press("e")
   ride_flat_out(tab)
@@ -184,27 +177,24 @@ test "a link with eggs is an egg run, which compares scores and changes nothing 
   expect tab.address() == "{creek_link}&eggs=44"
 
   tab.press("c")
-  expect tab.address() == "/" and best_on_creek(tab) == "Play →"
+  expect tab.address() == "/" and shown_best(tab, :creek) == "Play →"
   tab.click("Switch to egg run")
-  expect best_on_creek(tab) == "Play →"
+  expect shown_best(tab, :creek) == "Play →"
 }
 
 test "a slower ride beats a friend who broke more eggs" {
   tab = open_tab("{creek_link.replace("-9000-", "-8000-")}&eggs=0")
-  tab.set_frame_rate(10)
   ride_flat_out(tab)
   expect read(tab, "standing") == "You beat your friend’s 2,331 by 2,136 points."
 }
 
 test "an egg run's dare has its eggs, and the same ride ties with it" {
   tab = after_an_egg_run(:creek)
-  tab.click("Dare a friend")
+  link = dare_a_friend(tab)
   expect tab.is_visible("Link copied. Whoever opens it gets this road, and your score to beat.")
-  link = tab.copied() else panic("nothing was copied")
   expect link.contains("?road=creek-794") and link.ends_with("&eggs=41")
 
-  friend = open_tab("/?{link.cut('?').1 else ""}", browser: "friend")
-  friend.set_frame_rate(10)
+  friend = open_tab(link, browser: "friend")
   ride_flat_out(friend)
   expect read(friend, "standing") == "A tie with your friend’s 4,535."
 }
@@ -233,8 +223,8 @@ fn splats(tab: BrowserTab) -> List<Text> {
   counts = tab.texts(css(".world .splat"))
   expect tab.count(css(".map .splat")) == counts.size
   for i in 1..=counts.size {
-    dot = attribute(tab, ".map > :nth-child({i} of .splat) .yolk", "d")
-    expect spot(dot[1..].cut(' ').0) == position(tab, ".world > :nth-child({i} of .splat)")
+    dot = path_start(tab, ".map > :nth-child({i} of .splat) .yolk")
+    expect dot == position(tab, ".world > :nth-child({i} of .splat)")
   }
 
   counts
@@ -242,7 +232,7 @@ fn splats(tab: BrowserTab) -> List<Text> {
 
 test "a knock leaves a splat on the asphalt, and the count and the crate follow every break" {
   tab = open_tab("{creek_link}&eggs=44")
-  tab.set_frame_rate(10)
+  lower_frame_rate(tab)
   tab.key_down("up")
   expect tab.count(css(".bike .crate .egg")) == 4 and splats(tab).is_empty()
   expect becomes_true(10s, () => ride_time(tab) >= 4000)
@@ -298,7 +288,6 @@ test "splats go for good once the course is left or the race is chosen" {
 
 test "a crash scores nothing, and leaves its splats" {
   tab = open_tab("/?road=badlands-9000-{"i".repeat(401)}&eggs=0")
-  tab.set_frame_rate(10)
   ride_flat_out(tab)
   expect tab.is_visible("Hit too hard") and tab.count(css(".receipt")) == 0
   expect splats(tab) == ["1", "1", "1"] and tab.count(css(".bike .crate")) == 1

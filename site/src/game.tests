@@ -1,9 +1,9 @@
-import test_tabs { BrowserTab, becomes_true, css, open_tab, wait }
+import test_tabs { becomes_true, css, open_tab }
 import ./helpers {
-  attribute, drawn_asphalt, hurry_to_the_end, open_creek, open_hot_creek, pave_with_a_ramp,
-  ride_flat_out, ride_time, spot,
+  dare_a_friend, drawn_asphalt, foremans_tilts, hurry_to_the_end, no_bests, open_creek,
+  open_hot_creek, pave_to_plan, pave_with_a_ramp, ride_flat_out, ride_time, shown_bests,
 }
-import ./rules/foreman
+import ./rules/course { Course }
 
 with test_tabs
 
@@ -22,38 +22,23 @@ test "a ride takes the same time however fast or slow the screen is" {
   expect times[0] > 6000 and times.all(time => time == times[0])
 }
 
-// Sets the lever for each station as the foreman would.
-fn pave_like_the_foreman(tab: BrowserTab, course: Course) {
-  moves = foreman.moves(course.bare_road(), course.gaps())
-  tab.click("Start paving")
-  while tab.count(css(".bike")) == 0 {
-    last = spot(attribute(tab, ".here", "d")[1..].cut(' ').0).x / 500
-    tab.type("Tilt lever", "{moves.get(last + 1)?.tilt else 0}")
-    wait(100ms)
-  }
-}
-
 test "a ride on a later course is scored, saved and shared as that course's" {
   set_time_limit(120s)
   tab = open_tab("/")
-  tab.set_frame_rate(10)
   tab.click("Pothole Flats")
-  pave_like_the_foreman(tab, :potholes)
+  pave_to_plan(tab, foremans_tilts(:potholes))
   left = 120_000 - drawn_asphalt(tab).sum(column => column.depth)
   ride_flat_out(tab)
   points = 3000 - ride_time(tab) / 10 + left / 200
   expect tab.texts(css(".total dd")) == [points.with_commas()]
   expect 2000 <= points < 2200 and tab.texts(css("dialog .medal")) == ["Gold"]
 
-  tab.click("Dare a friend")
-  link = tab.copied() else panic("nothing was copied")
-  friend = open_tab("/?{link.cut('?').1 else ""}", browser: "friend")
+  friend = open_tab(dare_a_friend(tab), browser: "friend")
   expect friend.texts(css("h1")) == ["Pothole Flats"]
     and drawn_asphalt(friend) == drawn_asphalt(tab)
 
   tab.click("All courses")
-  expect tab.texts(css(".standing b"))
-    == ["Play →", points.with_commas(), "Play →", "Play →", "Play →"]
+  expect shown_bests(tab) == ["Play →", points.with_commas(), "Play →", "Play →", "Play →"]
 }
 
 // The tests above and in title.tests do the same for the first two.
@@ -61,14 +46,13 @@ test "each of the last three courses saves its score as its own" {
   set_time_limit(180s)
   course = each(Course.mesa, Course.badlands, Course.leap)
   tab = open_tab("/")
-  tab.set_frame_rate(10)
   tab.click(course.title)
-  pave_like_the_foreman(tab, course)
+  pave_to_plan(tab, foremans_tilts(course))
   ride_flat_out(tab)
-  var expected = List<Text>.filled(5, "Play →")
+  var expected = copy no_bests
   expected[Int(course)] = tab.texts(css(".total dd"))[0]
   tab.reload()
-  expect tab.texts(css(".standing b")) == expected
+  expect shown_bests(tab) == expected
 }
 
 test "a crash saves no score" {
@@ -76,7 +60,7 @@ test "a crash saves no score" {
   hurry_to_the_end(tab)
   ride_flat_out(tab)
   tab.click("All courses")
-  expect tab.texts(css(".standing b")) == List.filled(5, "Play →")
+  expect shown_bests(tab) == no_bests
 }
 
 test "a score doesn't undo one that another tab has saved since this one opened" {
@@ -86,5 +70,5 @@ test "a score doesn't undo one that another tab has saved since this one opened"
   ride_flat_out(tab)
   score = tab.texts(css(".total dd"))
   tab.reload()
-  expect tab.texts(css(".standing b")) == score + ["Play →", "2,000", "Play →", "Play →"]
+  expect shown_bests(tab) == score + ["Play →", "2,000", "Play →", "Play →"]
 }

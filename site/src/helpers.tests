@@ -1,7 +1,11 @@
 // What the page's tests share: ways to play, and ways to read the picture back.
-import test_tabs { BrowserTab, becomes_true, css, open_tab, wait }
+import test_tabs { BrowserTab, TabStorageArea, becomes_true, css, open_blank_tab, open_tab, wait }
 import ./rules/course { Course }
 import ./rules/foreman
+
+// A test has to run every frame that it waits through, so fewer make it quicker. Ten a second is
+// the fewest at which the game keeps up with the clock. A reload or a visit puts the rate back.
+pub fn lower_frame_rate(tab: BrowserTab) { tab.set_frame_rate(10) }
 
 // Dry Creek, with the paver waiting at home.
 pub fn open_creek() -> BrowserTab {
@@ -14,20 +18,28 @@ pub fn open_creek() -> BrowserTab {
 pub const creek_link =
   "/?road=creek-9000-{"I".repeat(122)}{"Q".repeat(11)}{"D".repeat(16)}{"I".repeat(92)}"
 
+// Dry Creek, paved level all the way, so that the bike can't clear the gap.
+pub const level_creek_link = "/?road=creek-9000-{"i".repeat(241)}"
+
 pub fn open_hot_creek() -> BrowserTab { open_tab(creek_link) }
 
-// The foreman's road, as the browser would have saved it for a player who had paved it.
-pub fn foremans_road(course: Course) -> Text {
-  moves = foreman.moves(course.bare_road(), course.gaps())
-    .map(move => { "\{\"tilt\":{move.tilt},\"is_hurrying\":false}" })
-
+// A road that was paved with these tilts and no hurry, as the browser would have saved it. It's
+// spelled out, so that a change to the saved form can't go unseen.
+pub fn saved_road(course: Course, tilts: [Int]) -> Text {
+  moves = tilts.map(tilt => { "\{\"tilt\":{tilt},\"is_hurrying\":false}" })
   "\{\"course\":\"{course.name}\",\"moves\":[{moves.join(",")}],\"to_go\":0}"
 }
+
+pub fn foremans_tilts(course: Course) -> List<Int> {
+  foreman.moves(course.bare_road(), course.gaps()).map(move => Int(move.tilt))
+}
+
+pub fn foremans_road(course: Course) -> Text { saved_road(course, foremans_tilts(course)) }
 
 // The title, in a browser that remembers that road.
 pub fn open_with_a_road(course: Course) -> BrowserTab {
   tab = open_tab("/")
-  tab.set_frame_rate(10)
+  lower_frame_rate(tab)
   tab.store(:local, "road", foremans_road(course))
   tab
 }
@@ -41,6 +53,13 @@ pub fn hold(tab: BrowserTab, key: Str, time: Duration) {
 pub fn read(tab: BrowserTab, id: Str) -> Text { tab.texts(css("#{id}")).join("") }
 
 pub fn number(text: Str) -> F64 { text.to_float() else panic("{text} isn't a number") }
+
+// What the title's cards show, course by course.
+pub fn shown_bests(tab: BrowserTab) -> List<Text> { tab.texts(css(".standing b")) }
+
+pub fn shown_best(tab: BrowserTab, course: Course) -> Text { shown_bests(tab)[Int(course)] }
+
+pub const no_bests = List<Text>.filled(5, "Play →")
 
 // What the ride's clock shows, in ms.
 pub fn ride_time(tab: BrowserTab) -> Int {
@@ -86,15 +105,23 @@ pub fn drawn_asphalt(tab: BrowserTab) -> List<Column> {
   columns
 }
 
-// The map marks the last station that was laid.
+// Where a path in the picture begins.
+pub fn path_start(tab: BrowserTab, selector: Str) -> Spot {
+  spot(attribute(tab, selector, "d")[1..].cut(' ').0)
+}
+
+// How far from home the map's marker is, in mils.
+pub fn map_marker(tab: BrowserTab) -> Int { path_start(tab, ".here").x }
+
+// While the paver works, the map marks the last station that was laid.
 pub fn drawn_stations(tab: BrowserTab) -> Int {
-  x = spot(attribute(tab, ".here", "d")[1..].cut(' ').0).x
+  x = map_marker(tab)
   if x == 0 { 0 } else { x / 500 + 1 }
 }
 
 // Hurries on until the plate is at least this many yards from home.
 pub fn hurry_to(tab: BrowserTab, yards: Int) {
-  tab.set_frame_rate(10)
+  lower_frame_rate(tab)
   tab.key_down("right")
   expect becomes_true(20s, () => position(tab, ".plate").x >= yards * 1000)
   tab.key_up("right")
@@ -102,7 +129,7 @@ pub fn hurry_to(tab: BrowserTab, yards: Int) {
 
 // Paves the rest of Dry Creek in a hurry, and returns as the countdown begins.
 pub fn hurry_to_the_end(tab: BrowserTab) {
-  tab.set_frame_rate(10)
+  lower_frame_rate(tab)
   tab.key_down("right")
   expect becomes_true(20s, () => tab.count(css(".bike")) == 1)
   tab.key_up("right")
@@ -110,7 +137,7 @@ pub fn hurry_to_the_end(tab: BrowserTab) {
 
 // Paves Dry Creek as the foreman advises: up at the blue line, down over the gap, and then level.
 pub fn pave_with_a_ramp(tab: BrowserTab) {
-  tab.set_frame_rate(10)
+  lower_frame_rate(tab)
   for (x, notch) in [(60_000, 8), (65_000, -5), (72_000, 0)] {
     tab.key_down("right")
     expect becomes_true(10s, () => position(tab, ".plate").x >= x - 3000)
@@ -122,11 +149,47 @@ pub fn pave_with_a_ramp(tab: BrowserTab) {
   hurry_to_the_end(tab)
 }
 
+// Paves on to the end, with the lever at each station as `tilts` have it. No frame is long enough
+// to lay two stations, which take 45 ms each in a hurry and otherwise 110.
+pub fn pave_to_plan(tab: BrowserTab, tilts: [Int], is_hurrying: Bool = false) {
+  frame = if is_hurrying { 40 } else { 100 }
+  tab.set_frame_rate(1000 / frame)
+  if is_hurrying { tab.key_down("right") } else { tab.click("Start paving") }
+  while tab.count(css(".bike")) == 0 {
+    if tilts.get(drawn_stations(tab)) is some(tilt) and tab.value("Tilt lever") != "{tilt}" {
+      tab.type("Tilt lever", "{tilt}")
+    }
+
+    wait(Duration.from_ms(frame))
+  }
+
+  if is_hurrying { tab.key_up("right") }
+}
+
 // Holds the throttle until the result is up.
 pub fn ride_flat_out(tab: BrowserTab) {
+  lower_frame_rate(tab)
   tab.key_down("up")
   expect becomes_true(30s, () => tab.count(css("dialog")) == 1)
   tab.key_up("up")
+}
+
+// Clicks the result's button, and returns the address in the link that was copied.
+pub fn dare_a_friend(tab: BrowserTab) -> Text {
+  tab.click("Dare a friend")
+  link = tab.copied() else panic("nothing was copied")
+  "/?{link.cut('?').1 else panic("{link} has no road")}"
+}
+
+// No test can make a browser drop a page, so another browser is given all that this one had stored.
+pub fn dropped_and_reloaded(tab: BrowserTab) -> BrowserTab {
+  reloaded = open_blank_tab(browser: "after tab {tab.number}")
+  for area in [TabStorageArea.local, TabStorageArea.session] {
+    for key in tab.stored_keys(area) { reloaded.store(area, key, tab.stored(area, key)) }
+  }
+
+  reloaded.visit(tab.address())
+  reloaded
 }
 
 // Windows from the smallest phone's, either way up, and on both sides of each of the styles'

@@ -1,5 +1,5 @@
 import test_tabs { BrowserTab, css, open_tab, wait }
-import ./helpers { creek_link, open_creek, open_hot_creek, read, ride_flat_out }
+import ./helpers { creek_link, level_creek_link, open_creek, open_hot_creek, read, ride_flat_out }
 
 with test_tabs
 
@@ -41,8 +41,7 @@ test "the game holds just the keys that are down, whichever screens they moved o
 }
 
 test "keys that move while the result is up are held or let go in the next ride" {
-  tab = open_tab("/?road=creek-9000-{"i".repeat(241)}")
-  tab.set_frame_rate(10)
+  tab = open_tab(level_creek_link)
   tab.key_down("left")
   ride_flat_out(tab)
   tab.key_up("left")
@@ -88,7 +87,6 @@ test "the keyboard's repeats add nothing to a command" {
 
 test "leaning both ways at once is no lean at all" {
   tab = open_tab(creek_link.replace("-9000-", "-8000-"))
-  tab.set_frame_rate(10)
   for key in ["left", "right"] { tab.key_down(key) }
   ride_flat_out(tab)
   expect read(tab, "time") == "8.64 s" and tab.texts(css(".total dd")) == ["2,267"]

@@ -1,6 +1,8 @@
 // Only a fresh press moves the lever.
 import test_tabs { BrowserTab, open_tab, wait }
-import ./helpers { drawn_stations, hold, hurry_to, open_creek, open_hot_creek, position, read }
+import ./helpers {
+  drawn_stations, hold, hurry_to, open_creek, open_hot_creek, position, read, saved_road,
+}
 
 with test_tabs
 
@@ -124,11 +126,6 @@ fn take_step(tab: BrowserTab, edit down: Set<Key>, step: Step) -> Key? {
 
 fn notch(tab: BrowserTab) -> Int { tab.value("Tilt lever").to_int() else panic("it's a number") }
 
-fn creek_paved_at(tilt: Int) -> Text {
-  moves = List.filled(110, "\{\"tilt\":{tilt},\"is_hurrying\":false}")
-  "\{\"course\":\"creek\",\"moves\":[{moves.join(",")}],\"to_go\":0}"
-}
-
 test "the lever stays where the game put it, and then answers just the presses that come after" (
   before: [Step; 3],
   interruption: Interruption,
@@ -140,9 +137,9 @@ test "the lever stays where the game put it, and then answers just the presses t
   // The open road was paved one notch down, and the remembered one two.
   tab = open_tab("/")
   tab.set_frame_rate(4)
-  tab.store(:local, "road", creek_paved_at(-1))
+  tab.store(:local, "road", saved_road(:creek, List.filled(110, -1)))
   tab.press("u")
-  tab.store(:local, "road", creek_paved_at(-2))
+  tab.store(:local, "road", saved_road(:creek, List.filled(110, -2)))
 
   var down = Set<Key>()
   for step in before { _ = take_step(tab, edit down, step) }

@@ -1,6 +1,7 @@
 import test_tabs { css, open_tab, wait }
 import ./helpers {
-  creek_link, drawn_asphalt, open_creek, open_hot_creek, pave_with_a_ramp, read, ride_flat_out,
+  creek_link, dare_a_friend, drawn_asphalt, level_creek_link, lower_frame_rate, open_creek,
+  open_hot_creek, pave_with_a_ramp, read, ride_flat_out,
 }
 
 with test_tabs
@@ -9,11 +10,9 @@ test "a friend who opens the link rides the same road, and sets no record by it"
   tab = open_creek()
   pave_with_a_ramp(tab)
   ride_flat_out(tab)
-  tab.click("Dare a friend")
-  link = tab.copied() else panic("nothing was copied")
 
-  friend = open_tab("/?{link.cut('?').1 else ""}", browser: "friend")
-  friend.set_frame_rate(10)
+  friend = open_tab(dare_a_friend(tab), browser: "friend")
+  lower_frame_rate(friend)
   wait(1s)
   expect drawn_asphalt(friend) == drawn_asphalt(tab)
   expect friend.is_visible("A friend paved this road, and rode it home in {read(tab, "time")}.")
@@ -25,8 +24,7 @@ test "a friend who opens the link rides the same road, and sets no record by it"
 }
 
 test "a friend's road can be patched, or the course can be paved afresh" {
-  tab = open_tab("/?road=creek-9000-{"i".repeat(241)}")
-  tab.set_frame_rate(10)
+  tab = open_tab(level_creek_link)
   ride_flat_out(tab)
   expect tab.is_visible("Redo this gap")
   tab.click("Pave your own")
@@ -48,14 +46,12 @@ test "a link that was cut short leads to the title, with a word of why" {
 
 test "the creek link is ridden flat out in 8.64 s, for 2,267 points" {
   tab = open_hot_creek()
-  tab.set_frame_rate(10)
   ride_flat_out(tab)
   expect read(tab, "time") == "8.64 s" and tab.texts(css(".total dd")) == ["2,267"]
 }
 
 test "a reload offers a link's road again, even after it's been ridden" {
   tab = open_hot_creek()
-  tab.set_frame_rate(10)
   ride_flat_out(tab)
   tab.click("Ride again")
   expect tab.address() == creek_link
@@ -66,7 +62,6 @@ test "a reload offers a link's road again, even after it's been ridden" {
 test "however the player leaves a link's road, it leaves the address" {
   way_out = each("Pave your own", "All courses", "Next: Pothole Flats")
   tab = open_hot_creek()
-  tab.set_frame_rate(10)
   ride_flat_out(tab)
   tab.click(way_out)
   expect tab.address() == "/"
@@ -93,8 +88,6 @@ test "the rest of the address stays, and Back doesn't lead to the road" {
 // test/clipboard.py has the browser refuse to copy it.
 test "a copied link has the road and the new time, and nothing else from the address" {
   tab = open_tab("{creek_link.replace("?", "?from=chat&")}#top")
-  tab.set_frame_rate(10)
   ride_flat_out(tab)
-  tab.click("Dare a friend")
-  expect "/?{(tab.copied() else "").cut('?').1 else ""}" == creek_link.replace("-9000-", "-8640-")
+  expect dare_a_friend(tab) == creek_link.replace("-9000-", "-8640-")
 }

@@ -1,6 +1,8 @@
 // The toasts, and Stet's own notice that something couldn't be saved.
 import test_tabs { BoundingBox, BrowserTab, becomes_true, css, open_blank_tab, wait }
-import ./helpers { creek_link, hurry_to, position, read, ride_flat_out, window_sizes }
+import ./helpers {
+  creek_link, hurry_to, lower_frame_rate, position, read, ride_flat_out, window_sizes,
+}
 
 with test_tabs
 
@@ -12,7 +14,7 @@ fn open_on_a_phone(address: Str, width: Int, height: Int) -> BrowserTab {
   tab.add_touch_screen()
   tab.resize(width, height)
   tab.visit(address)
-  tab.set_frame_rate(10)
+  lower_frame_rate(tab)
   tab
 }
 

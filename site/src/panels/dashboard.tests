@@ -1,6 +1,7 @@
 import test_tabs { css, wait }
 import ../helpers {
-  attribute, drawn_asphalt, hold, hurry_to_the_end, number, open_creek, position, read, spot,
+  attribute, drawn_asphalt, hold, hurry_to_the_end, lower_frame_rate, map_marker, number,
+  open_creek, position, read,
 }
 
 with test_tabs
@@ -13,7 +14,7 @@ test "the hopper starts full, and the clock at zero" {
 
 test "the asphalt in the picture and the asphalt in the hopper add up to the load" {
   tab = open_creek()
-  tab.set_frame_rate(10)
+  lower_frame_rate(tab)
   tab.key_down("right")
   for key in ["left", "up", "up", "down", "up", "up", "left", "down"] {
     tab.press(key)
@@ -51,6 +52,5 @@ test "the clock starts after the countdown, and the map and the speed follow the
   wait(100ms)
   mph = F64(before - position(tab, ".bike").x) / 100.0 * 3600.0 / 1760.0
   expect number(read(tab, "speed").cut(' ').0).is_near(mph, 1.0)
-  here = spot(attribute(tab, ".here", "d")[1..].cut(' ').0)
-  expect (here.x - position(tab, ".bike").x).abs() < 100
+  expect (map_marker(tab) - position(tab, ".bike").x).abs() < 100
 }

@@ -1,6 +1,7 @@
 import test_tabs { css, wait }
 import ../helpers {
-  attribute, drawn_asphalt, hold, hurry_to_the_end, open_creek, open_hot_creek, position, read,
+  attribute, drawn_asphalt, hold, hurry_to_the_end, lower_frame_rate, open_creek, open_hot_creek,
+  position, read,
 }
 
 with test_tabs
@@ -82,7 +83,7 @@ test "a touch that the browser takes away lets go of its pad" {
 
 test "a throttle that's taken up during a pause works as the ride goes on" {
   tab = open_hot_creek()
-  tab.set_frame_rate(10)
+  lower_frame_rate(tab)
   tab.click("Ride it")
   wait(3s)
   tab.press("p")

@@ -1,7 +1,7 @@
 import test_tabs { becomes_true, css, open_tab, wait }
 import ../helpers {
-  attribute, creek_link, drawn_asphalt, hold, hurry_to, hurry_to_the_end, number, open_creek,
-  pave_with_a_ramp, position, read, ride_flat_out, ride_time,
+  attribute, creek_link, drawn_asphalt, hold, hurry_to, hurry_to_the_end, level_creek_link,
+  lower_frame_rate, number, open_creek, pave_with_a_ramp, position, read, ride_flat_out, ride_time,
 }
 
 with test_tabs
@@ -121,9 +121,8 @@ const flip_advice = "Holding a lean flips the bike, on the road or in the air. "
   + "Over a jump, lean for just a moment, so that both wheels meet the road together."
 
 test "a wheelie that's held too long is blamed on holding the lean" {
-  (link, time) = each(("/?road=creek-9000-{"i".repeat(241)}", "3.00 s"), (creek_link, "5.62 s"))
+  (link, time) = each((level_creek_link, "3.00 s"), (creek_link, "5.62 s"))
   tab = open_tab(link)
-  tab.set_frame_rate(10)
   tab.key_down("right")
   ride_flat_out(tab)
   expect read(tab, "time") == time
@@ -133,15 +132,15 @@ test "a wheelie that's held too long is blamed on holding the lean" {
 // The thick road runs the hopper dry. The last two leans are held over the jump.
 test "every flip gets that advice, whichever way and wherever, and then any word of the hopper" {
   set_time_limit(120s)
-  (level, thick) = ("/?road=creek-9000-{"i".repeat(241)}", "/?road=creek-9000-{"k".repeat(241)}")
+  thick = "/?road=creek-9000-{"k".repeat(241)}"
   (link, lean_at, keys) = each(
-    (level, 5s, "down left"),
+    (level_creek_link, 5s, "down left"),
     (thick, 5s, "down left"),
     (creek_link, 6s, "up left"),
     (creek_link, 6s, "up right"),
   )
   tab = open_tab(link)
-  tab.set_frame_rate(10)
+  lower_frame_rate(tab)
   hold(tab, "up", lean_at)
   for key in keys.words() { tab.key_down(key) }
   expect becomes_true(20s, () => tab.count(css("dialog")) == 1)
@@ -161,7 +160,7 @@ test "a throttle that's held right through a crash and a retry still works" {
 
 test "redoing a gap puts the lever back as it was there" {
   tab = open_creek()
-  tab.set_frame_rate(10)
+  lower_frame_rate(tab)
   tab.press("down")
   hold(tab, "right", 5s)
   tab.type("Tilt lever", "6")
@@ -214,7 +213,6 @@ test "a fall and a hard landing each have their own headline and advice" {
     ),
   )
   tab = open_tab("/?road=mesa-9000-{"i".repeat(361)}")
-  tab.set_frame_rate(10)
   if is_leaning { tab.key_down("left") }
   ride_flat_out(tab)
   expect read(tab, "time") == time and tab.texts(css("dialog h2, dialog p")) == [headline, advice]
@@ -222,7 +220,7 @@ test "a fall and a hard landing each have their own headline and advice" {
 
 test "a ride that takes over 30 seconds scores only its hopper, and still wins bronze" {
   tab = open_tab(creek_link)
-  tab.set_frame_rate(10)
+  lower_frame_rate(tab)
   tab.click("Ride it")
   expect becomes_true(35s, () => ride_time(tab) > 30_000)
   ride_flat_out(tab)

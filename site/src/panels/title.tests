@@ -1,5 +1,8 @@
 import test_tabs { becomes_true, css, open_blank_tab, open_tab, wait }
-import ../helpers { drawn_asphalt, open_creek, pave_with_a_ramp, position, read, ride_flat_out }
+import ../helpers {
+  drawn_asphalt, lower_frame_rate, open_creek, pave_with_a_ramp, position, read, ride_flat_out,
+  shown_best, shown_bests,
+}
 
 with test_tabs
 
@@ -23,7 +26,7 @@ test "each course opens with its own land and load" {
 
 test "the foreman plays behind the title, heeds no keys and sets no record" {
   tab = open_tab("/")
-  tab.set_frame_rate(10)
+  lower_frame_rate(tab)
   tab.press("n")
   tab.press("escape")
   expect becomes_true(30s, () => tab.count(css(".bike")) == 1 and position(tab, ".bike").x < 100)
@@ -65,7 +68,7 @@ test "a score is kept after a reload, and the next course is offered" {
   tab.click("Next: Pothole Flats")
   expect tab.texts(css("h1")) == ["Pothole Flats"] and tab.is_visible("Start paving")
   tab.reload()
-  expect tab.texts(css("#course-creek b")) == score and tab.is_focused("Pothole Flats")
+  expect [shown_best(tab, :creek)] == score and tab.is_focused("Pothole Flats")
 }
 
 test "a worse ride leaves the best score alone" {
@@ -76,7 +79,7 @@ test "a worse ride leaves the best score alone" {
   expect read(tab, "standing") == "Your best is 2,484. Gold is at 2,400."
   tab.click("All courses")
   expect tab.texts(css(".medal")) == ["Gold", "Silver"]
-  expect tab.texts(css(".standing b")) == ["2,484", "1,750", "Play →", "Play →", "Play →"]
+  expect shown_bests(tab) == ["2,484", "1,750", "Play →", "Play →", "Play →"]
 }
 
 test "saved scores that can't be read are passed over" {

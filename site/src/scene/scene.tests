@@ -1,7 +1,7 @@
 import test_tabs { BrowserTab, becomes_true, css, open_tab, wait }
 import ../helpers {
-  Column, Spot, attribute, drawn_asphalt, hold, hurry_to_the_end, open_creek, pave_with_a_ramp,
-  position, ride_flat_out, spot, corners, number, open_hot_creek, ride_time,
+  Column, Spot, attribute, corners, drawn_asphalt, hold, hurry_to_the_end, lower_frame_rate, number,
+  open_creek, open_hot_creek, pave_with_a_ramp, position, ride_flat_out, ride_time, spot,
 }
 import ../rules/dare { Dare }
 import ../rules/course { Course }
@@ -77,7 +77,7 @@ fn drawn_heat(tab: BrowserTab) -> List<Text> {
 
 test "a friend's road starts as hot as when it was finished, and cools as it's ridden" {
   tab = open_hot_creek()
-  tab.set_frame_rate(10)
+  lower_frame_rate(tab)
   wait(5s)
 
   // Those stations were laid 11,385 ms, 7,785 ms and no time before the paver finished.
@@ -185,7 +185,7 @@ test "on a hot road, each drawn tire is sunk by its stretch's age, all the way h
   set_time_limit(120s)
   wheel = each(".front-wheel", ".rear-wheel")
   tab = open_hot_creek()
-  tab.set_frame_rate(10)
+  lower_frame_rate(tab)
   mat = drawn_asphalt(tab)
   tab.key_down("up")
   expect becomes_true(3s, () => ride_time(tab) > 0)
@@ -242,7 +242,7 @@ test "every course's asphalt is drawn as it was laid, on land that's drawn as it
 test "the clock stops as the drawn bike passes the drawn flag" {
   set_time_limit(120s)
   tab = open_hot_creek()
-  tab.set_frame_rate(10)
+  lower_frame_rate(tab)
   flag = position(tab, "g:has(> .flagpole)").x
   tab.key_down("up")
   expect becomes_true(20s, () => position(tab, ".bike").x < flag + 4000)
