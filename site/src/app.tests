@@ -1,8 +1,5 @@
 import test_tabs { BrowserTab, css, open_tab, wait }
-import ./helpers {
-  creek_link, foremans_road, hurry_to, hurry_to_the_end, level_creek_link, lower_frame_rate,
-  open_creek, open_hot_creek, open_with_a_road, ride_flat_out, window_sizes,
-}
+import ./helpers { creek_link, foremans_road, hurry_to, hurry_to_the_end, level_creek_link, lower_frame_rate, open_creek, open_hot_creek, open_with_a_road, ride_flat_out, window_sizes }
 
 with test_tabs
 

@@ -1,9 +1,6 @@
 // Redoing part of a friend's road, as it's played through the page.
 import test_tabs { BrowserTab, css, open_tab, wait }
-import ./helpers {
-  creek_link, dare_a_friend, drawn_asphalt, dropped_and_reloaded, hurry_to, hurry_to_the_end,
-  open_hot_creek, open_with_a_road, pave_to_plan, position, read, ride_flat_out, shown_best,
-}
+import ./helpers { creek_link, dare_a_friend, drawn_asphalt, dropped_and_reloaded, hurry_to, hurry_to_the_end, open_hot_creek, open_with_a_road, pave_to_plan, position, read, ride_flat_out, shown_best }
 
 with test_tabs
 

@@ -1,10 +1,6 @@
 // The egg run, as it's played through the page.
 import test_tabs { BrowserTab, becomes_true, css, open_tab, wait }
-import ./helpers {
-  attribute, creek_link, dare_a_friend, drawn_asphalt, hold, hurry_to, hurry_to_the_end,
-  lower_frame_rate, no_bests, open_creek, open_hot_creek, open_with_a_road, path_start, position,
-  read, ride_flat_out, ride_time, shown_best, shown_bests,
-}
+import ./helpers { attribute, creek_link, dare_a_friend, drawn_asphalt, hold, hurry_to, hurry_to_the_end, lower_frame_rate, no_bests, open_creek, open_hot_creek, open_with_a_road, path_start, position, read, ride_flat_out, ride_time, shown_best, shown_bests }
 import ./rules/course { Course }
 
 with test_tabs

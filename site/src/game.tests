@@ -1,8 +1,5 @@
 import test_tabs { becomes_true, css, open_tab }
-import ./helpers {
-  dare_a_friend, drawn_asphalt, foremans_tilts, hurry_to_the_end, no_bests, open_creek,
-  open_hot_creek, pave_to_plan, pave_with_a_ramp, ride_flat_out, ride_time, shown_bests,
-}
+import ./helpers { dare_a_friend, drawn_asphalt, foremans_tilts, hurry_to_the_end, no_bests, open_creek, open_hot_creek, pave_to_plan, pave_with_a_ramp, ride_flat_out, ride_time, shown_bests }
 import ./rules/course { Course }
 
 with test_tabs

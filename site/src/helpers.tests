@@ -119,6 +119,31 @@ pub fn drawn_stations(tab: BrowserTab) -> Int {
   if x == 0 { 0 } else { x / 500 + 1 }
 }
 
+// All that the page shows of a road that's being paved.
+pub data Paving {
+  course: List<Text>,
+  asphalt: List<Column>,
+  heat: List<Text>,
+  hopper: Text,
+  plate: Spot,
+}
+
+pub fn paving(tab: BrowserTab) -> Paving {
+  Paving {
+    course: tab.texts(css("h1")),
+    asphalt: drawn_asphalt(tab),
+    heat: [":first-child", ":last-child"].map(stop => attribute(tab, "#heat > {stop}", "style")),
+    hopper: read(tab, "hopper"),
+    plate: position(tab, ".plate"),
+  }
+}
+
+// The labels of the buttons that bring a road back, among those inside `place`.
+pub fn offers(tab: BrowserTab, place: Str = "main") -> List<Text> {
+  button = "{place} [aria-label^='Bring back']"
+  if tab.count(css(button)) == 0 { [] } else { [attribute(tab, button, "aria-label")] }
+}
+
 // Hurries on until the plate is at least this many yards from home.
 pub fn hurry_to(tab: BrowserTab, yards: Int) {
   lower_frame_rate(tab)

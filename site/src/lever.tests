@@ -1,8 +1,6 @@
 // Only a fresh press moves the lever.
 import test_tabs { BrowserTab, open_tab, wait }
-import ./helpers {
-  drawn_stations, hold, hurry_to, open_creek, open_hot_creek, position, read, saved_road,
-}
+import ./helpers { drawn_stations, hold, hurry_to, open_creek, open_hot_creek, position, read, saved_road }
 
 with test_tabs
 

@@ -1,8 +1,5 @@
 import test_tabs { css, wait }
-import ../helpers {
-  attribute, drawn_asphalt, hold, hurry_to_the_end, lower_frame_rate, open_creek, open_hot_creek,
-  position, read,
-}
+import ../helpers { attribute, drawn_asphalt, hold, hurry_to_the_end, lower_frame_rate, open_creek, open_hot_creek, position, read }
 
 with test_tabs
 

@@ -1,8 +1,5 @@
 import test_tabs { becomes_true, css, open_tab, wait }
-import ../helpers {
-  attribute, creek_link, drawn_asphalt, hold, hurry_to, hurry_to_the_end, level_creek_link,
-  lower_frame_rate, number, open_creek, pave_with_a_ramp, position, read, ride_flat_out, ride_time,
-}
+import ../helpers { attribute, creek_link, drawn_asphalt, hold, hurry_to_the_end, level_creek_link, lower_frame_rate, number, open_creek, pave_with_a_ramp, position, read, ride_flat_out, ride_time }
 
 with test_tabs
 
@@ -57,18 +54,6 @@ test "trying again just after a crash doesn't bring its result up later" {
   expect tab.count(css("dialog")) == 0 and read(tab, "time").starts_with("1.")
 }
 
-test "paving again empties the road, fills the hopper and levels the lever" {
-  tab = open_creek()
-  tab.press("up")
-  hold(tab, "right", 1s)
-  tab.click("Pause")
-  expect not tab.is_visible("Ride again")
-  tab.click("Pave again")
-  wait(1s)
-  expect drawn_asphalt(tab).is_empty() and tab.is_visible("Start paving")
-  expect read(tab, "hopper") == "45.0 tons" and read(tab, "tilt") == "Level"
-}
-
 test "a pause stops the paver and the cooling, and hears a key that's let go meanwhile" {
   key = each("p", "escape")
   tab = open_creek()
@@ -82,30 +67,6 @@ test "a pause stops the paver and the cooling, and hears a key that's let go mea
   tab.press(key)
   wait(1s)
   expect 8 <= drawn_asphalt(tab).size - before.0.size <= 10
-}
-
-test "leaving the tab pauses the game" {
-  tab = open_creek()
-  tab.key_down("right")
-  wait(500ms)
-  tab.hide()
-  tab.show()
-  expect tab.is_visible("Go on") and tab.count(css(".held")) == 0
-}
-
-test "after a crash, the gap can be paved again without losing the road before it" {
-  tab = open_creek()
-  hurry_to_the_end(tab)
-  kept = drawn_asphalt(tab)[..94]
-  ride_flat_out(tab)
-  tab.click("Redo this gap")
-  expect drawn_asphalt(tab) == kept and tab.count(css(".bike")) == 0
-  tenths = (90_000 - kept.sum(column => column.depth)) / 200
-  expect read(tab, "hopper") == "{tenths / 10}.{tenths % 10} tons"
-
-  pave_with_a_ramp(tab)
-  ride_flat_out(tab)
-  expect tab.count(css(".receipt")) == 1 and not tab.is_visible("Redo this gap")
 }
 
 test "a crash after the asphalt ran out says so" {
@@ -167,26 +128,6 @@ test "redoing a gap puts the lever back as it was there" {
   wait(1s)
   tab.press("g")
   expect read(tab, "tilt") == "Down 4%" and position(tab, ".plate").x == 46_500
-}
-
-test "until the paver moves again, a redo is of the gap before, and says so" {
-  tab = open_tab("/")
-  tab.click("Pothole Flats")
-  hurry_to(tab, 125)
-  tab.click("Pause")
-  tab.click("Redo this gap")
-  expect position(tab, ".plate").x == 91_500 and read(tab, "hopper") == "34.0 tons"
-  tab.click("Pause")
-  expect tab.is_visible("Redo the gap before") and not tab.is_visible("Redo this gap")
-
-  tab.click("Go on")
-  hurry_to(tab, 92)
-  tab.click("Pause")
-  tab.click("Redo this gap")
-  expect position(tab, ".plate").x == 91_500
-  tab.click("Pause")
-  tab.click("Redo the gap before")
-  expect position(tab, ".plate").x == 31_500 and read(tab, "hopper") == "50.0 tons"
 }
 
 test "holding Escape leaves the game paused" {

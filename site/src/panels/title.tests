@@ -1,8 +1,5 @@
 import test_tabs { becomes_true, css, open_blank_tab, open_tab, wait }
-import ../helpers {
-  drawn_asphalt, lower_frame_rate, open_creek, pave_with_a_ramp, position, read, ride_flat_out,
-  shown_best, shown_bests,
-}
+import ../helpers { drawn_asphalt, lower_frame_rate, open_creek, pave_with_a_ramp, position, read, ride_flat_out, shown_best, shown_bests }
 
 with test_tabs
 
