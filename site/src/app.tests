@@ -1,133 +1,7 @@
-import test_tabs { BrowserTab, css, open_tab, wait }
-import ./helpers { creek_link, foremans_road, hurry_to, hurry_to_the_end, level_creek_link, lower_frame_rate, open_creek, open_hot_creek, open_with_a_road, ride_flat_out, window_sizes }
+import test_tabs { css }
+import ./helpers { lower_frame_rate, open_creek }
 
 with test_tabs
-
-test "the sound can be turned on, and stays on after a reload" {
-  tab = open_creek()
-  expect tab.attribute("Sound", "aria-pressed") == "false"
-  tab.press("m")
-  tab.reload()
-  tab.click("Dry Creek")
-  expect tab.attribute("Sound", "aria-pressed") == "true"
-  tab.click("Sound")
-  expect tab.attribute("Sound", "aria-pressed") == "false"
-}
-
-test "a ride with the sound on raises no error" {
-  tab = open_tab(level_creek_link)
-  tab.click("Sound")
-  ride_flat_out(tab)
-  expect tab.browser_messages().is_empty()
-}
-
-test "Escape doesn't leave the player without a result to choose from" {
-  tab = open_tab(level_creek_link)
-  ride_flat_out(tab)
-  for _ in 0..3 { tab.press("escape") }
-  tab.click("Ride again")
-  expect tab.count(css("dialog")) == 0
-}
-
-test "the controls fit any window, and leave the plate or the bike in view" {
-  set_time_limit(120s)
-  (is_riding, has_eggs) = each((false, false), (true, false), (false, true))
-  tab = if is_riding { open_hot_creek() } else { open_creek() }
-  if has_eggs { tab.press("e") }
-  for (width, height) in window_sizes() {
-    tab.resize(width, height)
-    wait(100ms)
-    subject = tab.bounding_box(css(if is_riding { ".rear-wheel .hub" } else { ".plate" }))
-    for box in tab.bounding_boxes(css(".pad, .lever, .dashboard, .coach")) {
-      expect box.x >= 0.0 and box.x + box.width <= F64(width) and box.y + box.height <= F64(height)
-      expect not box.overlaps(subject)
-    }
-
-    expect not tab.overflows_horizontally(css(".dashboard"))
-  }
-}
-
-fn expect_the_menu_to_fit(tab: BrowserTab) {
-  for (width, height) in window_sizes() {
-    tab.resize(width, height)
-    menu = tab.bounding_box(css("dialog"))
-    expect menu.x >= 0.0 and menu.x + menu.width <= F64(width)
-    expect menu.y >= 0.0 and menu.y + menu.height <= F64(height)
-    expect not tab.overflows_horizontally(css("dialog, dialog button"))
-  }
-}
-
-test "a score isn't cut off in any window" {
-  set_time_limit(120s)
-  tab = open_hot_creek()
-  ride_flat_out(tab)
-  expect_the_menu_to_fit(tab)
-}
-
-test "nor is an egg run's, with every button that a result can have" {
-  set_time_limit(120s)
-  tab = open_with_a_road(:creek)
-  tab.press("e")
-  tab.press("u")
-  tab.store(:local, "road", foremans_road(:leap))
-  ride_flat_out(tab)
-  expect tab.count(css("dialog button")) == 8
-  expect_the_menu_to_fit(tab)
-}
-
-test "neither the pause menu nor a crash's is cut off in any window" {
-  set_time_limit(120s)
-  has_crashed = each(false, true)
-  tab = open_creek()
-  hurry_to_the_end(tab)
-  if has_crashed { ride_flat_out(tab) } else { tab.press("p") }
-  expect_the_menu_to_fit(tab)
-}
-
-test "the offer of a road is in reach in any window, and the longest labels fit the pause menu" {
-  set_time_limit(180s)
-  tab = open_tab("/")
-  tab.click("Midnight Leap")
-  hurry_to(tab, 102)
-  tab.press("g")
-  tab.press("p")
-  expect tab.is_visible("Redo the gap before")
-  expect_the_menu_to_fit(tab)
-
-  tab.press("c")
-  expect_the_offer_to_fit(tab)
-  tab.click("Dry Creek")
-  expect_the_offer_to_fit(tab)
-  tab.press("p")
-  expect_the_menu_to_fit(tab)
-}
-
-test "a dare's buttons are in reach in any window, before a redo and after it" {
-  set_time_limit(120s)
-  tab = open_with_a_road(:leap)
-  tab.visit("{creek_link}&eggs=44")
-  expect_buttons_to_fit(tab, ["Redo this gap"])
-  tab.press("g")
-  expect_buttons_to_fit(tab, ["Bring back my road on Midnight Leap"])
-}
-
-fn expect_the_offer_to_fit(tab: BrowserTab) {
-  expect_buttons_to_fit(tab, ["Bring back my road on Midnight Leap", "Switch to egg run"])
-}
-
-fn expect_buttons_to_fit(tab: BrowserTab, labels: [Str]) {
-  for (width, height) in window_sizes() {
-    tab.resize(width, height)
-    others = tab.bounding_boxes(css(".course, .primary, .pad, .lever, .dashboard, .coach"))
-    for label in labels {
-      offer = tab.bounding_box(label)
-      expect offer.x >= 0.0 and offer.x + offer.width <= F64(width)
-      for box in others {
-        expect not box.overlaps(offer) and box.y + box.height <= F64(height)
-      }
-    }
-  }
-}
 
 test "nothing that a person presses makes the page fail" {
   set_time_limit(120s)

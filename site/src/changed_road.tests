@@ -1,6 +1,9 @@
 // Redoing part of a friend's road, as it's played through the page.
 import test_tabs { BrowserTab, css, open_tab, wait }
-import ./helpers { creek_link, dare_a_friend, drawn_asphalt, dropped_and_reloaded, hurry_to, hurry_to_the_end, open_hot_creek, open_with_a_road, pave_to_plan, position, read, ride_flat_out, shown_best }
+import ./helpers {
+  creek_link, dare_a_friend, drawn_asphalt, dropped_and_reloaded, hurry_to, hurry_to_the_end,
+  open_hot_creek, open_with_a_road, pave_to_plan, position, read, ride_flat_out, shown_best,
+}
 
 with test_tabs
 
@@ -24,12 +27,6 @@ test "the button beside Ride it redoes a friend's road, and the dare goes on" {
   expect tab.address() == creek_link and tab.count(css(".dare")) == 1
   hurry_to(tab, 50)
   expect drawn_asphalt(tab)[..94] == theirs[..94]
-}
-
-test "the lever is as the friend had it there" {
-  tab = open_tab("/?road=creek-9000-{"I".repeat(93)}k{"G".repeat(147)}")
-  tab.press("g")
-  expect position(tab, ".plate").x == 46_500 and read(tab, "tilt") == "Up 8%"
 }
 
 test "G is offered in a pause, but not once a race is home, just as on the player's own road" {

@@ -1,6 +1,9 @@
 // Redoing a gap and paving again, and which commands there are at the title.
 import test_tabs { css, open_tab, wait }
-import ./helpers { drawn_asphalt, hold, hurry_to, hurry_to_the_end, open_creek, pave_with_a_ramp, position, read, ride_flat_out }
+import ./helpers {
+  drawn_asphalt, hold, hurry_to, hurry_to_the_end, open_creek, pave_with_a_ramp, position, read,
+  ride_flat_out,
+}
 
 with test_tabs
 

@@ -1,6 +1,10 @@
 // The egg run, as it's played through the page.
 import test_tabs { BrowserTab, becomes_true, css, open_tab, wait }
-import ./helpers { attribute, creek_link, dare_a_friend, drawn_asphalt, hold, hurry_to, hurry_to_the_end, lower_frame_rate, no_bests, open_creek, open_hot_creek, open_with_a_road, path_start, position, read, ride_flat_out, ride_time, shown_best, shown_bests }
+import ./helpers {
+  attribute, creek_link, dare_a_friend, drawn_asphalt, hold, hurry_to, hurry_to_the_end,
+  lower_frame_rate, no_bests, open_creek, open_hot_creek, open_with_a_road, path_start, position,
+  read, ride_flat_out, ride_time, shown_best, shown_bests,
+}
 import ./rules/course { Course }
 
 with test_tabs
@@ -66,14 +70,6 @@ test "until the bike leaves the line, switching changes nothing else" {
   wait(5s)
   expect ride_time(tab) > 3000
   expect_only_the_kind_to_change(tab)
-}
-
-test "holding E switches only once" {
-  tab = open_creek()
-  if each(false, true) { tab.press("p") }
-  tab.key_down("e")
-  tab.key_repeat("e")
-  expect read(tab, "eggs") == "48"
 }
 
 test "a road is raced and then ridden with eggs, and each kind keeps its own best" {

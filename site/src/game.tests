@@ -1,6 +1,7 @@
-import test_tabs { becomes_true, css, open_tab }
-import ./helpers { dare_a_friend, drawn_asphalt, foremans_tilts, hurry_to_the_end, no_bests, open_creek, open_hot_creek, pave_to_plan, pave_with_a_ramp, ride_flat_out, ride_time, shown_bests }
-import ./rules/course { Course }
+import test_tabs { becomes_true, css, wait }
+import ./helpers {
+  attribute, drawn_asphalt, hurry_to_the_end, open_creek, open_hot_creek, position, read, ride_time,
+}
 
 with test_tabs
 
@@ -19,53 +20,28 @@ test "a ride takes the same time however fast or slow the screen is" {
   expect times[0] > 6000 and times.all(time => time == times[0])
 }
 
-test "a ride on a later course is scored, saved and shared as that course's" {
-  set_time_limit(120s)
-  tab = open_tab("/")
-  tab.click("Pothole Flats")
-  pave_to_plan(tab, foremans_tilts(:potholes))
-  left = 120_000 - drawn_asphalt(tab).sum(column => column.depth)
-  ride_flat_out(tab)
-  points = 3000 - ride_time(tab) / 10 + left / 200
-  expect tab.texts(css(".total dd")) == [points.with_commas()]
-  expect 2000 <= points < 2200 and tab.texts(css("dialog .medal")) == ["Gold"]
-
-  friend = open_tab(dare_a_friend(tab), browser: "friend")
-  expect friend.texts(css("h1")) == ["Pothole Flats"]
-    and drawn_asphalt(friend) == drawn_asphalt(tab)
-
-  tab.click("All courses")
-  expect shown_bests(tab) == ["Play →", points.with_commas(), "Play →", "Play →", "Play →"]
-}
-
-// The tests above and in title.tests do the same for the first two.
-test "each of the last three courses saves its score as its own" {
-  set_time_limit(180s)
-  course = each(Course.mesa, Course.badlands, Course.leap)
-  tab = open_tab("/")
-  tab.click(course.title)
-  pave_to_plan(tab, foremans_tilts(course))
-  ride_flat_out(tab)
-  var expected = copy no_bests
-  expected[Int(course)] = tab.texts(css(".total dd"))[0]
-  tab.reload()
-  expect shown_bests(tab) == expected
-}
-
-test "a crash saves no score" {
+test "trying again just after a crash doesn't bring its result up later" {
   tab = open_creek()
   hurry_to_the_end(tab)
-  ride_flat_out(tab)
-  tab.click("All courses")
-  expect shown_bests(tab) == no_bests
+  tab.key_down("up")
+  expect becomes_true(20s, () => position(tab, ".bike").x < 66_000)
+  wait(700ms)
+  tab.press("r")
+  wait(4s)
+  expect tab.count(css("dialog")) == 0 and read(tab, "time").starts_with("1.")
 }
 
-test "a score doesn't undo one that another tab has saved since this one opened" {
+test "a pause stops the paver and the cooling, and hears a key that's let go meanwhile" {
+  key = each("p", "escape")
   tab = open_creek()
-  pave_with_a_ramp(tab)
-  tab.store(:local, "records", `{"best":{"mesa":{"time":10000,"leftover":0}}}`, is_heard: false)
-  ride_flat_out(tab)
-  score = tab.texts(css(".total dd"))
-  tab.reload()
-  expect shown_bests(tab) == score + ["Play →", "2,000", "Play →", "Play →"]
+  tab.key_down("right")
+  wait(1s)
+  tab.press(key)
+  before = (drawn_asphalt(tab), attribute(tab, "#heat > :first-child", "style"))
+  tab.key_up("right")
+  wait(10s)
+  expect (drawn_asphalt(tab), attribute(tab, "#heat > :first-child", "style")) == before
+  tab.press(key)
+  wait(1s)
+  expect 8 <= drawn_asphalt(tab).size - before.0.size <= 10
 }

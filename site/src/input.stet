@@ -34,8 +34,8 @@ pub fn hold_afresh(holder: Holder, direction: Direction) {
   @held[holder] = Grip { direction, is_fresh: true }
 }
 
-// This never makes a grip fresh, and leaves one that's already there as it is.
-pub fn hold(holder: Holder, direction: Direction) {
+// A grip that is there already stays as it is, so that a key's repeats don't make it stale.
+pub fn hold_stale(holder: Holder, direction: Direction) {
   if not @held.has(holder) { @held[holder] = Grip { direction, is_fresh: false } }
 }
 

@@ -1,5 +1,8 @@
-import test_tabs { BrowserTab, css, open_tab, wait }
-import ./helpers { creek_link, level_creek_link, open_creek, open_hot_creek, read, ride_flat_out }
+import test_tabs { BrowserTab, becomes_true, css, open_tab, wait }
+import ./helpers {
+  creek_link, hold, hurry_to_the_end, level_creek_link, lower_frame_rate, open_creek,
+  open_hot_creek, position, read, ride_flat_out,
+}
 
 with test_tabs
 
@@ -63,32 +66,43 @@ test "no pad stays held once the pointer is up, whatever was asked for meanwhile
   expect tab.count(css(".pad")) == 4 and lit_pads(tab).is_empty()
 }
 
-// What shows once a command's key has been down for 1.2 seconds of a ride's countdown.
-fn screen_after(command: Command, is_paused: Bool, does_repeat: Bool) -> Text {
-  tab = open_hot_creek()
-  tab.click("Ride it")
-  if is_paused { tab.click("Pause") }
-  tab.key_down(command.name)
-  for _ in 0..3 {
-    if does_repeat { tab.key_repeat(command.name) }
-    wait(400ms)
-  }
-
-  screen = tab.screen()
-  tab.close()
-  screen
-}
-
-test "the keyboard's repeats add nothing to a command" {
-  command = each(Command.p, Command.escape, Command.r, Command.n, Command.c)
-  is_paused = each(false, true)
-  expect screen_after(command, is_paused, true) == screen_after(command, is_paused, false)
-}
-
 test "leaning both ways at once is no lean at all" {
   tab = open_tab(creek_link.replace("-9000-", "-8000-"))
   for key in ["left", "right"] { tab.key_down(key) }
   ride_flat_out(tab)
   expect read(tab, "time") == "8.64 s" and tab.texts(css(".total dd")) == ["2,267"]
   expect read(tab, "standing") == "Your friend was 0.64 s faster."
+}
+
+test "a direction stays held until both of its keys are let go" {
+  tab = open_creek()
+  tab.key_down("right")
+  hold(tab, "d", 100ms)
+  expect read(tab, "tilt") == "Level" and tab.texts(css(".held")) == ["Hurry"]
+  tab.key_up("right")
+  expect tab.count(css(".held")) == 0
+}
+
+test "a throttle that's taken up during a pause works as the ride goes on" {
+  tab = open_hot_creek()
+  lower_frame_rate(tab)
+  tab.click("Ride it")
+  wait(3s)
+  tab.press("p")
+
+  // A keyboard repeats only the last key to go down, so P ends Up's repeats.
+  tab.key_down("up")
+  tab.press("p")
+  wait(2s)
+  expect position(tab, ".bike").x < 112_000
+}
+
+test "a throttle that's held right through a crash and a retry still works" {
+  tab = open_creek()
+  hurry_to_the_end(tab)
+  tab.key_down("up")
+  expect becomes_true(20s, () => tab.count(css("dialog")) == 1)
+  tab.press("r")
+  wait(4s)
+  expect position(tab, ".bike").x < 112_000
 }

@@ -40,7 +40,7 @@ fn steer(event: KeyEvent, direction: Direction, is_in_play: Bool) {
   if is_in_play and not event.repeat {
     steering.press(holder, direction)
   } else {
-    input.hold(holder, direction)
+    input.hold_stale(holder, direction)
   }
 }
 

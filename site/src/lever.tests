@@ -1,8 +1,67 @@
-// Only a fresh press moves the lever.
+// The lever: what moves it, what its dial shows, and where the game puts it.
 import test_tabs { BrowserTab, open_tab, wait }
-import ./helpers { drawn_stations, hold, hurry_to, open_creek, open_hot_creek, position, read, saved_road }
+import ./helpers {
+  attribute, drawn_asphalt, drawn_stations, hold, hurry_to, lower_frame_rate, open_creek,
+  open_hot_creek, position, read, saved_road,
+}
 
 with test_tabs
+
+test "keys, pads and the slider all move the lever" {
+  tab = open_creek()
+  tab.press("up")
+  tab.press("w")
+  expect read(tab, "tilt") == "Up 8%" and tab.value("Tilt lever") == "2"
+  tab.click("Tilt down")
+  expect read(tab, "tilt") == "Up 4%"
+  tab.type("Tilt lever", "-5")
+  expect read(tab, "tilt") == "Down 20%"
+  tab.click("Level")
+  expect read(tab, "tilt") == "Level"
+}
+
+test "a held key runs the lever to its stop, and the keyboard's own repeats add nothing" {
+  tab = open_creek()
+  tab.key_down("up")
+  tab.key_repeat("up")
+  expect read(tab, "tilt") == "Up 4%"
+  wait(2s)
+  expect read(tab, "tilt") == "Up 32%"
+  tab.key_up("up")
+  hold(tab, "down", 270ms)
+  wait(1s)
+  expect read(tab, "tilt") == "Up 20%"
+}
+
+test "the dial shows the plate lagging behind the lever, and the depth is the mat's" {
+  tab = open_creek()
+  tab.type("Tilt lever", "3")
+  tab.click("Start paving")
+  wait(400ms)
+  expect drawn_asphalt(tab).size == 4
+  expect attribute(tab, ".wanted", "transform") == "rotate(-13.1)"
+  expect attribute(tab, ".reached", "transform") == "rotate(-6.8)"
+
+  // The plate is at 194 mils, over a stone of 12.
+  expect read(tab, "depth") == "7 in"
+}
+
+test "redoing a gap puts the lever back as it was there" {
+  tab = open_creek()
+  lower_frame_rate(tab)
+  tab.press("down")
+  hold(tab, "right", 5s)
+  tab.type("Tilt lever", "6")
+  wait(1s)
+  tab.press("g")
+  expect read(tab, "tilt") == "Down 4%" and position(tab, ".plate").x == 46_500
+}
+
+test "redoing a friend's gap puts the lever as they had it there" {
+  tab = open_tab("/?road=creek-9000-{"I".repeat(93)}k{"G".repeat(147)}")
+  tab.press("g")
+  expect position(tab, ".plate").x == 46_500 and read(tab, "tilt") == "Up 8%"
+}
 
 test "a key that's held through G leaves the lever as the friend had it, until it's pressed afresh" {
   tab = open_hot_creek()

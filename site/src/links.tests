@@ -1,5 +1,8 @@
 import test_tabs { css, open_tab, wait }
-import ./helpers { creek_link, dare_a_friend, drawn_asphalt, level_creek_link, lower_frame_rate, open_creek, open_hot_creek, pave_with_a_ramp, read, ride_flat_out }
+import ./helpers {
+  creek_link, dare_a_friend, drawn_asphalt, level_creek_link, lower_frame_rate, open_creek,
+  open_hot_creek, pave_with_a_ramp, read, ride_flat_out,
+}
 
 with test_tabs
 

@@ -1,6 +1,8 @@
 // The toasts, and Stet's own notice that something couldn't be saved.
 import test_tabs { BoundingBox, BrowserTab, becomes_true, css, open_blank_tab, wait }
-import ./helpers { creek_link, hurry_to, lower_frame_rate, position, read, ride_flat_out, window_sizes }
+import ./helpers {
+  creek_link, hurry_to, lower_frame_rate, position, read, ride_flat_out, window_sizes,
+}
 
 with test_tabs
 

@@ -1,6 +1,9 @@
 // Bringing a road back. leaving.tests has what a reload or a dropped page does to it.
 import test_tabs { css, open_tab, wait }
-import ./helpers { creek_link, dare_a_friend, drawn_asphalt, hurry_to, hurry_to_the_end, no_bests, offers, open_creek, pave_with_a_ramp, paving, position, read, ride_flat_out, shown_best, shown_bests }
+import ./helpers {
+  creek_link, dare_a_friend, drawn_asphalt, hurry_to, hurry_to_the_end, no_bests, offers,
+  open_creek, pave_with_a_ramp, paving, position, read, ride_flat_out, shown_best, shown_bests,
+}
 
 with test_tabs
 

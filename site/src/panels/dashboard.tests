@@ -1,5 +1,8 @@
 import test_tabs { css, wait }
-import ../helpers { attribute, drawn_asphalt, hold, hurry_to_the_end, lower_frame_rate, map_marker, number, open_creek, position, read }
+import ../helpers {
+  attribute, drawn_asphalt, hold, hurry_to_the_end, lower_frame_rate, map_marker, number,
+  open_creek, position, read,
+}
 
 with test_tabs
 

@@ -1,5 +1,8 @@
-import test_tabs { becomes_true, css, open_tab, wait }
-import ../helpers { attribute, creek_link, drawn_asphalt, hold, hurry_to_the_end, level_creek_link, lower_frame_rate, number, open_creek, pave_with_a_ramp, position, read, ride_flat_out, ride_time }
+import test_tabs { becomes_true, css, open_tab }
+import ../helpers {
+  attribute, creek_link, drawn_asphalt, hold, hurry_to_the_end, level_creek_link, lower_frame_rate,
+  number, open_creek, pave_with_a_ramp, position, read, ride_flat_out, ride_time,
+}
 
 with test_tabs
 
@@ -43,32 +46,6 @@ test "a level road ends in a crash, and can be ridden again just as it was" {
   expect drawn_asphalt(tab) == laid and attribute(tab, "#heat > :nth-child(20)", "style") == heat
 }
 
-test "trying again just after a crash doesn't bring its result up later" {
-  tab = open_creek()
-  hurry_to_the_end(tab)
-  tab.key_down("up")
-  expect becomes_true(20s, () => position(tab, ".bike").x < 66_000)
-  wait(700ms)
-  tab.press("r")
-  wait(4s)
-  expect tab.count(css("dialog")) == 0 and read(tab, "time").starts_with("1.")
-}
-
-test "a pause stops the paver and the cooling, and hears a key that's let go meanwhile" {
-  key = each("p", "escape")
-  tab = open_creek()
-  tab.key_down("right")
-  wait(1s)
-  tab.press(key)
-  before = (drawn_asphalt(tab), attribute(tab, "#heat > :first-child", "style"))
-  tab.key_up("right")
-  wait(10s)
-  expect (drawn_asphalt(tab), attribute(tab, "#heat > :first-child", "style")) == before
-  tab.press(key)
-  wait(1s)
-  expect 8 <= drawn_asphalt(tab).size - before.0.size <= 10
-}
-
 test "a crash after the asphalt ran out says so" {
   (notch, has_run_out) = each(("2", true), ("0", false))
   tab = open_creek()
@@ -91,7 +68,7 @@ test "a wheelie that's held too long is blamed on holding the lean" {
 }
 
 // The thick road runs the hopper dry. The last two leans are held over the jump.
-test "every flip gets that advice, whichever way and wherever, and then any word of the hopper" {
+test "any flip is blamed on holding a lean, and then on the hopper if that ran dry" {
   set_time_limit(120s)
   thick = "/?road=creek-9000-{"k".repeat(241)}"
   (link, lean_at, keys) = each(
@@ -107,35 +84,6 @@ test "every flip gets that advice, whichever way and wherever, and then any word
   expect becomes_true(20s, () => tab.count(css("dialog")) == 1)
   hopper = if link == thick { " The hopper ran dry, so pave thinner." } else { "" }
   expect tab.texts(css("dialog h2, dialog p")) == ["Landed on your head", flip_advice + hopper]
-}
-
-test "a throttle that's held right through a crash and a retry still works" {
-  tab = open_creek()
-  hurry_to_the_end(tab)
-  tab.key_down("up")
-  expect becomes_true(20s, () => tab.count(css("dialog")) == 1)
-  tab.press("r")
-  wait(4s)
-  expect position(tab, ".bike").x < 112_000
-}
-
-test "redoing a gap puts the lever back as it was there" {
-  tab = open_creek()
-  lower_frame_rate(tab)
-  tab.press("down")
-  hold(tab, "right", 5s)
-  tab.type("Tilt lever", "6")
-  wait(1s)
-  tab.press("g")
-  expect read(tab, "tilt") == "Down 4%" and position(tab, ".plate").x == 46_500
-}
-
-test "holding Escape leaves the game paused" {
-  tab = open_creek()
-  tab.press("right")
-  tab.key_down("escape")
-  tab.key_repeat("escape")
-  expect tab.is_visible("Go on")
 }
 
 test "a fall and a hard landing each have their own headline and advice" {
@@ -167,4 +115,12 @@ test "a ride that takes over 30 seconds scores only its hopper, and still wins b
   ride_flat_out(tab)
   expect tab.texts(css(".receipt dd")) == ["0", "131", "131"]
   expect tab.texts(css("dialog .medal")) == ["Bronze"]
+}
+
+test "Escape doesn't leave the player without a result to choose from" {
+  tab = open_tab(level_creek_link)
+  ride_flat_out(tab)
+  for _ in 0..3 { tab.press("escape") }
+  tab.click("Ride again")
+  expect tab.count(css("dialog")) == 0
 }

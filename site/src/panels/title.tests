@@ -1,11 +1,7 @@
 import test_tabs { becomes_true, css, open_blank_tab, open_tab, wait }
-import ../helpers { drawn_asphalt, lower_frame_rate, open_creek, pave_with_a_ramp, position, read, ride_flat_out, shown_best, shown_bests }
+import ../helpers { drawn_asphalt, lower_frame_rate, open_creek, position, read }
 
 with test_tabs
-
-// These are worth 2,484 points on Dry Creek and 1,750 on Pothole Flats.
-const saved =
-  `{"best":{"creek":{"time":7900,"leftover":54943},"potholes":{"time":13000,"leftover":10000}}}`
 
 test "each course opens with its own land and load" {
   (title, tons, ravines) = each(
@@ -55,33 +51,4 @@ test "the title stands still for someone who asks for less motion" {
   before = position(tab, ".plate")
   wait(1s)
   expect position(tab, ".plate") == before
-}
-
-test "a score is kept after a reload, and the next course is offered" {
-  tab = open_creek()
-  pave_with_a_ramp(tab)
-  ride_flat_out(tab)
-  score = tab.texts(css(".total dd"))
-  tab.click("Next: Pothole Flats")
-  expect tab.texts(css("h1")) == ["Pothole Flats"] and tab.is_visible("Start paving")
-  tab.reload()
-  expect [shown_best(tab, :creek)] == score and tab.is_focused("Pothole Flats")
-}
-
-test "a worse ride leaves the best score alone" {
-  tab = open_creek()
-  tab.store(:local, "records", saved)
-  pave_with_a_ramp(tab)
-  ride_flat_out(tab)
-  expect read(tab, "standing") == "Your best is 2,484. Gold is at 2,400."
-  tab.click("All courses")
-  expect tab.texts(css(".medal")) == ["Gold", "Silver"]
-  expect shown_bests(tab) == ["2,484", "1,750", "Play →", "Play →", "Play →"]
-}
-
-test "saved scores that can't be read are passed over" {
-  tab = open_tab("/")
-  tab.store(:local, "records", `{"best":{"creek":{"time":-1}}}`)
-  tab.reload()
-  expect tab.count(css(".course")) == 5 and tab.count(css(".medal")) == 0
 }

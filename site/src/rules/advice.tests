@@ -8,21 +8,21 @@ fn after(stations: Size, tilt: Tilt, kind: Kind = :race) -> Advice {
   advice(trip)
 }
 
-test "he talks the player through the gap from 63 to 70 yards" {
+test "the foreman talks the player through the gap from 63 to 70 yards" {
   expect [0, 20, 100, 128, 134, 148, 170].map(stations => after(stations, 0))
     == [:steady, :steady, :gap, :climb, :descend, :level, :steady]
 }
 
-test "on an egg run, he says that a lower ramp lands softer, while it can still be made lower" {
+test "on an egg run, the foreman says that a lower ramp lands softer, while it can still be made lower" {
   expect [0, 20, 100, 128, 134, 148, 170].map(stations => after(stations, 0, kind: :egg_run))
     == [:steady, :steady, :gap, :climb_gently, :descend_gently, :level, :steady]
 }
 
-test "he notices a mat that's too thin or too deep, and an empty hopper" {
+test "the foreman notices a mat that's too thin or too deep, and an empty hopper" {
   expect after(30, -2) == :thin and after(30, 2) == :thick and after(110, 8) == :empty
 }
 
-test "on the way home, he warns of the jump from 30 yards before it" {
+test "on the way home, the foreman warns of the jump from 30 yards before it" {
   var trip = Run(:creek, List.filled(241, Move {})), said = List<(Advice, Int)>()
   trip.start_ride()
   while trip.outcome() is none and said.size < 3 {

@@ -41,7 +41,7 @@ test "a link has any whole number of eggs from 0 to 48" {
   expect Dare.read(creek_link, egg_count: "{eggs}")?.eggs == eggs
 }
 
-test "any other count of eggs is refused" {
+test "a link's count of eggs is refused unless it's 0 to 48, in digits alone" {
   count = each("49", "-1", "-0", "+4", "4.5", "4.0", "1e1", "", " 4", "4 ", "four", "9".repeat(30))
   expect Dare.read(creek_link, egg_count: count) is none
 }

@@ -20,7 +20,7 @@ test "not even the foreman gets home on a road that was laid without touching th
   expect run.outcome() is some(:crashed(_))
 }
 
-test "his chalk line climbs away from home, and comes down on the far side of the gap" {
+test "the foreman's chalk line climbs away from home, and comes down on the far side of the gap" {
   course = each(Course.all)
   road = course.bare_road()
   for gap in course.gaps() {

@@ -19,7 +19,7 @@ test "an unfinished road comes back just as it was, at whatever moment it was le
   }
 }
 
-test "so does one that's left as the paver sets out for its slowest station, in a gap" {
+test "a road comes back as it was even from the paver's slowest station, which is in a gap" {
   var run = Run(:creek, List.filled(130, Move {}))
   for _ in 0..100 {
     run.tick(Move {}, Controls {})

@@ -224,7 +224,7 @@ test "flat out, the creek link's one knock breaks 4 eggs" {
   expect receipt(run) == (864, some(44), 4467)
 }
 
-test "leaning forward in the air softens that knock" {
+test "leaning forward in the air softens the creek link's knock" {
   var run = hot_creek()
   knocks = carry(edit run, other: Controls { throttle: true, lean: :forward }, from: 4700, to: 5000)
   expect knocks.map(knock => (knock.peak, knock.eggs)) == [("3.9", 2)]

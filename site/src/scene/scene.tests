@@ -1,5 +1,8 @@
 import test_tabs { BrowserTab, becomes_true, css, open_tab, wait }
-import ../helpers { Column, Spot, attribute, corners, drawn_asphalt, hold, hurry_to_the_end, lower_frame_rate, number, open_creek, open_hot_creek, pave_with_a_ramp, position, ride_flat_out, ride_time, spot }
+import ../helpers {
+  Column, Spot, attribute, corners, drawn_asphalt, hold, hurry_to_the_end, lower_frame_rate, number,
+  open_creek, open_hot_creek, pave_with_a_ramp, position, ride_flat_out, ride_time, spot,
+}
 import ../rules/dare { Dare }
 import ../rules/course { Course }
 import ../rules/foreman
