@@ -22,8 +22,7 @@ pub fn key_down(event: KeyEvent, is_in_menu: Bool = false) {
 
 pub fn key_up(event: KeyEvent) { input.release(:key(event.code)) }
 
-// The browser closes a menu at Escape. It mustn't for the press that opened it, even if that's
-// held.
+// Escape pauses. In a menu the browser takes it to close that, which a held Escape mustn't do.
 fn escape(event: KeyEvent, is_in_menu: Bool) {
   if is_in_menu {
     if event.repeat { event.prevent_default() }

@@ -2,8 +2,7 @@
 import ./game
 import ./input { Direction, Holder }
 
-// A held key or pad waits this long after the lever's first notch, and then this long for each
-// more.
+// A held key or pad waits for the delay after its first notch, so that a tap is only ever one.
 const repeat_delay = 200ms
 const repeat_interval = 50ms
 
