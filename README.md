@@ -58,7 +58,7 @@ These smaller rules are proved too.
 
 The proofs say nothing about a step that stops with an error. That could come from a number that's too big for 64 bits, or from a course with a malformed contour or a start line over a gap, which the tests rule out for all five. It could also come from starting a ride or a dare on an unfinished road, or saving one whose plate is more than half a yard behind its asphalt, which are checked on every call. The claims about which road and time the bike is given, and which scores and roads are kept, rely on Stet's experimental model of a page.
 
-Everything else is only tested, including the controls, the menus, the notices, the picture, and that gold of either kind can be won on every course. The tires are checked against the drawn asphalt on Dry Creek alone. Scripts check in Chromium that the paver's engine can be heard, and stops for a pause or for M. The other sounds are only tested for raising no errors, and no person has listened to any of them.
+Everything else is only tested, including the controls, the menus, the notices, the picture, and that gold of either kind can be won on every course. The tires are checked against the drawn asphalt on Dry Creek alone. Scripts check in Chromium that the paver's engine can be heard, and stops for a pause, for M and at the title. The other sounds are only tested for raising no errors, and no person has listened to any of them.
 
 ## The finer rules
 

@@ -33,6 +33,8 @@ def listen(tab, first_key):
         tab.expect("!isSounding()", f"{key} didn't stop the sound")
         tab.press(key)
         tab.expect("isSounding()", f"{key} didn't bring the sound back")
+    tab.press("c")
+    tab.expect("!!document.querySelector('.course') && !isSounding()", "the foreman can be heard")
 
 
 # A browser doesn't take Alt, Shift or Escape as leave to make a sound.
